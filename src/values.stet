@@ -1,0 +1,84 @@
+// What a cell can hold. Every cell is text in one standard spelling, so two cells are equal exactly
+// when their texts are, and numbers are exact at any size. The empty cell is SQL's NULL.
+import csv
+import printf
+import time
+
+pub type Row = List<Text>
+
+// A column's kind decides how its cells are spelled and ordered.
+pub type Kind = number | date | text
+
+// Returns the standard spelling of the cell, or none if it isn't of this kind.
+pub fn Kind.spell(self, cell: Str) -> Str? {
+  if cell.is_empty() { return cell }
+
+  match self {
+    :number => spell_number(cell)
+    :date => if time.Date.read(cell) is some(date) and "{date}" == cell { cell } else { none }
+    :text => cell
+  }
+}
+
+// Compares two cells that are in their standard spelling. The empty cell comes first.
+pub fn Kind.is_before(self, a: Str, b: Str) -> Bool {
+  if self is not :number or a.is_empty() or b.is_empty() { return a < b }
+
+  match (a.strip_prefix("-"), b.strip_prefix("-")) {
+    (some(a_digits), some(b_digits)) => is_smaller(b_digits, a_digits)
+    (some(_), none) => true
+    (none, some(_)) => false
+    (none, none) => is_smaller(a, b)
+  }
+}
+
+// Returns the narrowest kind that holds every cell. With no evidence, that's text.
+pub fn infer_kind(cells: [Text]) -> Kind {
+  if cells.all(cell => cell.is_empty()) { return :text }
+
+  for kind in [Kind.number, Kind.date] {
+    if cells.all(cell => kind.spell(cell) is not none) { return kind }
+  }
+
+  :text
+}
+
+// Digits with a leading zero, such as 007, are a code and not a number.
+fn spell_number(cell: Str) -> Str? {
+  (whole, fraction) = cell.trim_prefix("-").cut('.')
+  if not is_digits(whole) or (whole.size > 1 and whole.starts_with("0")) { return none }
+
+  var end = cell.size
+  if fraction is some(digits) {
+    if not is_digits(digits) { return none }
+    while cell[end - 1] == '0' { end -= 1 }
+    if cell[end - 1] == '.' { end -= 1 }
+  }
+
+  if cell[..end] == "-0" { "0" } else { cell[..end] }
+}
+
+fn is_digits(text: Str) -> Bool {
+  not text.is_empty() and text.bytes.all(byte => byte.is_digit())
+}
+
+// Compares unsigned numbers. Once their whole parts are equally long, text order is numeric order.
+fn is_smaller(a: Str, b: Str) -> Bool { (a.find_or_end('.'), a) < (b.find_or_end('.'), b) }
+
+// Reads a row as it's typed, which is one line of CSV. An empty line is one empty cell.
+pub fn parse_row(line: Str) -> Row? {
+  rows = csv.rows(line, ',') catch _ { return none }
+
+  match rows {
+    [] => [""]
+    [row] => row
+    else => none
+  }
+}
+
+// Writes a row as it would be typed, but with control characters replaced, for a person to read.
+pub fn show_row(row: [Text]) -> Text {
+  var line = ""
+  csv.add_exact_row(edit line, row, ',', :lf)
+  printf.replace_control_chars(line.trim_suffix("\n"))
+}
