@@ -1,0 +1,127 @@
+// A table: named columns of equal length, with an optional key and declared references.
+import bytes { Bytes }
+import csv
+import unicode
+import ./columns { Column }
+import ./refusal { refusal }
+import ./values { Kind, Row, infer_kind }
+
+// Says that a column's values are keys of the table called `target`.
+pub data Reference { column: Size, target: Text }
+
+pub type Table {
+  pub readonly name: Text,
+  pub readonly columns: List<Column>,
+  pub readonly key: Size?,
+  pub readonly references: List<Reference>,
+}
+
+pub Table is Bytes { is_saved = true }
+
+// What a CSV file can't say about its table. Columns are given by name.
+pub data Declarations {
+  key: Text? = none,
+  references: List<(Text, Text)> = [],  // A column, and the table that it refers to.
+  text_columns: List<Text> = [],
+}
+
+// Names ignore case, as they do in SQL.
+pub fn is_same_name(a: Str, b: Str) -> Bool { unicode.name_key(a) == unicode.name_key(b) }
+
+// Reads CSV that starts with a header. `others` are the tables that it may refer to, besides
+// itself.
+pub fn Table.from_csv(name: Str, text: Str, declared: Declarations, others: [Table]) -> Table {
+  (names, cells) = read_columns(text) catch e { fail refusal("the file isn't valid CSV: {e}") }
+  check_names(name, names)
+
+  var kinds = cells.map(column => infer_kind(column))
+  for column in declared.text_columns { kinds[find_name(names, column)] = :text }
+  key: Size? = if declared.key is some(column) { find_name(names, column) } else { none }
+
+  var references = List<Reference>()
+  for (column_name, target_name) in declared.references {
+    column = find_name(names, column_name)
+    if references.any(reference => reference.column == column) {
+      fail refusal("{names[column]} has two references")
+    }
+
+    // A reference takes its key's kind, so that both spell each value the same way.
+    if is_same_name(target_name, name) {
+      kinds[column] = kinds[key else fail refusal("{name} has no key to refer to")]
+      references.push(Reference { column, target: name })
+    } else {
+      target = others.first_where(other => is_same_name(other.name, target_name))
+        else fail refusal("there's no table called {target_name}")
+      kinds[column] = target.columns[target.referable_key()].kind
+      references.push(Reference { column, target: target.name })
+    }
+  }
+
+  var columns = List<Column>()
+  for at, column in cells { columns.push(make_column(names[at], kinds[at], column)) }
+  with_checked_key(Table { name, columns, key, references })
+}
+
+pub fn Table.row_count(self) -> Size { @columns[0].codes.size }
+
+pub fn Table.row(self, row: Size) -> Row { @columns.map(column => "{column.cell(row)}") }
+
+pub fn Table.column_names(self) -> List<Text> { @columns.map(column => "{column.name}") }
+
+pub fn Table.referable_key(self) -> Size {
+  @key else fail refusal("{@name} has no key to refer to")
+}
+
+// Returns the header and the cells of each column.
+fn read_columns(text: Str) -> (List<Text>, List<List<Text>>) {
+  var reader = csv.named_reader(text, ',')
+  var cells = List.filled(reader.names.size, List<Text>())
+  while reader.next() {
+    for at, cell in reader.row { cells[at].push(cell) }
+  }
+
+  (reader.names.map(name => "{name.trim()}"), cells)
+}
+
+fn check_names(table_name: Str, column_names: [Text]) {
+  if not is_valid_name(table_name) { fail refusal("a table's name has to be printable text") }
+  if column_names.is_empty() { fail refusal("the file has no header") }
+
+  var seen = Set<Text>()
+  for at, name in column_names {
+    if not is_valid_name(name) { fail refusal("column {at + 1} needs a printable name") }
+    if not seen.add(unicode.name_key(name)) { fail refusal("two columns are called {name}") }
+  }
+}
+
+fn is_valid_name(name: Str) -> Bool {
+  not name.is_blank() and not name.char_list().any(char => char.is_unsafe_to_print())
+}
+
+fn find_name(names: [Text], name: Str) -> Size {
+  names.find_where(other => is_same_name(other, name))
+    else fail refusal("there's no column called {name}")
+}
+
+fn make_column(name: Str, kind: Kind, cells: [Text]) -> Column {
+  Column(name, kind, cells.map(cell => spell_cell(name, kind, cell)))
+}
+
+fn spell_cell(column_name: Str, kind: Kind, cell: Str) -> Text {
+  kind.spell(cell) else fail refusal("{column_name} holds {kind.name}s, and {cell} isn't one")
+}
+
+fn with_checked_key(take made: Table) -> Table {
+  if made.key is some(key) {
+    column = made.columns[key]
+    if column.holds("") { fail refusal("the key {column.name} can't be empty") }
+
+    for code, value in column.values {
+      if column.rows_with_code(code).size > 1 {
+        fail refusal("two rows have {value} as their key {column.name}")
+      }
+    }
+  }
+
+  made
+}
