@@ -1,0 +1,94 @@
+// These tests run the real main on a simulated machine.
+import server/scenarios {
+  CommandResult, check_all_or_nothing, check_concurrent, read_file_bytes, run_command, write_file,
+}
+import ./school
+
+// Runs a command that has to succeed, and returns what it printed.
+fn output_of(command: Str) -> Text {
+  outcome = run_command(command)
+  expect (outcome.exit_code, outcome.stderr) == (0, "")
+  outcome.stdout
+}
+
+fn refused(message: Str) -> CommandResult {
+  CommandResult { exit_code: 1, stderr: "qfe: {message}\n" }
+}
+
+fn with_files(scene: fn()) {
+  files = [
+    ("majors.csv", school.majors_csv),
+    ("students.csv", school.students_csv),
+    ("courses.csv", school.courses_csv),
+    ("enrollments.csv", school.enrollments_csv),
+  ]
+  scenarios.run(main, autostart: false, files: files.map(x => (x.0, x.1.bytes)), scene)
+}
+
+fn with_students(scene: fn()) {
+  with_files(() => {
+    _ = output_of("import majors majors.csv --key id")
+    _ = output_of("import students students.csv --key id --ref major=majors --ref mentor=students")
+    scene()
+  })
+}
+
+test "an imported table is listed and shown by later runs" with scenarios {
+  with_files(() => {
+    expect run_command("tables")
+      == refused("there are no tables yet, so start with: qfe import TABLE FILE")
+    expect output_of("import majors majors.csv --key id") == "Imported 3 rows into majors.\n"
+    expect output_of("show Majors") == school.majors_csv
+    expect output_of("tables")
+      == "majors (3 rows)\n  id: number, key\n  name: text\n  building: text\n"
+    expect run_command("show minors") == refused("there's no table called minors")
+    expect run_command("--db elsewhere show majors").exit_code == 1
+    expect run_command("import a absent.csv")
+      == CommandResult { exit_code: 3, stderr: "qfe: \"absent.csv\": no such file or folder\n" }
+  })
+}
+
+test "a table is only replaced on request, and never from under a reference" with scenarios {
+  with_students(() => {
+    write_file("fewer.csv", "id\n1\n2\n")
+    expect run_command("import majors fewer.csv --key id")
+      == refused("there's already a table called majors. To replace it, add --replace")
+    expect run_command("import majors fewer.csv --key id --replace")
+      == refused("students.major refers to 3, which majors wouldn't have")
+    expect output_of("show majors") == school.majors_csv
+  })
+}
+
+test "a damaged catalog is reported" (position: u16, cuts: Bool) with scenarios {
+  with_students(() => {
+    var contents = read_file_bytes("qfe-data/catalog") else panic("it was saved")
+    at = Int(position) % contents.size
+    if cuts { contents.truncate(at) } else { contents[at] ^= 1 }
+    write_file("qfe-data/catalog", contents)
+
+    expect run_command("tables")
+      == CommandResult { exit_code: 3, stderr: "qfe: the file catalog is damaged or missing\n" }
+  })
+}
+
+test "the first import happens completely or not at all" with scenarios {
+  with_files(() => check_all_or_nothing("import majors majors.csv", reads: ["tables"]))
+}
+
+table TableCommand | arguments: Str {
+  add              | "import courses courses.csv"
+  replace          | "import students courses.csv --replace"
+  list             | "tables"
+}
+
+const table_reads: List<Text> = ["tables", "show students"]
+
+test "a change to the tables happens completely or not at all" with scenarios {
+  command = each(TableCommand.all)
+  with_students(() => check_all_or_nothing(command.arguments, reads: table_reads))
+}
+
+test "two table commands at once act as if one ran after the other" with scenarios {
+  (first, second) = (each(TableCommand.all), each(TableCommand.all))
+  with_students(() => check_concurrent(first.arguments, second.arguments, reads: table_reads))
+}

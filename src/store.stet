@@ -1,0 +1,145 @@
+// The database's folder, and the only module that writes files.
+//
+//   catalog        lists the tables and their files
+//   table-DIGEST   holds one table with its index, and is never changed
+//
+// A change writes a new table file and then replaces the catalog, which is the moment that it takes
+// effect. Each file starts with a tag and the SHA-256 digest of the rest.
+import bytes { Bytes }
+import codec
+import io
+import sha256
+import ./database { Database }
+import ./refusal { refusal }
+import ./tables { Table, is_same_name }
+
+const format_tag = "qfe1"
+const digest_size = 32
+const catalog_file = "catalog"
+const table_prefix = "table-"
+
+data Entry { name: Text, file: Text }
+data Catalog { entries: List<Entry> = [] }
+Catalog is Bytes { is_saved = true }
+
+// A file that's missing, or isn't what was written.
+pub data Damaged { file: Text }
+
+// Other runs wait for as long as a Store is open.
+pub type Store { folder: Path, lock: io.Lock, catalog: Catalog }
+
+// Opens a database that has at least one table.
+pub fn Store.open(folder: Path) -> Store {
+  no_tables = refusal("there are no tables yet, so start with: qfe import TABLE FILE")
+  if not io.exists(folder) { fail no_tables }
+
+  store = lock_folder(folder)
+  if store.catalog.entries.is_empty() { fail no_tables }
+  store
+}
+
+pub fn Store.open_or_create(folder: Path) -> Store {
+  io.make_folders(folder)
+  var store = lock_folder(folder)
+
+  // The catalog comes before any table file, so table files without one are a sign of damage.
+  if store.catalog.entries.is_empty() { store.save_catalog(Catalog {}) }
+  store
+}
+
+pub fn Store.has_table(self, name: Str) -> Bool {
+  @catalog.entries.any(entry => is_same_name(entry.name, name))
+}
+
+pub fn Store.read_table(self, name: Str) -> Table { @read_entry(@entry(name)) }
+
+// Doesn't read the named table, so that a damaged one can still be replaced.
+pub fn Store.read_other_tables(self, name: Str) -> List<Table> {
+  @other_entries(name).map(entry => @read_entry(entry))
+}
+
+pub fn Store.read_database(self) -> Database {
+  Database(@catalog.entries.map(entry => @read_entry(entry)))
+}
+
+// Adds the table, or replaces the one with its name, unless that would break a reference.
+pub fn Store.put_table(edit self, take changed: Table) {
+  payload = bytes.encode(changed)
+  entry = Entry { name: changed.name, file: table_file(payload) }
+  _ = Database(@read_other_tables(entry.name) + [changed])
+
+  @save_file(entry.file, payload)
+  @commit(@other_entries(entry.name) + [entry])
+}
+
+fn Store.entry(self, name: Str) -> Entry {
+  @catalog.entries.first_where(entry => is_same_name(entry.name, name))
+    else fail refusal("there's no table called {name}")
+}
+
+fn Store.other_entries(self, name: Str) -> List<Entry> {
+  @catalog.entries.filter(entry => not is_same_name(entry.name, name))
+}
+
+fn Store.read_entry(self, entry: Entry) -> Table {
+  damaged = Damaged { file: "{entry.file}, which holds {entry.name}," }
+  contents = read_file(@folder, entry.file) else fail damaged
+  payload = unseal(contents) else fail damaged
+  if table_file(payload) != entry.file { fail damaged }
+  bytes.try_decode<Table>(payload) else fail damaged
+}
+
+// Makes these the database's tables, and then removes every other table file, including any that
+// an interrupted run left.
+fn Store.commit(edit self, take entries: List<Entry>) {
+  @save_catalog(Catalog { entries })
+
+  for file in table_files(@folder) {
+    if not @catalog.entries.any(entry => entry.file == file) { io.remove("{@folder}/{file}") }
+  }
+}
+
+fn Store.save_catalog(edit self, take catalog: Catalog) {
+  @save_file(catalog_file, bytes.encode(catalog))
+  @catalog = catalog
+}
+
+fn Store.save_file(self, file: Str, payload: [u8]) {
+  io.save("{@folder}/{file}", concat([format_tag, sha256.sha256(payload), payload]))
+}
+
+fn lock_folder(folder: Path) -> Store {
+  lock = io.lock("{folder}/")
+  Store { folder, lock, catalog: read_catalog(folder) }
+}
+
+fn read_catalog(folder: Path) -> Catalog {
+  damaged = Damaged { file: catalog_file }
+  contents = read_file(folder, catalog_file) else {
+    if not table_files(folder).is_empty() { fail damaged }
+    return Catalog {}
+  }
+
+  bytes.try_decode<Catalog>(unseal(contents) else fail damaged) else fail damaged
+}
+
+fn read_file(folder: Path, file: Str) -> List<u8>? {
+  io.read("{folder}/{file}") catch io.Error { reason: :missing, .. } { return none }
+}
+
+// Returns what follows a file's tag and digest, if both are right.
+fn unseal(contents: [u8]) -> [u8]? {
+  sealed = try contents.strip_prefix(format_tag)
+  payload = try sealed.slice(digest_size, sealed.size)
+  if sealed.starts_with(sha256.sha256(payload)) { payload } else { none }
+}
+
+fn table_file(payload: [u8]) -> Text { "{table_prefix}{codec.hex(sha256.sha256(payload))}" }
+
+fn table_files(folder: Path) -> List<Text> {
+  io.list_names(folder).filter(name => {
+    name.strip_prefix(table_prefix) is some(digits)
+      and codec.from_hex(digits) is some(digest)
+      and digest.size == digest_size
+  })
+}

@@ -1,0 +1,52 @@
+// The commands that change and list tables. Each returns what it has to print.
+import csv
+import io
+import ./refusal { refusal }
+import ./store { Store }
+import ./tables { Declarations, Table }
+
+pub fn import_table(
+  folder: Path,
+  name: Str,
+  file: Path,
+  declared: Declarations,
+  replaces: Bool,
+) -> Text {
+  text = io.read_text(file)
+  var store = Store.open_or_create(folder)
+  if store.has_table(name) and not replaces {
+    fail refusal("there's already a table called {name}. To replace it, add --replace")
+  }
+
+  imported = Table.from_csv(name, text, declared, store.read_other_tables(name))
+  report = "Imported {imported.row_count().with_noun("row")} into {name}.\n"
+  store.put_table(imported)
+  report
+}
+
+pub fn list_tables(folder: Path) -> Text {
+  var out = ""
+  for each in Store.open(folder).read_database().tables {
+    out.add("{each.name} ({each.row_count().with_noun("row")})\n")
+
+    for at, column in each.columns {
+      out.add("  {column.name}: {column.kind.name}")
+      if each.key == at { out.add(", key") }
+      for reference in each.references {
+        if reference.column == at { out.add(", refers to {reference.target}") }
+      }
+
+      out.add("\n")
+    }
+  }
+
+  out
+}
+
+pub fn show_table(folder: Path, name: Str) -> Text {
+  shown = Store.open(folder).read_table(name)
+  var out = ""
+  csv.add_exact_row(edit out, shown.column_names(), ',', :lf)
+  for row in 0..shown.row_count() { csv.add_exact_row(edit out, shown.row(row), ',', :lf) }
+  out
+}
