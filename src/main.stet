@@ -15,8 +15,15 @@ data Options {
 
 type Command =
   | import_csv(table: Text, file: cli.File, Import)  // store a CSV file as a table
-  | tables                                           // list the tables and their columns
-  | show(table: Text)                                // print a table as CSV
+  | insert(table: Text, rows: Rows)                  // add rows, each a line of CSV
+  // remove the rows with this value in this column
+  | delete(table: Text, column: Text, value: Text)
+  | drop(table: Text)  // remove a table
+  | find(value: Text)  // list the columns that hold a value
+  | tables             // list the tables and their columns
+  | show(table: Text)  // print a table as CSV
+
+type Rows = List<Text> where it.size > 0
 
 data Import {
   key: Text?,                      // the column that identifies a row
@@ -48,6 +55,10 @@ fn run(folder: Path, command: Command) -> Text {
 
       table_commands.import_table(folder, name, file.path(), declared, given.replace)
     }
+    :insert(name, rows) => table_commands.insert_rows(folder, name, rows)
+    :delete(name, column, value) => table_commands.delete_rows(folder, name, column, value)
+    :drop(name) => table_commands.drop_table(folder, name)
+    :find(value) => table_commands.find_value(folder, value)
     :tables => table_commands.list_tables(folder)
     :show(name) => table_commands.show_table(folder, name)
   }

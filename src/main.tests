@@ -59,6 +59,40 @@ test "a table is only replaced on request, and never from under a reference" wit
   })
 }
 
+test "inserts and deletes keep the index up to date" with scenarios {
+  with_students(() => {
+    expect output_of(`insert majors '4,"Art, Fine",Turing Hall' 5.0,Law,`)
+      == "Inserted 2 rows into majors.\n"
+    expect output_of("show majors").ends_with("4,\"Art, Fine\",Turing Hall\n5,Law,\n")
+    expect output_of("find 'turing hall'") == "majors.building: 2 rows\n"
+    expect output_of("find 5") == "majors.id: 1 row\nstudents.id: 1 row\n"
+
+    expect output_of("delete majors id 5.00") == "Deleted 1 row from majors.\n"
+    expect output_of("delete majors id 5") == "Deleted 0 rows from majors.\n"
+    expect run_command("find Law") == refused(`no table holds the value "Law"`)
+  })
+}
+
+test "a change that would break a key, a kind or a reference changes nothing" with scenarios {
+  with_students(() => {
+    expect run_command("insert majors 4,Art") == refused("a row of majors has 3 cells")
+    expect run_command("insert majors 4,Art,x 1,Law,x")
+      == refused("two rows have 1 as their key id")
+    expect run_command("insert majors x,Art,x") == refused("id holds numbers, and x isn't one")
+    expect run_command("insert students 11,Kim,1,3,9,")
+      == refused("students.major refers to 9, which majors wouldn't have")
+    expect run_command("delete students name Ann")
+      == refused("students.mentor refers to 1, which students wouldn't have")
+    expect run_command("drop majors")
+      == refused("students.major refers to majors, so that table has to stay")
+
+    expect output_of("show majors") == school.majors_csv
+    expect output_of("show students") == school.students_csv
+    expect output_of("drop students") == "Dropped students.\n"
+    expect output_of("drop majors") == "Dropped majors.\n"
+  })
+}
+
 test "a damaged catalog is reported" (position: u16, cuts: Bool) with scenarios {
   with_students(() => {
     var contents = read_file_bytes("qfe-data/catalog") else panic("it was saved")
@@ -78,6 +112,9 @@ test "the first import happens completely or not at all" with scenarios {
 table TableCommand | arguments: Str {
   add              | "import courses courses.csv"
   replace          | "import students courses.csv --replace"
+  insert           | "insert students 11,Kim,1,3,2,1"
+  delete           | "delete students name Jo"
+  drop             | "drop students"
   list             | "tables"
 }
 

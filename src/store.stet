@@ -72,6 +72,13 @@ pub fn Store.put_table(edit self, take changed: Table) {
   @commit(@other_entries(entry.name) + [entry])
 }
 
+// Removes the table, unless another refers to it.
+pub fn Store.drop_table(edit self, name: Str) {
+  dropped = @entry(name)
+  _ = Database(@read_other_tables(dropped.name))
+  @commit(@other_entries(dropped.name))
+}
+
 fn Store.entry(self, name: Str) -> Entry {
   @catalog.entries.first_where(entry => is_same_name(entry.name, name))
     else fail refusal("there's no table called {name}")
@@ -89,14 +96,18 @@ fn Store.read_entry(self, entry: Entry) -> Table {
   bytes.try_decode<Table>(payload) else fail damaged
 }
 
-// Makes these the database's tables, and then removes every other table file, including any that
-// an interrupted run left.
+// Makes these the database's tables, and then removes every other table file.
 fn Store.commit(edit self, take entries: List<Entry>) {
   @save_catalog(Catalog { entries })
 
-  for file in table_files(@folder) {
-    if not @catalog.entries.any(entry => entry.file == file) { io.remove("{@folder}/{file}") }
+  // The change has been made, so it mustn't be reported as failed. The next run tries again.
+  for file in @unused_files() {
+    io.remove("{@folder}/{file}") catch e { Log.line("qfe: an unused file remains: {e}") }
   }
+}
+
+fn Store.unused_files(self) -> List<Text> {
+  table_files(@folder).filter(file => not @catalog.entries.any(entry => entry.file == file))
 }
 
 fn Store.save_catalog(edit self, take catalog: Catalog) {
@@ -110,7 +121,11 @@ fn Store.save_file(self, file: Str, payload: [u8]) {
 
 fn lock_folder(folder: Path) -> Store {
   lock = io.lock("{folder}/")
-  Store { folder, lock, catalog: read_catalog(folder) }
+  var store = Store { folder, lock, catalog: read_catalog(folder) }
+
+  // An interrupted run left these. Its catalog may not be durable yet, so that's saved again first.
+  if not store.unused_files().is_empty() { store.commit(store.catalog.entries) }
+  store
 }
 
 fn read_catalog(folder: Path) -> Catalog {

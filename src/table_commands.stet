@@ -1,6 +1,7 @@
 // The commands that change and list tables. Each returns what it has to print.
 import csv
 import io
+import ./database { read_row }
 import ./refusal { refusal }
 import ./store { Store }
 import ./tables { Declarations, Table }
@@ -22,6 +23,41 @@ pub fn import_table(
   report = "Imported {imported.row_count().with_noun("row")} into {name}.\n"
   store.put_table(imported)
   report
+}
+
+pub fn insert_rows(folder: Path, name: Str, lines: [Text]) -> Text {
+  var store = Store.open(folder)
+  store.put_table(store.read_table(name).with_rows_added(lines.map(line => read_row(line))))
+  "Inserted {lines.size.with_noun("row")} into {name}.\n"
+}
+
+pub fn delete_rows(folder: Path, name: Str, column: Str, value: Str) -> Text {
+  var store = Store.open(folder)
+  before = store.read_table(name)
+  after = before.without_rows_holding(column, value)
+  deleted = before.row_count() - after.row_count()
+  store.put_table(after)
+  "Deleted {deleted.with_noun("row")} from {name}.\n"
+}
+
+pub fn drop_table(folder: Path, name: Str) -> Text {
+  var store = Store.open(folder)
+  store.drop_table(name)
+  "Dropped {name}.\n"
+}
+
+pub fn find_value(folder: Path, typed: Str) -> Text {
+  db = Store.open(folder).read_database()
+  value = db.recognize(typed)
+
+  var out = ""
+  for id in db.columns_holding([value]) {
+    column = db.column(id)
+    rows = column.rows_with(value).size.with_noun("row")
+    out.add("{db.tables[id.table].name}.{column.name}: {rows}\n")
+  }
+
+  out
 }
 
 pub fn list_tables(folder: Path) -> Text {

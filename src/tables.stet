@@ -72,6 +72,35 @@ pub fn Table.referable_key(self) -> Size {
   @key else fail refusal("{@name} has no key to refer to")
 }
 
+pub fn Table.with_rows_added(self, added: [Row]) -> Table {
+  if added.any(row => row.size != @columns.size) {
+    fail refusal("a row of {@name} has {@columns.size.with_noun("cell")}")
+  }
+
+  @with_rows(List.filled_by(@row_count(), row => @row(row)) + added)
+}
+
+pub fn Table.without_rows_holding(self, column_name: Str, value: Str) -> Table {
+  column = @columns[find_name(@column_names(), column_name)]
+  unwanted = spell_cell(column.name, column.kind, value)
+
+  var kept = List<Row>()
+  for row in 0..@row_count() {
+    if column.cell(row) != unwanted { kept.push(@row(row)) }
+  }
+
+  @with_rows(kept)
+}
+
+fn Table.with_rows(self, rows: [Row]) -> Table {
+  var columns = List<Column>()
+  for at, column in @columns {
+    columns.push(make_column(column.name, column.kind, rows.map(row => "{row[at]}")))
+  }
+
+  with_checked_key(Table { name: @name, columns, key: @key, references: @references })
+}
+
 // Returns the header and the cells of each column.
 fn read_columns(text: Str) -> (List<Text>, List<List<Text>>) {
   var reader = csv.named_reader(text, ',')
