@@ -41,6 +41,13 @@ pub fn Database.new(take tables: List<Table>) -> Database {
 
 pub fn Database.column(self, id: ColumnId) -> read Column { @tables[id.table].columns[id.column] }
 
+// Says whether the column is a numeric key, or refers to one.
+pub fn Database.holds_ids(self, id: ColumnId) -> Bool {
+  owner = @tables[id.table]
+  @column(id).kind is :number
+    and (owner.key == id.column or owner.references.any(reference => reference.column == id.column))
+}
+
 // Returns the rows that the link leads to from this row. An empty cell leads nowhere.
 pub fn Database.follow(self, link: Link, row: Size) -> [Size] {
   code = link.matching_codes[@column(link.from).codes[row]]

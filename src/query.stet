@@ -1,0 +1,73 @@
+// The queries that can be offered: SELECT DISTINCT over a tree of joins, with filters that all
+// have to hold. A query refers to tables, columns and values by position, so it only has a meaning
+// for the database that it was made for.
+import ./columns { Code, null_code }
+import ./database { ColumnId, Database }
+
+// A node is one use of a table. Node 0 is the root, and joins[i] adds node i + 1.
+pub data Join { parent: Size, link: Size }
+
+pub data Place { node: Size, column: Size }
+
+// Among queries of one size, those whose comparisons are less unusual are shown first.
+pub table Comparison | symbol: Str | unusualness: Int {
+  equals             | "="         | 0
+  at_least           | ">="        | 1
+  at_most            | "<="        | 1
+  above              | ">"         | 2
+  below              | "<"         | 2
+  differs            | "<>"        | 3
+}
+
+// With null_code, `equals` is IS NULL and `differs` is IS NOT NULL.
+pub data Filter { place: Place, comparison: Comparison, code: Code }
+
+pub data Query {
+  root: Size,  // The table of node 0.
+  joins: List<Join> = [],
+  output: List<Place> = [],
+  filters: List<Filter> = [],
+}
+
+// As in SQL, an empty cell passes nothing but IS NULL.
+pub fn Filter.passes(self, cell: Code) -> Bool {
+  if cell == null_code { return @comparison is :equals and @code == null_code }
+
+  match @comparison {
+    :equals => cell == @code
+    :at_least => cell >= @code
+    :at_most => cell <= @code
+    :above => cell > @code
+    :below => cell < @code
+    :differs => cell != @code
+  }
+}
+
+pub fn Query.node_count(self) -> Size { @joins.size + 1 }
+
+pub fn Query.table_of(self, db: Database, node: Size) -> Size {
+  if node == 0 { @root } else { db.links[@joins[node - 1].link].to.table }
+}
+
+pub fn Query.column_id(self, db: Database, place: Place) -> ColumnId {
+  ColumnId { table: @table_of(db, place.node), column: place.column }
+}
+
+// Each join and each filter counts 1. A comparison with an id number counts 2, since `major = 3`
+// tells a reader no more than the join and the filter that name that major.
+pub fn Query.size_in(self, db: Database) -> Int {
+  @joins.size + @filters.sum(filter => @filter_size(db, filter))
+}
+
+pub fn Query.filter_size(self, db: Database, filter: Filter) -> Int {
+  if filter.code != null_code and db.holds_ids(@column_id(db, filter.place)) { 2 } else { 1 }
+}
+
+// Orders queries from the simplest: by size, then by their ids, and then by their comparisons.
+pub fn Query.rank(self, db: Database) -> (Int, Int, Int) {
+  (
+    @size_in(db),
+    @filters.count(filter => @filter_size(db, filter) > 1),
+    @filters.sum(filter => filter.comparison.unusualness),
+  )
+}
