@@ -1,0 +1,141 @@
+// Small random databases and queries, and a slow, plain way to run a query, for other tests.
+import random
+import ./database { Database }
+import ./query { Comparison, Filter, Join, Place, Query }
+import ./tables { Declarations, Table }
+import ./values { Row }
+
+fn pick(edit rng: random.Rng, choices: [Str]) -> Text { choices[rng.below(choices.size)] }
+
+// Values repeat, cells are often empty, and one table refers to itself.
+pub fn random_database(edit rng: random.Rng) -> Database {
+  var teams = "code,color\n", people = "id,name,age,team,mentor\n", visits = "person,floor\n"
+  for code in ["x", "y", "z"] { teams += "{code},{pick(edit rng, ["red", "blue", ""])}\n" }
+
+  for id in 1..=6 {
+    name = pick(edit rng, ["a", "b", "c", "d", "e", "x"])
+    age = pick(edit rng, ["-1", "2", "9", "10", ""])
+    team = pick(edit rng, ["x", "y", "z", ""])
+    people += "{id},{name},{age},{team},{pick(edit rng, ["1", "2", "3", ""])}\n"
+  }
+
+  for _ in 0..1 + rng.below(7) {
+    person = pick(edit rng, ["1", "2", "3", "4", "5", ""])
+    visits += "{person},{pick(edit rng, ["1", "2", "3", "10"])}\n"
+  }
+
+  of_people = Declarations { key: "id", references: [("team", "teams"), ("mentor", "people")] }
+  var all = List<Table>()
+  all.push(Table.from_csv("teams", teams, Declarations { key: "code" }, all))
+  all.push(Table.from_csv("people", people, of_people, all))
+  all.push(
+    Table.from_csv("visits", visits, Declarations { references: [("person", "people")] }, all)
+  )
+  Database(all)
+}
+
+pub fn every_place(db: Database, query: Query) -> List<Place> {
+  var places = List<Place>()
+  for node in 0..query.node_count() {
+    for column in 0..db.tables[query.table_of(db, node)].columns.size {
+      places.push(Place { node, column })
+    }
+  }
+
+  places
+}
+
+// Every join that may be added: each reference is followed at most once.
+pub fn every_join(db: Database, query: Query) -> List<Join> {
+  var joins = List<Join>()
+  for parent in 0..query.node_count() {
+    for at, link in db.links {
+      is_used = query.joins.any(join => db.links[join.link].reference == link.reference)
+      if link.from.table == query.table_of(db, parent) and not is_used {
+        joins.push(Join { parent, link: at })
+      }
+    }
+  }
+
+  joins
+}
+
+// Every filter that may be added: text is only tested for equality, and so is NULL.
+pub fn every_filter(db: Database, query: Query) -> List<Filter> {
+  var filters = List<Filter>()
+  for place in every_place(db, query) {
+    column = db.column(query.column_id(db, place))
+    for code, value in column.values {
+      for comparison in Comparison.all {
+        if comparison is :equals | :differs or (column.kind is not :text and value != "") {
+          filters.push(Filter { place, comparison, code })
+        }
+      }
+    }
+  }
+
+  filters
+}
+
+pub fn random_query(edit rng: random.Rng, db: Database, max_joins: Int, max_filters: Int) -> Query {
+  var query = Query { root: rng.below(db.tables.size) }
+  for _ in 0..rng.below(max_joins + 1) {
+    joins = every_join(db, query)
+    if not joins.is_empty() { query.joins.push(joins[rng.below(joins.size)]) }
+  }
+
+  (places, filters) = (every_place(db, query), every_filter(db, query))
+  for _ in 0..1 + rng.below(2) { query.output.push(places[rng.below(places.size)]) }
+  for _ in 0..rng.below(max_filters + 1) { query.filters.push(filters[rng.below(filters.size)]) }
+  query
+}
+
+// Tries every combination of rows, and compares the cells' text. It uses no index or link.
+pub fn model_rows(db: Database, query: Query) -> Set<Row> {
+  var combinations =
+    List.filled_by(db.tables[query.root].row_count(), row => { List.filled(1, Size(row)) })
+
+  for join in query.joins {
+    link = db.links[join.link]
+    var longer = List<List<Size>>()
+    for rows in combinations {
+      cell = db.column(link.from).cell(rows[join.parent])
+      for row in 0..db.tables[link.to.table].row_count() {
+        if cell != "" and db.column(link.to).cell(row) == cell { longer.push(rows + [row]) }
+      }
+    }
+
+    combinations = longer
+  }
+
+  var found = Set<Row>()
+  for rows in combinations {
+    if query.filters.all(filter => model_passes(db, query, filter, rows)) {
+      found.put(query.output.map(place => model_cell(db, query, place, rows)))
+    }
+  }
+
+  found
+}
+
+fn model_cell(db: Database, query: Query, place: Place, rows: [Size]) -> Text {
+  db.column(query.column_id(db, place)).cell(rows[place.node])
+}
+
+fn model_passes(db: Database, query: Query, filter: Filter, rows: [Size]) -> Bool {
+  cell = model_cell(db, query, filter.place, rows)
+  constant = db.column(query.column_id(db, filter.place)).values[filter.code]
+  if constant == "" { return (cell == "") == (filter.comparison is :equals) }
+  if cell == "" { return false }
+
+  match filter.comparison {
+    :equals => cell == constant
+    :differs => cell != constant
+    :at_least => whole(cell) >= whole(constant)
+    :at_most => whole(cell) <= whole(constant)
+    :above => whole(cell) > whole(constant)
+    :below => whole(cell) < whole(constant)
+  }
+}
+
+fn whole(cell: Str) -> Int { cell.to_int() else panic("the model's numbers are whole") }
