@@ -63,11 +63,14 @@ pub fn Query.filter_size(self, db: Database, filter: Filter) -> Int {
   if filter.code != null_code and db.holds_ids(@column_id(db, filter.place)) { 2 } else { 1 }
 }
 
-// Orders queries from the simplest: by size, then by their ids, and then by their comparisons.
-pub fn Query.rank(self, db: Database) -> (Int, Int, Int) {
-  (
-    @size_in(db),
-    @filters.count(filter => @filter_size(db, filter) > 1),
-    @filters.sum(filter => filter.comparison.unusualness),
-  )
+// Orders queries from the simplest.
+pub data Rank { size: Int, id_filters: Int, unusualness: Int }
+pub Rank is Ordered
+
+pub fn Query.rank(self, db: Database) -> Rank {
+  Rank {
+    size: @size_in(db),
+    id_filters: @filters.count(filter => @filter_size(db, filter) > 1),
+    unusualness: @filters.sum(filter => filter.comparison.unusualness),
+  }
 }

@@ -1,0 +1,165 @@
+// The candidates that are on offer, and the question that best tells them apart. Whatever proposes
+// a query, it's only offered once its whole result has passed through `admit`.
+import bitset { BitSet }
+import ./query { Query, Rank }
+import ./values { Row }
+
+pub data Example { row: Row, is_wanted: Bool }
+
+pub type Candidate {
+  pub readonly query: Query,
+  pub readonly rank: Rank,
+  rows: BitSet,  // Its result, as positions in the pool's `known`.
+}
+
+pub type Pool {
+  pub readonly examples: List<Example>,
+  pub readonly candidates: List<Candidate> = [],
+  known: Set<Row> = Set(),  // Results overlap a lot, so each row is only kept once.
+}
+  // Every candidate returns all the wanted rows and none of the rejected ones.
+  claim every candidate in @candidates {
+    every example in @examples { returns(@known, candidate, example.row) == example.is_wanted }
+  }
+
+  claim every candidate in @candidates {
+    every position: Int {
+      if candidate.rows.has(position) { position < @known.size }
+    }
+  }
+
+  // The smallest come first.
+  claim every at in 1..@candidates.size {
+    @candidates[at - 1].rank.size <= @candidates[at].rank.size
+  }
+
+spec fn returns(known: Set<Row>, candidate: Candidate, row: Row) -> Bool {
+  is_marked(known, candidate.rows, row)
+}
+
+spec fn is_marked(known: Set<Row>, positions: BitSet, row: Row) -> Bool {
+  known.position(row) is some(position) and positions.has(position)
+}
+
+// The earlier rows keep their positions.
+spec fn extends(known: Set<Row>, earlier: Set<Row>) -> Bool {
+  known.size >= earlier.size and every row: Row {
+    if earlier.has(row) {
+      known.position(row) == earlier.position(row)
+    } else {
+      (known.position(row) else known.size) >= earlier.size
+    }
+  }
+}
+
+pub fn Pool.new(examples: [Example]) -> Pool { Pool { examples: copy examples } }
+
+pub fn Candidate.row_count(self) -> Size { @rows.count() }
+
+// Adds the query, whose result is `rows`, if that fits the examples. A query with the same result
+// as an earlier one is left out, since no question could tell them apart.
+pub fn Pool.admit(edit self, query: Query, rank: Rank, rows: Set<Row>) {
+  claim @examples == old @examples
+
+  // A result that fits is on offer afterward.
+  claim if every example in @examples { rows.has(example.row) == example.is_wanted } {
+    any candidate in @candidates {
+      every row: Row { returns(@known, candidate, row) == rows.has(row) }
+    }
+  }
+
+  // A new candidate is this query, with this result.
+  claim every candidate in @candidates {
+    (any earlier in old @candidates { identical(earlier, candidate) })
+      or (candidate.query == query
+        and candidate.rank == rank
+        and every row: Row { returns(@known, candidate, row) == rows.has(row) })
+  }
+
+  if not @examples.all(example => rows.has(example.row) == example.is_wanted) { return }
+
+  positions = add_rows(edit @known, rows)
+  if @candidates.any(other => other.rows.has_all(positions) and positions.has_all(other.rows)) {
+    return
+  }
+
+  at = @candidates.find_where(other => rank < other.rank) else @candidates.size
+  @candidates.insert(at, Candidate { query, rank, rows: positions })
+}
+
+fn add_rows(edit known: Set<Row>, rows: Set<Row>) -> BitSet {
+  claim extends(known, old known)
+  claim every position: Int {
+    if result.has(position) { position < known.size }
+  }
+
+  claim every row: Row { is_marked(known, result, row) == rows.has(row) }
+
+  var positions = BitSet()
+  for row in rows {
+    invariant extends(known, old known)
+    invariant every position: Int {
+      if positions.has(position) { position < known.size }
+    }
+
+    invariant every other: Row {
+      is_marked(known, positions, other) == (rows.has(other) and not _rest.has(other))
+    }
+
+    known.add(row)
+    positions.add(known.position(row) else panic("the row was just added"))
+  }
+
+  positions
+}
+
+// Returns a row that splits the candidates as evenly as any does.
+pub fn Pool.best_question(self) -> Row? {
+  // Either answer rules out a candidate, and keeps another.
+  claim if result is some(row) {
+    (any candidate in @candidates { returns(@known, candidate, row) })
+      and any candidate in @candidates { not returns(@known, candidate, row) }
+  }
+
+  // Nobody is asked about a row that she has already wanted or rejected.
+  claim if result is some(row) {
+    every example in @examples { example.row != row }
+  }
+
+  // The questions only end when the candidates agree on every row.
+  claim if result is none {
+    every row: Row {
+      (every candidate in @candidates { returns(@known, candidate, row) })
+        or every candidate in @candidates { not returns(@known, candidate, row) }
+    }
+  }
+
+  var best = List<Size>(), best_minority = 1
+  for position in 0..@known.size {
+    invariant best_minority >= 1
+    invariant every chosen in best { chosen < @known.size and is_disputed(@candidates, chosen) }
+    invariant if best.is_empty() {
+      best_minority == 1 and every passed in 0..position { not is_disputed(@candidates, passed) }
+    }
+
+    minority = count_minority(@candidates, position)
+    if minority > best_minority { (best, best_minority) = ([], minority) }
+    if minority == best_minority { best.push(position) }
+  }
+
+  // In a sorted table, the middle one halves the range that a threshold could be in.
+  @known.key_at(try best.get(best.size / 2))
+}
+
+spec fn is_disputed(candidates: [Candidate], position: Int) -> Bool {
+  (any candidate in candidates { candidate.rows.has(position) })
+    and any candidate in candidates { not candidate.rows.has(position) }
+}
+
+// Counts the candidates that the less helpful answer about this row would rule out.
+fn count_minority(candidates: [Candidate], position: Size) -> Int {
+  claim (result >= 1) == is_disputed(candidates, position)
+
+  votes = candidates.count(candidate => candidate.rows.has(position))
+  min(votes, candidates.size - votes)
+}
