@@ -1,6 +1,7 @@
 // Small random databases and queries, and a slow, plain way to run a query, for other tests.
 import random
 import ./database { Database }
+import ./pool { Example }
 import ./query { Comparison, Filter, Join, Place, Query }
 import ./tables { Declarations, Table }
 import ./values { Row }
@@ -139,3 +140,33 @@ fn model_passes(db: Database, query: Query, filter: Filter, rows: [Size]) -> Boo
 }
 
 fn whole(cell: Str) -> Int { cell.to_int() else panic("the model's numbers are whole") }
+
+pub fn model_fits(db: Database, query: Query, examples: [Example]) -> Bool {
+  rows = model_rows(db, query)
+  examples.all(example => rows.has(example.row) == example.is_wanted)
+}
+
+// Returns a query that a student might have in mind: it returns a row, and repeats no column.
+pub fn random_goal(edit rng: random.Rng, db: Database) -> Query {
+  loop {
+    goal = random_query(edit rng, db, max_joins: 2, max_filters: 2)
+    if Set.of(goal.output).size == goal.output.size and not model_rows(db, goal).is_empty() {
+      return goal
+    }
+  }
+}
+
+// Labels some of the rows that the goal has before its filters. At least one is wanted.
+pub fn random_examples(edit rng: random.Rng, db: Database, goal: Query) -> List<Example> {
+  returned = model_rows(db, goal)
+  first = returned.key_at(rng.below(returned.size))
+  var examples: List<Example> = [Example { row: first, is_wanted: true }]
+
+  for row in model_rows(db, Query { ..goal, filters: [] }) {
+    if row != first and rng.below(3) > 0 {
+      examples.push(Example { row, is_wanted: returned.has(row) })
+    }
+  }
+
+  examples
+}

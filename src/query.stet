@@ -53,6 +53,32 @@ pub fn Query.column_id(self, db: Database, place: Place) -> ColumnId {
   ColumnId { table: @table_of(db, place.node), column: place.column }
 }
 
+// Returns the query without the join that adds this node, if nothing else refers to the node.
+pub fn Query.without_node(self, node: Size) -> Query? {
+  require 1 <= node < @node_count()
+
+  is_used = @joins.any(join => join.parent == node)
+    or @output.any(place => place.node == node)
+    or @filters.any(filter => filter.place.node == node)
+  if is_used { return none }
+
+  var shorter = copy self
+  _ = shorter.joins.remove(node - 1)
+  for edit join in shorter.joins {
+    if join.parent > node { join.parent -= 1 }
+  }
+
+  for edit place in shorter.output {
+    if place.node > node { place.node -= 1 }
+  }
+
+  for edit filter in shorter.filters {
+    if filter.place.node > node { filter.place.node -= 1 }
+  }
+
+  shorter
+}
+
 // Each join and each filter counts 1. A comparison with an id number counts 2, since `major = 3`
 // tells a reader no more than the join and the filter that name that major.
 pub fn Query.size_in(self, db: Database) -> Int {

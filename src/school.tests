@@ -1,5 +1,6 @@
 // The demo's tables, for other tests to share.
-import ./database { Database }
+import ./database { Database, read_row }
+import ./pool { Example }
 import ./tables { Declarations, Table }
 
 pub const majors_csv: Str = embed "../demo/majors.csv"
@@ -18,4 +19,9 @@ pub fn school() -> Database {
   all.push(Table.from_csv("courses", courses_csv, keyed, all))
   all.push(Table.from_csv("enrollments", enrollments_csv, of_enrollments, all))
   Database(all)
+}
+
+pub fn examples_of(wanted: [Str], rejected: [Str]) -> List<Example> {
+  wanted.map(line => Example { row: read_row(line), is_wanted: true })
+    + rejected.map(line => Example { row: read_row(line), is_wanted: false })
 }
