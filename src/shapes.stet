@@ -56,7 +56,8 @@ fn each_tree(
       if tree.joins.last() is some(last) and (parent, at) < (last.parent, last.link) { continue }
       if tree.joins.any(join => db.links[join.link].reference == link.reference) { continue }
 
-      grown = Query { ..tree, joins: tree.joins + [Join { parent, link: at }] }
+      var grown = copy tree
+      grown.joins.push(Join { parent, link: at })
       each_tree(db, grown, count - 1, edit budget, visit)
     }
   }
@@ -85,7 +86,8 @@ fn each_output(
       place = Place { node, column: id.column }
       if shape.table_of(db, node) != id.table or shape.output.has(place) { continue }
 
-      wider = Query { ..shape, output: shape.output + [place] }
+      var wider = copy shape
+      wider.output.push(place)
       each_output(db, wider, wanted, likely, edit budget, visit)
     }
   }

@@ -1,0 +1,177 @@
+// What a student has said so far, and the candidates that are left.
+import bytes { Bytes }
+import ./database { Database }
+import ./evaluate { rows_of }
+import ./pool { Example, Pool }
+import ./query { Query }
+import ./refusal { refusal }
+import ./search { Ending, Limits, Outcome, max_candidates, search }
+import ./values { Row, show_row }
+
+// Identifies the contents of all the tables.
+pub type Fingerprint = List<u8>
+
+// What's left of the last search.
+data Findings {
+  tables: Fingerprint,
+  example_count: Size,  // The queries fit this many of the session's first examples.
+  queries: List<Query>,
+  ending: Ending,
+}
+
+pub type Session {
+  pub readonly examples: List<Example>,
+  pub readonly limits: Limits,
+  pub readonly questions: List<Row> = [],  // Question n is at n - 1, and never changes.
+  findings: Findings? = none,
+}
+
+pub Session is Bytes { is_saved = true }
+
+pub data Question { number: Int, row: Row }
+
+// Where a session stands.
+pub data Standing {
+  pool: Pool,
+  ending: Ending,
+  question: Question?,
+  ruled_out: Int,  // How many of the earlier candidates the new examples removed.
+  has_searched: Bool,
+}
+
+pub fn Session.new(wanted: [Row], rejected: [Row], limits: Limits) -> Session {
+  first = wanted.first() else fail refusal("give at least one row that you want")
+  if wanted.first_where(row => rejected.has(row)) is some(row) {
+    fail refusal("{show_row(row)} is both wanted and rejected")
+  }
+
+  var session = Session { examples: [Example { row: first, is_wanted: true }], limits }
+  for row in wanted { session.label(row, is_wanted: true) }
+  for row in rejected { session.label(row, is_wanted: false) }
+  session
+}
+
+// Records an example. If she said the opposite before, she has changed her mind.
+pub fn Session.label(edit self, row: Row, is_wanted: Bool) {
+  claim if succeeds { is_labeled(@examples, row, is_wanted) }
+  claim keeps_others(old @examples, @examples, row)
+  claim @questions == old @questions
+
+  width = @examples[0].row.size
+  if row.size != width {
+    fail refusal("the examples have {width.with_noun("cell")}, but {show_row(row)} has {row.size}")
+  }
+
+  if @examples.has(Example { row, is_wanted: not is_wanted }) {
+    if is_wanted { @remove(row) } else { @forget(row) }
+  }
+
+  @examples.push_unique(Example { row, is_wanted })
+}
+
+pub fn Session.answer(edit self, number: Int, is_wanted: Bool) {
+  claim if succeeds { is_labeled(@examples, @questions[number - 1], is_wanted) }
+  claim @questions == old @questions
+
+  if not 1 <= number <= @questions.size { fail refusal("question {number} hasn't been asked") }
+  @label(@questions[number - 1], is_wanted)
+}
+
+pub fn Session.forget(edit self, row: Row) {
+  if not @examples.any(example => example.row == row) {
+    fail refusal("{show_row(row)} isn't one of the examples")
+  }
+
+  if not @examples.any(example => example.is_wanted and example.row != row) {
+    fail refusal("{show_row(row)} is the only row you want, so add another first")
+  }
+
+  @remove(row)
+}
+
+// Queries that the example ruled out may fit again, so the findings go too.
+fn Session.remove(edit self, row: Row) {
+  @examples.retain(example => example.row != row)
+  @findings = none
+}
+
+pub fn Session.set_limits(edit self, limits: Limits) {
+  @limits = limits
+  @findings = none
+}
+
+spec fn is_labeled(examples: [Example], row: Row, is_wanted: Bool) -> Bool {
+  (any example in examples { example.row == row }) and every example in examples {
+    if example.row == row { example.is_wanted == is_wanted }
+  }
+}
+
+spec fn keeps_others(before: [Example], after: [Example], row: Row) -> Bool {
+  every example in before { example.row == row or after.has(example) }
+}
+
+// Narrows the candidates by any new examples, searches if that's needed, and picks a question.
+// `tables` has to be the fingerprint of `db`.
+pub fn Session.advance(edit self, db: Database, tables: Fingerprint) -> Standing {
+  claim @examples == old @examples and result.pool.examples == @examples
+
+  // The question is the pool's, and its number leads back to its row from now on.
+  claim if result.question is some(question) {
+    result.pool.best_question() == question.row and @questions[question.number - 1] == question.row
+  }
+
+  claim @questions[..(old @questions).size] == old @questions
+
+  var survivors = Pool(@examples), ruled_out = 0, ending: Ending? = none
+  if @findings is some(found) and found.tables == tables {
+    for query in found.queries { survivors.admit(query, query.rank(db), rows_of(db, query)) }
+    ruled_out = found.queries.size - survivors.candidates.size
+    if found.example_count == @examples.size or not is_used_up(db, found, survivors) {
+      ending = found.ending
+    }
+  }
+
+  outcome = if ending is some(earlier) {
+    Outcome { pool: survivors, ending: earlier }
+  } else {
+    search_again(db, survivors, @limits)
+  }
+
+  queries = outcome.pool.candidates.map(candidate => copy candidate.query)
+  @findings = Findings { tables, example_count: @examples.size, queries, ending: outcome.ending }
+
+  question: Question? = if outcome.pool.best_question() is some(row) { @ask(row) } else { none }
+  Standing {
+    pool: outcome.pool,
+    ending: outcome.ending,
+    question,
+    ruled_out,
+    has_searched: ending is none,
+  }
+}
+
+// New examples suggest new filters. Those are worth looking for once there's nothing left to ask,
+// or once the smallest candidates are gone and another of their size could be the simplest.
+fn is_used_up(db: Database, found: Findings, survivors: Pool) -> Bool {
+  survivors.candidates.size < 2 or survivors.candidates[0].rank.size > found.queries[0].size_in(db)
+}
+
+// A search that runs out of steps may not get as far as the survivors, so they're kept.
+fn search_again(db: Database, survivors: Pool, limits: Limits) -> Outcome {
+  claim result.pool.examples == survivors.examples
+
+  var outcome = search(db, survivors.examples, limits)
+  if outcome.ending is :step_limit(_) {
+    for survivor in survivors.candidates {
+      if outcome.pool.candidates.size >= max_candidates { break }
+      outcome.pool.admit(survivor.query, survivor.rank, rows_of(db, survivor.query))
+    }
+  }
+
+  outcome
+}
+
+fn Session.ask(edit self, row: Row) -> Question {
+  if @questions.last() != row { @questions.push(row) }
+  Question { number: @questions.size, row }
+}

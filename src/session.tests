@@ -1,0 +1,102 @@
+import random
+import ./model { model_fits, model_rows, random_database, random_examples, random_goal }
+import ./refusal { Refusal }
+import ./school { examples_of, school }
+
+fn session_with(examples: [Example], limits: Limits = Limits {}) -> Session {
+  wanted = examples.filter(example => example.is_wanted).map(example => copy example.row)
+  rejected = examples.filter(example => not example.is_wanted).map(example => copy example.row)
+  Session(wanted, rejected, limits)
+}
+
+fn Standing.queries(self) -> List<Query> { @pool.candidates.map(candidate => copy candidate.query) }
+
+// She answers truthfully, and adds an example if the last candidate isn't the query she means.
+test "a student is led to the rows that she has in mind" (seed: u32) {
+  var rng = random.new(seed)
+  db = random_database(edit rng)
+  goal = random_goal(edit rng, db)
+  meant = model_rows(db, goal)
+  limits = Limits { max_size: goal.size_in(db) }
+  var session = session_with(random_examples(edit rng, db, goal).first_items(2), limits)
+  var standing = session.advance(db, [])
+
+  loop {
+    queries = standing.queries()
+    expect queries.all(query => model_fits(db, query, session.examples))
+    fresh = search(db, session.examples, limits).pool
+    expect queries[0].size_in(db) == fresh.candidates[0].rank.size
+
+    // Looking again changes nothing.
+    again = session.advance(db, [])
+    expect again.queries() == queries and again.question == standing.question
+    expect not again.has_searched
+
+    if standing.question is some(question) {
+      is_wanted = meant.has(question.row)
+      agreeing = queries.filter(query => model_rows(db, query).has(question.row) == is_wanted)
+      expect 0 < agreeing.size < queries.size
+
+      session.answer(question.number, is_wanted)
+      standing = session.advance(db, [])
+      expect standing.ruled_out == queries.size - agreeing.size
+      expect standing.has_searched or standing.queries() == agreeing
+    } else {
+      expect queries.size == 1
+      offered = model_rows(db, queries[0])
+      mistakes = offered.difference(meant).union(meant.difference(offered))
+      if mistakes.is_empty() { return }
+
+      session.label(mistakes.key_at(0), meant.has(mistakes.key_at(0)))
+      standing = session.advance(db, [])
+    }
+  }
+}
+
+test "an answer that's sent twice counts once, and she can change her mind" {
+  db = school()
+  var session = session_with(examples_of(["Ann", "Bo"], ["Cy"]))
+  first = session.advance(db, []).question else panic("the candidates disagree")
+  session.answer(1, is_wanted: true)
+  after_yes = session.advance(db, [])
+
+  session.answer(1, is_wanted: true)
+  expect session.examples.size == 4 and session.advance(db, []).question == after_yes.question
+
+  session.answer(1, is_wanted: false)
+  expect session.examples.last() == Example { row: first.row, is_wanted: false }
+  expect session.examples.size == 4 and session.advance(db, []).has_searched
+  expect session.answer(each(0, 9, Int.min_value()), is_wanted: true) fails Refusal { .. }
+}
+
+test "examples that make no sense together are refused" {
+  expect session_with(examples_of([], ["a"])) fails Refusal {
+    message: "give at least one row that you want",
+  }
+
+  expect session_with(examples_of(["a", "b"], ["b"])) fails Refusal {
+    message: "b is both wanted and rejected",
+  }
+
+  expect session_with(examples_of(["a"], ["b,c"])) fails Refusal {
+    message: "the examples have 1 cell, but b,c has 2",
+  }
+
+  var session = session_with(examples_of(["a"], ["b"]))
+  expect session.forget(["c"]) fails Refusal { message: "c isn't one of the examples" }
+  expect session.label(["a"], is_wanted: false) fails Refusal {
+    message: "a is the only row you want, so add another first",
+  }
+
+  expect session.examples == examples_of(["a"], ["b"])
+}
+
+test "a search that runs out of steps keeps the candidates that survived" {
+  db = school()
+  var survivors = Pool(examples_of(["Ann"], []))
+  query = search(db, survivors.examples, Limits {}).pool.candidates[0].query
+  survivors.admit(query, query.rank(db), rows_of(db, query))
+
+  outcome = search_again(db, survivors, Limits { max_steps: 0 })
+  expect outcome.ending == :step_limit(0) and outcome.pool.candidates.size == 1
+}
