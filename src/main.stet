@@ -3,6 +3,8 @@ import cli
 import io
 import system
 import ./refusal { Refusal }
+import ./search { Limits }
+import ./session_commands
 import ./store { Damaged }
 import ./table_commands
 import ./tables { Declarations }
@@ -14,8 +16,17 @@ data Options {
 }
 
 type Command =
+  | start(Start)  // begin a new session from example rows
+  | yes(question: Int)  // say that you want the row in this question
+  | no(question: Int)  // say that you don't
+  | want(row: Text)  // add a row that you want
+  | reject(row: Text)  // add a row that you don't
+  | forget(row: Text)  // take back an example or an answer
+  | search(Search)  // search again, with other limits
+  | status(Status)  // show the candidates and the question
+  | run(candidate: Int?)  // print a candidate's rows (default: the first's)
   | import_csv(table: Text, file: cli.File, Import)  // store a CSV file as a table
-  | insert(table: Text, rows: Rows)                  // add rows, each a line of CSV
+  | insert(table: Text, rows: Rows)  // add rows, each a line of CSV
   // remove the rows with this value in this column
   | delete(table: Text, column: Text, value: Text)
   | drop(table: Text)  // remove a table
@@ -24,6 +35,22 @@ type Command =
   | show(table: Text)  // print a table as CSV
 
 type Rows = List<Text> where it.size > 0
+
+data Start {
+  wanted: List<Text>,    // a row that you want, with commas between its cells
+  rejected: List<Text>,  // a row that you don't
+  max_size: Size?,       // the most joins and filters in a query (default: 5)
+  max_steps: Size?,      // the most work for one search (default: 200000000)
+}
+
+data Search {
+  max_size: Size?,   // the most joins and filters in a query
+  max_steps: Size?,  // the most work for one search
+}
+
+data Status {
+  all: Bool,  // show every candidate
+}
 
 data Import {
   key: Text?,                      // the column that identifies a row
@@ -34,6 +61,8 @@ data Import {
 
 Options is cli.Cli { db as "--db FOLDER", command as "COMMAND" }
 Command is cli.Cli { import_csv as "import" }
+
+Start is cli.Cli { wanted as "-w --want ROW", rejected as "-r --reject ROW" }
 
 Import is cli.Cli {
   key as "--key COLUMN"
@@ -46,6 +75,18 @@ const exit_file_failed: u8 = 3
 
 fn run(folder: Path, command: Command) -> Text {
   match command {
+    :start(given) => {
+      limits = Limits {}.with_changes(given.max_size, given.max_steps)
+      session_commands.start(folder, given.wanted, given.rejected, limits)
+    }
+    :yes(question) => session_commands.answer(folder, question, is_wanted: true)
+    :no(question) => session_commands.answer(folder, question, is_wanted: false)
+    :want(row) => session_commands.label(folder, row, is_wanted: true)
+    :reject(row) => session_commands.label(folder, row, is_wanted: false)
+    :forget(row) => session_commands.forget(folder, row)
+    :search(given) => session_commands.search_with(folder, given.max_size, given.max_steps)
+    :status(given) => session_commands.status(folder, given.all)
+    :run(candidate) => session_commands.run_candidate(folder, candidate else 1)
     :import_csv(name, file, given) => {
       declared = Declarations {
         key: given.key,

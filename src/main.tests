@@ -129,3 +129,129 @@ test "two table commands at once act as if one ran after the other" with scenari
   (first, second) = (each(TableCommand.all), each(TableCommand.all))
   with_students(() => check_concurrent(first.arguments, second.arguments, reads: table_reads))
 }
+
+fn with_session(scene: fn()) {
+  with_students(() => {
+    _ = output_of("start -w ann -w gus -r cy -r eli")
+    scene()
+  })
+}
+
+test "a session goes from examples, through a question, to a query" with scenarios {
+  with_session(() => {
+    expect output_of("reject hal") == """
+      Noted. That ruled out 4 candidates.
+
+      Wanted: Ann; Gus
+      Rejected: Cy; Eli; Hal
+
+      2 candidates fit:
+
+      1. size 1, 3 rows
+         SELECT DISTINCT name
+         FROM students
+         WHERE mentor IS NULL
+
+      2. size 2, 5 rows
+         SELECT DISTINCT name
+         FROM students
+         WHERE name <> 'Eli'
+         AND gpa >= 3.3
+
+      Searched up to size 2. Larger queries may fit too.
+
+      Question 1: do you want this row?
+         Jo
+      Answer with `qfe yes 1` or `qfe no 1`.
+
+      """
+    expect output_of("run 2") == "Ann\nDee\nGus\nIvy\nJo\n"
+
+    expect output_of("no 1").starts_with("Noted. That ruled out 1 candidate. Searched again.\n")
+    after = output_of("status")
+    expect output_of("no 1") == "Noted.\n\n{after}"
+    expect output_of("run") == "Ann\nDee\nGus\n"
+  })
+}
+
+test "a search that finds nothing names its limit, and can be taken further" with scenarios {
+  with_students(() => {
+    expect output_of("start -w ann -r bo --max-size 0") == """
+      Wanted: Ann
+      Rejected: Bo
+
+      No query has been found so far.
+
+      The search reached its size limit of 0. A larger query may fit.
+      To go further: qfe search --max-size 1
+
+      """
+    expect output_of("search --max-size 1 --max-steps 100").ends_with("""
+      No query has been found so far.
+
+      The search reached its step limit at size 0. A query it didn't try may fit.
+      To go further: qfe search --max-steps 1000
+
+      """)
+    expect output_of("search --max-steps 1000000").contains("reached its size limit of 1.")
+    expect output_of("run") == "Ann\n"
+    expect output_of("want History").ends_with("Another kind of query may fit.\n")
+  })
+}
+
+test "the candidates follow the tables when those change" with scenarios {
+  with_session(() => {
+    expect output_of("run") == "Ann\nDee\nGus\n"
+
+    // A second Cy has no mentor either, so the first candidate would return a rejected row.
+    _ = output_of("insert students 11,Cy,3,2.0,,")
+    expect output_of("run") == "Ann\nDee\nGus\nHal\n"
+
+    _ = output_of("delete students name Cy")
+    expect output_of("forget Cy").starts_with("Wanted: Ann; Gus\nRejected: Eli\n")
+  })
+}
+
+test "a mistaken session command changes nothing" with scenarios {
+  with_students(() => {
+    expect run_command("yes 1")
+      == refused("there's no session yet, so begin with: qfe start -w ROW -r ROW")
+    before = output_of("start -w ann -r bo")
+
+    expect run_command("start -w anne") == refused(`no table holds the value "anne"`)
+    expect run_command("start -r bo") == refused("give at least one row that you want")
+    expect run_command("yes 2") == refused("question 2 hasn't been asked")
+    expect run_command("want cy,2") == refused("the examples have 1 cell, but Cy,2 has 2")
+    expect run_command("run 0") == refused("there's no candidate 0")
+    expect run_command("search --max-size -1").exit_code == 2
+    expect output_of("status") == before
+  })
+}
+
+test "a damaged session is reported, and a new one can replace it" with scenarios {
+  with_session(() => {
+    write_file("qfe-data/session", "qfe1")
+    expect run_command("status")
+      == CommandResult { exit_code: 3, stderr: "qfe: the file session is damaged or missing\n" }
+    expect output_of("start -w ann") == output_of("status")
+  })
+}
+
+table SessionCommand | arguments: Str {
+  answer             | "yes 1"
+  example            | "reject hal"
+  restart            | "start -w bo -r ann"
+  change_table       | "insert students 11,Kim,1,3,2,"
+  look               | "status"
+}
+
+test "a change to the session happens completely or not at all" with scenarios {
+  command = each(SessionCommand.all)
+  with_session(() => check_all_or_nothing(command.arguments, reads: ["status --all"]))
+}
+
+test "an answer and another command at once act as if one ran after the other" with scenarios {
+  (other, answers_first) = (each(SessionCommand.all).arguments, each(true, false))
+  (first, second) = if answers_first { ("no 1", other) } else { (other, "no 1") }
+  with_session(() => check_concurrent(first, second, reads: ["status --all"]))
+}

@@ -13,6 +13,10 @@ pub const max_candidates = 20
 
 pub data Limits { max_size: Size = 5, max_steps: Size = 200_000_000 }
 
+pub fn Limits.with_changes(self, max_size: Size?, max_steps: Size?) -> Limits {
+  Limits { max_size: max_size else @max_size, max_steps: max_steps else @max_steps }
+}
+
 // Why a search stopped. None of these says that no query exists.
 pub type Ending =
   | enough(size: Size)         // It tried one size more than its simplest candidate has.

@@ -2,6 +2,7 @@
 //
 //   catalog        lists the tables and their files
 //   table-DIGEST   holds one table with its index, and is never changed
+//   session        holds the examples, the questions and the candidates
 //
 // A change writes a new table file and then replaces the catalog, which is the moment that it takes
 // effect. Each file starts with a tag and the SHA-256 digest of the rest.
@@ -11,11 +12,13 @@ import io
 import sha256
 import ./database { Database }
 import ./refusal { refusal }
+import ./session { Fingerprint, Session }
 import ./tables { Table, is_same_name }
 
 const format_tag = "qfe1"
 const digest_size = 32
 const catalog_file = "catalog"
+const session_file = "session"
 const table_prefix = "table-"
 
 data Entry { name: Text, file: Text }
@@ -77,6 +80,19 @@ pub fn Store.drop_table(edit self, name: Str) {
   dropped = @entry(name)
   _ = Database(@read_other_tables(dropped.name))
   @commit(@other_entries(dropped.name))
+}
+
+// The catalog names each table's file by its digest, so this changes whenever a table does.
+pub fn Store.fingerprint(self) -> Fingerprint { copy sha256.sha256(bytes.encode(@catalog))[..] }
+
+pub fn Store.read_session(self) -> Session? {
+  damaged = Damaged { file: session_file }
+  contents = try read_file(@folder, session_file)
+  bytes.try_decode<Session>(unseal(contents) else fail damaged) else fail damaged
+}
+
+pub fn Store.save_session(self, session: Session) {
+  @save_file(session_file, bytes.encode(session))
 }
 
 fn Store.entry(self, name: Str) -> Entry {

@@ -1,0 +1,111 @@
+// The commands that drive a session. Each saves it before it returns what it has to print.
+import csv
+import ./database { Database, read_row }
+import ./evaluate { rows_of }
+import ./refusal { refusal }
+import ./report { describe, describe_progress, describe_question }
+import ./search { Limits }
+import ./session { Session, Standing }
+import ./store { Store }
+
+// A session with the database that it's about, which stays locked for as long as this is kept.
+type Sitting { store: Store, db: Database, session: Session }
+
+fn Sitting.resume(folder: Path) -> Sitting {
+  store = Store.open(folder)
+  session = store.read_session()
+    else fail refusal("there's no session yet, so begin with: qfe start -w ROW -r ROW")
+  db = store.read_database()
+  Sitting { store, db, session }
+}
+
+// What she said is saved first, since a search can take a while and may be killed.
+fn Sitting.change<E>(edit self, apply: fn(edit Session) fails E) -> Standing {
+  apply(edit @session)
+  @store.save_session(@session)
+  @advance()
+}
+
+// A question is saved before it's shown, so that its number means the same to the next run.
+fn Sitting.advance(edit self) -> Standing {
+  before = copy @session
+  standing = @session.advance(@db, @store.fingerprint())
+  if @session != before { @store.save_session(@session) }
+  standing
+}
+
+fn Sitting.describe(self, standing: Standing, shows_all: Bool = false) -> Text {
+  var out = describe(@db, standing, @session.limits, shows_all)
+  if standing.question is some(question) {
+    out.add(describe_question(question))
+    out.add("Answer with `qfe yes {question.number}` or `qfe no {question.number}`.\n")
+  }
+
+  out
+}
+
+pub fn start(folder: Path, wanted: [Text], rejected: [Text], limits: Limits) -> Text {
+  store = Store.open(folder)
+  db = store.read_database()
+  session = Session(
+    wanted.map(line => db.recognize_row(line)),
+    rejected.map(line => db.recognize_row(line)),
+    limits,
+  )
+
+  store.save_session(session)
+  var sitting = Sitting { store, db, session }
+  standing = sitting.advance()
+  sitting.describe(standing)
+}
+
+pub fn status(folder: Path, shows_all: Bool) -> Text {
+  var sitting = Sitting.resume(folder)
+  standing = sitting.advance()
+  sitting.describe(standing, shows_all)
+}
+
+pub fn answer(folder: Path, number: Int, is_wanted: Bool) -> Text {
+  var sitting = Sitting.resume(folder)
+  standing = sitting.change((edit session) => session.answer(number, is_wanted))
+  describe_progress(standing) + sitting.describe(standing)
+}
+
+pub fn label(folder: Path, line: Str, is_wanted: Bool) -> Text {
+  var sitting = Sitting.resume(folder)
+  row = sitting.db.recognize_row(line)
+  standing = sitting.change((edit session) => session.label(row, is_wanted))
+  describe_progress(standing) + sitting.describe(standing)
+}
+
+pub fn forget(folder: Path, line: Str) -> Text {
+  var sitting = Sitting.resume(folder)
+
+  // An example's values may have left the tables since it was given.
+  typed = read_row(line)
+  is_exact = sitting.session.examples.any(example => example.row == typed)
+  row = if is_exact { typed } else { sitting.db.recognize_row(line) }
+
+  standing = sitting.change((edit session) => session.forget(row))
+  sitting.describe(standing)
+}
+
+pub fn search_with(folder: Path, max_size: Size?, max_steps: Size?) -> Text {
+  var sitting = Sitting.resume(folder)
+  limits = sitting.session.limits.with_changes(max_size, max_steps)
+  standing = sitting.change((edit session) => session.set_limits(limits))
+  sitting.describe(standing)
+}
+
+pub fn run_candidate(folder: Path, number: Int) -> Text {
+  var sitting = Sitting.resume(folder)
+  candidates = sitting.advance().pool.candidates
+  if not 1 <= number <= candidates.size { fail refusal("there's no candidate {number}") }
+
+  var out = ""
+  for row in rows_of(sitting.db, candidates[number - 1].query) {
+    csv.add_exact_row(edit out, row, ',', :lf)
+  }
+
+  out
+}
