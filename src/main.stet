@@ -2,6 +2,7 @@
 import cli
 import io
 import system
+import ./dialogue
 import ./refusal { Refusal }
 import ./search { Limits }
 import ./session_commands
@@ -19,6 +20,7 @@ type Command =
   | start(Start)  // begin a new session from example rows
   | yes(question: Int)  // say that you want the row in this question
   | no(question: Int)  // say that you don't
+  | ask  // answer one question after another
   | want(row: Text)  // add a row that you want
   | reject(row: Text)  // add a row that you don't
   | forget(row: Text)  // take back an example or an answer
@@ -81,6 +83,10 @@ fn run(folder: Path, command: Command) -> Text {
     }
     :yes(question) => session_commands.answer(folder, question, is_wanted: true)
     :no(question) => session_commands.answer(folder, question, is_wanted: false)
+    :ask => {
+      dialogue.ask(folder)
+      ""
+    }
     :want(row) => session_commands.label(folder, row, is_wanted: true)
     :reject(row) => session_commands.label(folder, row, is_wanted: false)
     :forget(row) => session_commands.forget(folder, row)

@@ -1,6 +1,7 @@
 // These tests run the real main on a simulated machine.
 import server/scenarios {
-  CommandResult, check_all_or_nothing, check_concurrent, read_file_bytes, run_command, write_file,
+  CommandResult, becomes_true, start_command, check_all_or_nothing, check_concurrent,
+  read_file_bytes, run_command, write_file,
 }
 import ./school
 
@@ -254,4 +255,39 @@ test "an answer and another command at once act as if one ran after the other" w
   (other, answers_first) = (each(SessionCommand.all).arguments, each(true, false))
   (first, second) = if answers_first { ("no 1", other) } else { (other, "no 1") }
   with_session(() => check_concurrent(first, second, reads: ["status --all"]))
+}
+
+test "a dialogue takes letters until nothing is left to ask, or she quits" with scenarios {
+  with_session(() => {
+    quit = run_command("ask", input: "maybe\nN\nq\ny\n")
+    expect quit.stdout.contains("   Jo\ny, n or q to quit: y, n or q to quit: \nNoted.")
+    expect quit.stdout.ends_with("Saved. To go on: qfe ask\n") and quit.exit_code == 0
+    expect output_of("status").starts_with("Wanted: Ann; Gus\nRejected: Cy; Eli; Jo\n")
+
+    expect run_command("ask", input: "n\n".repeat(10)).stdout.contains("nothing left to ask")
+  })
+}
+
+test "a dialogue that's killed goes on at the same question" with scenarios {
+  with_session(() => {
+    process = start_command("ask")
+    process.type_text("n\n")
+    expect becomes_true(1m, () => process.stdout().count("to quit: ") == 2)
+    process.signal(:kill)
+
+    resumed = run_command("ask").stdout.trim_suffix("\nSaved. To go on: qfe ask\n")
+    expect resumed.contains("Question 2:") and process.stdout().ends_with(resumed)
+  })
+}
+
+test "a waiting dialogue holds nobody up, and doesn't answer for another session" with scenarios {
+  with_session(() => {
+    process = start_command("ask")
+    expect becomes_true(1m, () => process.stdout().ends_with("to quit: "))
+    other = output_of("start -w ann,3 -r bo,1")
+
+    process.type_text("y\n")
+    expect process.wait_for_exit(1m) == 1
+    expect output_of("status") == other
+  })
 }

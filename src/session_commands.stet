@@ -5,7 +5,7 @@ import ./evaluate { rows_of }
 import ./refusal { refusal }
 import ./report { describe, describe_progress, describe_question }
 import ./search { Limits }
-import ./session { Session, Standing }
+import ./session { Question, Session, Standing }
 import ./store { Store }
 
 // A session with the database that it's about, which stays locked for as long as this is kept.
@@ -108,4 +108,29 @@ pub fn run_candidate(folder: Path, number: Int) -> Text {
   }
 
   out
+}
+
+// What a dialogue shows, and the question that it then waits on.
+pub data Turn { text: Text, question: Question? }
+
+pub fn first_turn(folder: Path) -> Turn {
+  var sitting = Sitting.resume(folder)
+  standing = sitting.advance()
+  sitting.turn("", standing)
+}
+
+pub fn next_turn(folder: Path, asked: Question, is_wanted: Bool) -> Turn {
+  var sitting = Sitting.resume(folder)
+  if sitting.session.questions.get(asked.number - 1) != asked.row {
+    fail refusal("a new session has begun since that question, so the answer wasn't used")
+  }
+
+  standing = sitting.change((edit session) => session.answer(asked.number, is_wanted))
+  sitting.turn("\n{describe_progress(standing)}", standing)
+}
+
+fn Sitting.turn(self, opening: Str, standing: Standing) -> Turn {
+  var text = "{opening}{describe(@db, standing, @session.limits)}"
+  if standing.question is some(question) { text.add(describe_question(question)) }
+  Turn { text, question: standing.question }
 }

@@ -1,0 +1,30 @@
+// Asks one question after another, so that an answer is a single letter.
+import io
+import system
+import ./session_commands
+
+// The database isn't locked while she thinks, and each answer is saved before the next question.
+pub fn ask(folder: Path) {
+  var turn = session_commands.first_turn(folder)
+  loop {
+    io.write_stdout(turn.text)
+    question = turn.question else return
+    is_wanted = read_answer() else return io.write_stdout("\nSaved. To go on: qfe ask\n")
+    turn = session_commands.next_turn(folder, question, is_wanted)
+  }
+}
+
+// Returns none if she quits, or the input ends.
+fn read_answer() -> Bool? {
+  loop {
+    io.write_stdout("y, n or q to quit: ")
+    line = try io.read_stdin_line(system.no_limit)
+
+    match line.utf8_lossy().trim().lower_ascii()[..] {
+      "y" | "yes" => return true
+      "n" | "no" => return false
+      "q" | "quit" => return none
+      else => {}
+    }
+  }
+}
