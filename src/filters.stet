@@ -76,10 +76,16 @@ fn Deriver.extend(
 
   survivor_count = survivors.rejected.size + survivors.wanted.sum(numbers => numbers.size)
   for filter in @suggestions(survivors, target, size_left, survivor_count, edit budget) {
-    budget.spend(steps_per_choice + survivor_count)
     still_left = size_left - @shape.filter_size(@db, filter)
-    if still_left == 0 and survivors.rejected.any(number => @passes(filter, number)) { continue }
 
+    // A last filter has to stop every rejected witness, and most let one of the first few through.
+    if still_left == 0
+        and survivors.rejected.find_where(number => @passes(filter, number)) is some(at) {
+      budget.spend(steps_per_choice + at)
+      continue
+    }
+
+    budget.spend(steps_per_choice + survivor_count)
     narrowed = Survivors {
       wanted: survivors.wanted.map(numbers => @passing(filter, numbers)),
       rejected: @passing(filter, survivors.rejected),
