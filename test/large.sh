@@ -1,0 +1,25 @@
+#!/bin/sh
+# Runs each command on 200,000 students with 600,000 enrollments, and bounds a hopeless search.
+set -eu
+
+awk 'BEGIN { print "id,title"; for (i = 0; i < 50; i++) print i ",Course" i }' > courses.csv
+awk 'BEGIN { print "id,name,year"; for (i = 0; i < 200000; i++) print i ",S" i "," i % 7 }' > students.csv
+awk 'BEGIN { print "student,course"; for (i = 0; i < 600000; i++) print int(i / 3) "," i % 50 }' > enrollments.csv
+
+"$PROGRAM" import courses courses.csv --key id
+"$PROGRAM" import students students.csv --key id
+"$PROGRAM" import enrollments enrollments.csv --ref student=students --ref course=courses
+"$PROGRAM" insert enrollments 1,49
+"$PROGRAM" delete enrollments course 49
+"$PROGRAM" show students | cmp - students.csv
+[ "$("$PROGRAM" find s199999)" = "students.name: 1 row" ]
+
+# These three share only Course7.
+"$PROGRAM" start -w S2 -w S19 -w S199985 -r S0 -r S1 -r S3 -r S4 -r S5 -r S6 -r S20 > out
+grep -q "WHERE courses.title = 'Course7'" out
+[ "$("$PROGRAM" run | wc -l)" -eq 12000 ]
+"$PROGRAM" no 1 | grep -q 'That ruled out'
+
+# No join pairs this student with this course, so only the step limit ends the search.
+"$PROGRAM" start -w S0,Course7 --max-size 1000000000 > out
+grep -q 'The search reached its step limit' out

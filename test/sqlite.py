@@ -1,0 +1,99 @@
+#!/usr/bin/env python3
+"""Plays a student against the built program, and has SQLite judge the SQL that it prints.
+
+Each answer is first sent to a run that's killed at a random moment, and then sent again.
+"""
+import csv
+import os
+import random
+import re
+import sqlite3
+import subprocess
+import time
+
+PROGRAM = os.environ["PROGRAM"]
+rng = random.Random(1)
+judge = sqlite3.connect(":memory:")
+
+
+def qfe(*arguments):
+    return subprocess.run([PROGRAM, *arguments], check=True, stdout=subprocess.PIPE, text=True).stdout
+
+
+def add_table(name, header, rows, *declarations):
+    with open("table.csv", "w", newline="") as file:
+        csv.writer(file).writerows([header, *rows])
+    qfe("import", name, "table.csv", *declarations)
+
+    columns = ", ".join(f'"{column}"' for column in header)
+    judge.execute(f'CREATE TABLE "{name}" ({columns})')
+    judge.executemany(f'INSERT INTO "{name}" VALUES ({", ".join("?" * len(header))})', rows)
+
+
+def rows_of(sql):
+    return {",".join("" if cell is None else str(cell) for cell in row) for row in judge.execute(sql)}
+
+
+def kill_midway(*arguments):
+    process = subprocess.Popen([PROGRAM, *arguments], stdout=subprocess.DEVNULL)
+    time.sleep(rng.random() * 0.005)
+    process.kill()
+    process.wait()
+
+
+def play(base, condition):
+    meant = rows_of(f"{base} WHERE {condition}")
+    wanted = set(rng.sample(sorted(meant), 2))
+    rejected = set(rng.sample(sorted(rows_of(base) - meant), 2))
+    qfe("start", *(f"--want={row}" for row in sorted(wanted)), *(f"--reject={row}" for row in sorted(rejected)))
+
+    for _ in range(100):
+        status = qfe("status", "--all")
+        results = []
+        for count, sql in re.findall(r"^\d+\. size \d+, ([\d,]+) rows?\n((?:   .*\n)+)", status, re.M):
+            result = rows_of(sql)
+            assert wanted <= result and not rejected & result, status
+            assert len(result) == int(count.replace(",", "")), status
+            results.append(result)
+
+        question = re.search(r"^Question (\d+): .*\n   (.*)", status, re.M)
+        if question:
+            number, row = question.groups()
+            assert 0 < sum(row in result for result in results) < len(results), status
+            command = ["yes" if row in meant else "no", number]
+        else:
+            assert len(results) == 1, status
+            if results[0] == meant:
+                assert set(qfe("run").splitlines()) == meant
+                return
+            row = rng.choice(sorted(results[0] ^ meant))
+            command = ["want" if row in meant else "reject", row]
+
+        kill_midway(*command)
+        qfe(*command)
+        (wanted if row in meant else rejected).add(row)
+
+    raise AssertionError(f"100 examples didn't lead to {condition}")
+
+
+# The names need quoting, and some values need escaping.
+add_table("group", ["id", "title"], [(1, "O'Neill's"), (2, "two\nlines"), (3, "Zoë"), (4, None)], "--key", "id")
+people = [
+    (at, f"P{at}", rng.choice([None, -2, 0.5, 3, 10, 25]), rng.choice([None, 1, 2, 3, 4]), rng.choice([None, 1, 2, 3]))
+    for at in range(1, 201)
+]
+add_table(
+    "people", ["id", "full name", "score", "group", "boss"], people,
+    "--key", "id", "--ref", "group=group", "--ref", "boss=people",
+)
+orders = [(rng.randint(1, 200), f"2026-{rng.randint(1, 12):02}-01", rng.choice("abc")) for _ in range(300)]
+add_table("order", ["by", "when", "item"], orders, "--ref", "by=people")
+
+names = 'SELECT p."full name" FROM people p'
+for _ in range(3):
+    play(names, "score >= 0.5")
+    play(names, 'score IS NULL AND "group" IS NOT NULL')
+    play(f'{names} JOIN "group" g ON g.id = p."group"', "title = 'O''Neill''s'")
+    play(f'{names} JOIN "group" g ON g.id = p."group"', "title <> 'two' || char(10) || 'lines'")
+    play(f"{names} JOIN people b ON b.id = p.boss", "b.\"full name\" = 'P2' AND p.score < 3")
+    play('SELECT "full name", item FROM people JOIN "order" ON "by" = id', "\"when\" > '2026-08-01'")
