@@ -116,6 +116,7 @@ pub fn Session.advance(edit self, db: Database, tables: Fingerprint) -> Standing
   claim @examples == old @examples and result.pool.examples == @examples
 
   // The question is the pool's, and its number leads back to its row from now on.
+  claim (result.question is none) == (result.pool.best_question() is none)
   claim if result.question is some(question) {
     result.pool.best_question() == question.row and @questions[question.number - 1] == question.row
   }

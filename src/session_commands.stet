@@ -21,6 +21,8 @@ fn Sitting.resume(folder: Path) -> Sitting {
 
 // What she said is saved first, since a search can take a while and may be killed.
 fn Sitting.change<E>(edit self, apply: fn(edit Session) fails E) -> Standing {
+  claim before Session.advance(_, _, _) { Store.save_session returned _ }
+
   apply(edit @session)
   @store.save_session(@session)
   @advance()

@@ -114,6 +114,8 @@ fn Store.read_entry(self, entry: Entry) -> Table {
 
 // Makes these the database's tables, and then removes every other table file.
 fn Store.commit(edit self, take entries: List<Entry>) {
+  claim before io.remove(_, _) { io.save returned _ }
+
   @save_catalog(Catalog { entries })
 
   // The change has been made, so it mustn't be reported as failed. The next run tries again.
