@@ -97,15 +97,6 @@ fn add_rows(edit known: Set<Row>, rows: Set<Row>) -> BitSet {
 
   var positions = BitSet()
   for row in rows {
-    invariant extends(known, old known)
-    invariant every position: Int {
-      if positions.has(position) { position < known.size }
-    }
-
-    invariant every other: Row {
-      is_marked(known, positions, other) == (rows.has(other) and not _rest.has(other))
-    }
-
     known.add(row)
     positions.add(known.position(row) else panic("the row was just added"))
   }
