@@ -20,3 +20,22 @@
    that's cut short happens completely or not at all.
 6. My answer counts for the question that I was shown, even if I send it twice.
 7. A reference never points at a missing row, and a damaged file is reported instead of believed.
+
+## Other rules
+- A column holds numbers if all its cells are decimals, dates if all are YYYY-MM-DD, and otherwise
+  text. `007` is text, and a column with no values is text. Only numbers and dates get range filters.
+- Numbers are exact, and lose their trailing zeros: `3.50` is stored as `3.5`. `--text` prevents that.
+- An empty cell is NULL. An empty cell in an example matches NULL. Blank lines in a CSV file are skipped.
+- A reference points at its table's one key column, takes that column's kind, and may be empty.
+- The names of tables and columns ignore case.
+- A value in an example is taken as typed if any table holds it so. Otherwise it may differ in case,
+  outer spaces or trailing zeros. One that's unknown or ambiguous is refused, even in a rejected row,
+  where a typo would let the real row through. `insert` and `delete` don't guess at case or spaces.
+- Rows are compared as sets, so order and duplicates don't count. No query outputs a column twice.
+- Of queries with the same result, only the simplest is offered. Nor is one offered if it would fit
+  without one of its filters or joins, so with no rejected rows there are no filters.
+- A bound is offered in its tightest and its loosest form, and questions close the gap.
+- A later answer or example about a row replaces an earlier one. The last wanted row can't be removed.
+- A session with no candidates isn't an error, and exits with 0.
+- One damaged table can be replaced by `import --replace`, and a damaged session by `start`. With more
+  damage than that, import the tables into a new folder.
