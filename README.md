@@ -63,7 +63,7 @@ answer usually takes a few tenths of a second. With 4 million it takes about 2 s
 **Checked on every call.** A query is run on the whole database before it's offered, and is left out
 unless its result has all the wanted rows and none of the rejected ones.
 
-**Proved,** given each query's result:
+**Proved,** given each query's result and size:
 - No candidate is kept without passing that check, and the smallest candidates come first.
 - Some candidate returns a question's row and another doesn't, and that row isn't already an example.
   There's a question whenever two candidates disagree.

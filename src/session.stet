@@ -25,6 +25,7 @@ pub type Session {
   pub readonly questions: List<Row> = [],  // Question n is at n - 1, and never changes.
   findings: Findings? = none,
 }
+  claim every method { @questions[..(old @questions).size] == old @questions }
 
 pub Session is Bytes { is_saved = true }
 
@@ -71,6 +72,10 @@ pub fn Session.label(edit self, row: Row, is_wanted: Bool) {
 
 pub fn Session.answer(edit self, number: Int, is_wanted: Bool) {
   claim if succeeds { is_labeled(@examples, @questions[number - 1], is_wanted) }
+  claim if succeeds {
+    keeps_others(old @examples, @examples, @questions[number - 1])
+  }
+
   claim @questions == old @questions
 
   if not 1 <= number <= @questions.size { fail refusal("question {number} hasn't been asked") }
