@@ -1,6 +1,6 @@
 // These tests run the real main on a simulated machine.
 import server/scenarios {
-  CommandResult, becomes_true, start_command, check_all_or_nothing, check_concurrent,
+  CommandResult, becomes_true, start_command, check_all_or_nothing, check_concurrent, main_host,
   read_file_bytes, run_command, write_file,
 }
 import ./school
@@ -129,6 +129,31 @@ test "a change to the tables happens completely or not at all" with scenarios {
 test "two table commands at once act as if one ran after the other" with scenarios {
   (first, second) = (each(TableCommand.all), each(TableCommand.all))
   with_students(() => check_concurrent(first.arguments, second.arguments, reads: table_reads))
+}
+
+// The names in the database's folder, with each table's file as just "table".
+fn stored_names() -> List<Text> {
+  paths = main_host().edit_disk(disk => disk.files.keys())
+  names = paths.filter_map(path => path.strip_prefix("qfe-data/"))
+  names.map(name => if name.starts_with("table-") { "table" } else { "{name}" }).sorted()
+}
+
+test "the next command removes what an interrupted change left behind" with scenarios {
+  command = each("insert students 11,Kim,1,3,2,1", "delete students name Jo", "start -w bo -r cy")
+  with_session(() => {
+    _ = simulate(() => run_command(command))
+    _ = output_of("tables")
+    expect stored_names() == ["catalog", "session", "table", "table"]
+  })
+}
+
+test "another program's unfinished file is left alone" with scenarios {
+  with_students(() => {
+    write_file("qfe-data/.table-notes.3ca2c49553a457d7.saving~", "")
+    write_file("qfe-data/.session.backup", "")
+    _ = output_of("delete students name Jo")
+    expect stored_names().count(name => name.starts_with(".")) == 2
+  })
 }
 
 fn with_session(scene: fn()) {

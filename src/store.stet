@@ -8,6 +8,7 @@
 // effect. Each file starts with a tag and the SHA-256 digest of the rest.
 import bytes { Bytes }
 import codec
+import file_trees
 import io
 import sha256
 import ./database { Database }
@@ -119,9 +120,11 @@ fn Store.commit(edit self, take entries: List<Entry>) {
   @save_catalog(Catalog { entries })
 
   // The change has been made, so it mustn't be reported as failed. The next run tries again.
-  for file in @unused_files() {
-    io.remove("{@folder}/{file}") catch e { Log.line("qfe: an unused file remains: {e}") }
-  }
+  for file in @unused_files() { @discard(file) }
+}
+
+fn Store.discard(self, file: Str) {
+  io.remove("{@folder}/{file}") catch e { Log.line("qfe: an unused file remains: {e}") }
 }
 
 fn Store.unused_files(self) -> List<Text> {
@@ -139,7 +142,15 @@ fn Store.save_file(self, file: Str, payload: [u8]) {
 
 fn lock_folder(folder: Path) -> Store {
   lock = io.lock("{folder}/")
+
+  // A killed run may have renamed or removed a file without syncing, and this run builds on that.
+  io.sync(folder)
   var store = Store { folder, lock, catalog: read_catalog(folder) }
+
+  // Only the lock's holder saves, so nobody is still writing these.
+  for file in io.list_names(folder) {
+    if is_unfinished_save(file) { store.discard(file) }
+  }
 
   // An interrupted run left these. Its catalog may not be durable yet, so that's saved again first.
   if not store.unused_files().is_empty() { store.commit(store.catalog.entries) }
@@ -170,9 +181,18 @@ fn unseal(contents: [u8]) -> [u8]? {
 fn table_file(payload: [u8]) -> Text { "{table_prefix}{codec.hex(sha256.sha256(payload))}" }
 
 fn table_files(folder: Path) -> List<Text> {
-  io.list_names(folder).filter(name => {
-    name.strip_prefix(table_prefix) is some(digits)
-      and codec.from_hex(digits) is some(digest)
-      and digest.size == digest_size
-  })
+  io.list_names(folder).filter(name => is_table_file(name))
+}
+
+fn is_table_file(name: Str) -> Bool {
+  name.strip_prefix(table_prefix) is some(digits)
+    and codec.from_hex(digits) is some(digest)
+    and digest.size == digest_size
+}
+
+// A save that's cut short leaves a hidden file, whose name starts with that of the one being saved.
+fn is_unfinished_save(name: Str) -> Bool {
+  (saved, _) = name.trim_prefix(".").cut('.')
+  file_trees.is_unfinished(name)
+    and (saved == catalog_file or saved == session_file or is_table_file(saved))
 }
