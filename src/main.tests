@@ -1,7 +1,7 @@
 // These tests run the real main on a simulated machine.
 import server/scenarios {
   CommandResult, becomes_true, start_command, check_all_or_nothing, check_concurrent, main_host,
-  read_file_bytes, run_command, write_file,
+  read_file_bytes, run_command, set_disk_fault, write_file,
 }
 import ./school
 
@@ -144,6 +144,19 @@ test "the next command removes what an interrupted change left behind" with scen
     _ = simulate(() => run_command(command))
     _ = output_of("tables")
     expect stored_names() == ["catalog", "session", "table", "table"]
+  })
+}
+
+test "the tables can still be read after a change has filled the disk" with scenarios {
+  with_students(() => {
+    write_file("qfe-data/table-{"0".repeat(64)}", "saved just before the disk was full")
+    set_disk_fault(:full)
+    shown = run_command("show majors")
+    expect (shown.exit_code, shown.stdout) == (0, school.majors_csv)
+
+    set_disk_fault(:ok)
+    _ = output_of("tables")
+    expect stored_names() == ["catalog", "table", "table"]
   })
 }
 

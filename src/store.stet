@@ -153,7 +153,11 @@ fn lock_folder(folder: Path) -> Store {
   }
 
   // An interrupted run left these. Its catalog may not be durable yet, so that's saved again first.
-  if not store.unused_files().is_empty() { store.commit(store.catalog.entries) }
+  // If it can't be, as on a full disk, they stay and the tables can still be read.
+  if not store.unused_files().is_empty() {
+    store.commit(store.catalog.entries) catch e { Log.line("qfe: an unused file remains: {e}") }
+  }
+
   store
 }
 
