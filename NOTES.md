@@ -35,6 +35,8 @@
 - Of queries with the same result, only the simplest is offered. Nor is one offered if it would fit
   without one of its filters or joins, so with no rejected rows there are no filters.
 - A bound is offered in its tightest and its loosest form, and questions close the gap.
+- Question numbers go on from one session to the next. An answer to an earlier session's question is
+  refused.
 - A later answer or example about a row replaces an earlier one. The last wanted row can't be removed.
 - A session with no candidates isn't an error, and exits with 0.
 - One damaged table can be replaced by `import --replace`, and a damaged session by `start`. With more

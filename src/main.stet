@@ -6,9 +6,16 @@ import ./dialogue
 import ./refusal { Refusal }
 import ./search { Limits }
 import ./session_commands
-import ./store { Damaged }
+import ./store { Damaged, Store }
 import ./table_commands
 import ./tables { Declarations }
+
+// A question's number is never given to another row. Whatever session is saved either keeps the
+// questions of the one that was read, or numbers its own after them.
+claim before Store.save_session(_, saved) {
+  (last Store.read_session returned some(earlier) and saved.continues(earlier))
+    or (last Store.last_question_number returned number and saved.numbers_before == number)
+}
 
 // Finds small queries that return the rows you want.
 data Options {

@@ -169,6 +169,12 @@ test "another program's unfinished file is left alone" with scenarios {
   })
 }
 
+// Returns the number and the row of the question that a command printed.
+fn question_in(output: Str) -> (Int, Text)? {
+  lines = (try output.cut_text("\nQuestion ").1).lines()
+  (try lines[0].cut(':').0.to_int(), "{lines[1].trim()}")
+}
+
 fn with_session(scene: fn()) {
   with_students(() => {
     _ = output_of("start -w ann -w gus -r cy -r eli")
@@ -273,6 +279,26 @@ test "a damaged session is reported, and a new one can replace it" with scenario
     expect run_command("status")
       == CommandResult { exit_code: 3, stderr: "qfe: the file session is damaged or missing\n" }
     expect output_of("start -w ann") == output_of("status")
+  })
+}
+
+test "an answer to the last session's question isn't taken for the new one's" with scenarios {
+  with_students(() => {
+    _ = output_of("import courses courses.csv --key id")
+    _ = output_of("import enrollments enrollments.csv --ref student=students --ref course=courses")
+    expect question_in(output_of("start -w ann -w bo -r cy")) == (1, "Fay")
+    second = output_of("start -w cy -w dee -r ann")
+    expect question_in(second) == (2, "Jo")
+
+    expect run_command(each("yes 1", "no 1"))
+      == refused("a new session has begun since question 1, so the answer wasn't used")
+    expect output_of("status") == second
+    expect output_of("yes 2").contains("Wanted: Cy; Dee; Jo\n")
+
+    // A session that asks nothing still hands the count on.
+    last = question_in(output_of("status"))?.0 else 2
+    expect question_in(output_of("start -w ann")) is none
+    expect question_in(output_of("start -w ann -w bo -r cy")) == (last + 1, "Fay")
   })
 }
 

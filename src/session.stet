@@ -22,10 +22,18 @@ data Findings {
 pub type Session {
   pub readonly examples: List<Example>,
   pub readonly limits: Limits,
-  pub readonly questions: List<Row> = [],  // Question n is at n - 1, and never changes.
+  pub readonly questions: List<Row> = [],
   findings: Findings? = none,
+
+  // The numbers up to this one belong to earlier sessions, and `questions` has those that follow.
+  pub readonly numbers_before: Size = 0,
 }
-  claim every method { @questions[..(old @questions).size] == old @questions }
+  claim every method { @continues(old self) }
+
+// Each question that had been asked still has its number and its row.
+pub spec fn Session.continues(self, earlier: Session) -> Bool {
+  @numbers_before == earlier.numbers_before and earlier.questions.is_prefix_of(@questions)
+}
 
 pub Session is Bytes { is_saved = true }
 
@@ -40,16 +48,37 @@ pub data Standing {
   has_searched: Bool,
 }
 
-pub fn Session.new(wanted: [Row], rejected: [Row], limits: Limits) -> Session {
+pub fn Session.new(
+  wanted: [Row],
+  rejected: [Row],
+  limits: Limits,
+  numbers_before: Size,
+) -> Session {
+  claim if succeeds {
+    result.numbers_before == numbers_before and result.questions.is_empty()
+  }
+
   first = wanted.first() else fail refusal("give at least one row that you want")
   if wanted.first_where(row => rejected.has(row)) is some(row) {
     fail refusal("{show_row(row)} is both wanted and rejected")
   }
 
-  var session = Session { examples: [Example { row: first, is_wanted: true }], limits }
+  var session = Session {
+    examples: [Example { row: first, is_wanted: true }],
+    limits,
+    numbers_before,
+  }
+
   for row in wanted { session.label(row, is_wanted: true) }
   for row in rejected { session.label(row, is_wanted: false) }
   session
+}
+
+pub fn Session.last_number(self) -> Size { @numbers_before + @questions.size }
+
+// Returns the row that this session asked about under this number.
+pub fn Session.asked(self, number: Int) -> Row? {
+  if number <= @numbers_before { none } else { @questions.get(number - @numbers_before - 1) }
 }
 
 // Records an example. If she said the opposite before, she has changed her mind.
@@ -71,15 +100,22 @@ pub fn Session.label(edit self, row: Row, is_wanted: Bool) {
 }
 
 pub fn Session.answer(edit self, number: Int, is_wanted: Bool) {
-  claim if succeeds { is_labeled(@examples, @questions[number - 1], is_wanted) }
   claim if succeeds {
-    keeps_others(old @examples, @examples, @questions[number - 1])
+    @asked(number) is some(row)
+      and is_labeled(@examples, row, is_wanted)
+      and keeps_others(old @examples, @examples, row)
   }
 
+  // An answer to an earlier session's question is never taken for an answer to this one's.
+  claim if number <= @numbers_before { fails and @examples == old @examples }
   claim @questions == old @questions
 
-  if not 1 <= number <= @questions.size { fail refusal("question {number} hasn't been asked") }
-  @label(@questions[number - 1], is_wanted)
+  if 1 <= number <= @numbers_before {
+    fail refusal("a new session has begun since question {number}, so the answer wasn't used")
+  }
+
+  row = @asked(number) else fail refusal("question {number} hasn't been asked")
+  @label(row, is_wanted)
 }
 
 pub fn Session.forget(edit self, row: Row) {
@@ -123,7 +159,7 @@ pub fn Session.advance(edit self, db: Database, tables: Fingerprint) -> Standing
   // The question is the pool's, and its number leads back to its row from now on.
   claim (result.question is none) == (result.pool.best_question() is none)
   claim if result.question is some(question) {
-    result.pool.best_question() == question.row and @questions[question.number - 1] == question.row
+    result.pool.best_question() == question.row and @asked(question.number) == question.row
   }
 
   claim @questions[..(old @questions).size] == old @questions
@@ -179,5 +215,5 @@ fn search_again(db: Database, survivors: Pool, limits: Limits) -> Outcome {
 
 fn Session.ask(edit self, row: Row) -> Question {
   if @questions.last() != row { @questions.push(row) }
-  Question { number: @questions.size, row }
+  Question { number: @last_number(), row }
 }

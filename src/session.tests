@@ -6,7 +6,7 @@ import ./school { examples_of, school }
 fn session_with(examples: [Example], limits: Limits = Limits {}) -> Session {
   wanted = examples.filter(example => example.is_wanted).map(example => copy example.row)
   rejected = examples.filter(example => not example.is_wanted).map(example => copy example.row)
-  Session(wanted, rejected, limits)
+  Session(wanted, rejected, limits, numbers_before: 0)
 }
 
 fn Standing.queries(self) -> List<Query> { @pool.candidates.map(candidate => copy candidate.query) }

@@ -53,6 +53,7 @@ pub fn start(folder: Path, wanted: [Text], rejected: [Text], limits: Limits) -> 
     wanted.map(line => db.recognize_row(line)),
     rejected.map(line => db.recognize_row(line)),
     limits,
+    numbers_before: store.last_question_number(),
   )
 
   store.save_session(session)
@@ -123,7 +124,7 @@ pub fn first_turn(folder: Path) -> Turn {
 
 pub fn next_turn(folder: Path, asked: Question, is_wanted: Bool) -> Turn {
   var sitting = Sitting.resume(folder)
-  if sitting.session.questions.get(asked.number - 1) != asked.row {
+  if sitting.session.asked(asked.number) != asked.row {
     fail refusal("a new session has begun since that question, so the answer wasn't used")
   }
 

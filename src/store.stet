@@ -92,6 +92,12 @@ pub fn Store.read_session(self) -> Session? {
   bytes.try_decode<Session>(unseal(contents) else fail damaged) else fail damaged
 }
 
+// No question that has been shown has a higher number than this.
+pub fn Store.last_question_number(self) -> Size {
+  session = @read_session() catch Damaged(_) { none }
+  session?.last_number() else 0
+}
+
 pub fn Store.save_session(self, session: Session) {
   @save_file(session_file, bytes.encode(session))
 }
