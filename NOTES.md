@@ -36,7 +36,7 @@
   without one of its filters or joins, so with no rejected rows there are no filters.
 - A bound is offered in its tightest and its loosest form, and questions close the gap.
 - Question numbers go on from one session to the next. An answer to an earlier session's question is
-  refused.
+  refused. After a damaged or missing session, the numbers skip past the next multiple of 100.
 - A later answer or example about a row replaces an earlier one. The last wanted row can't be removed.
 - A session with no candidates isn't an error, and exits with 0.
 - One damaged table can be replaced by `import --replace`, and a damaged session by `start`. With more

@@ -1,7 +1,7 @@
 // These tests run the real main on a simulated machine.
 import server/scenarios {
   CommandResult, becomes_true, start_command, check_all_or_nothing, check_concurrent, main_host,
-  read_file_bytes, run_command, set_disk_fault, write_file,
+  power_loss, read_file_bytes, remove_file, run_command, set_disk_fault, write_file,
 }
 import ./school
 
@@ -299,6 +299,45 @@ test "an answer to the last session's question isn't taken for the new one's" wi
     last = question_in(output_of("status"))?.0 else 2
     expect question_in(output_of("start -w ann")) is none
     expect question_in(output_of("start -w ann -w bo -r cy")) == (last + 1, "Fay")
+  })
+}
+
+test "a question's number isn't used again after its session is lost" with scenarios {
+  with_session(() => {
+    for table_name in ["students", "majors"] { _ = output_of("drop {table_name}") }
+    _ = output_of("import students students.csv")
+
+    if each(true, false) {
+      write_file("qfe-data/session", "")
+    } else {
+      remove_file("qfe-data/session")
+    }
+
+    expect run_command("yes 1")
+      == CommandResult { exit_code: 3, stderr: "qfe: the file session is damaged or missing\n" }
+
+    expect question_in(output_of("start -w ann -r bo"))?.0 == 101
+    expect run_command("yes 1")
+      == refused("a new session has begun since question 1, so the answer wasn't used")
+  })
+}
+
+test "whatever fails, no number is shown with two rows" with scenarios {
+  command = each("no 1", "start -w bo -r ann")
+  with_session(() => {
+    var shown = List<(Int, Text)?>()
+    shown.push(question_in(output_of("status")))
+    shown.push(question_in(simulate(() => run_command(command)).stdout))
+    shown.push(question_in(output_of("status")))
+    power_loss()
+    shown.push(question_in(output_of("start -w cy -w dee -r ann")))
+
+    var rows = Map<Int, Text>()
+    for question in shown {
+      if question is some((number, row)) { expect rows.get_or_insert(number, row) == row }
+    }
+
+    expect rows.size >= 2
   })
 }
 

@@ -47,7 +47,7 @@ fn Sitting.describe(self, standing: Standing, shows_all: Bool = false) -> Text {
 }
 
 pub fn start(folder: Path, wanted: [Text], rejected: [Text], limits: Limits) -> Text {
-  store = Store.open(folder)
+  var store = Store.open(folder)
   db = store.read_database()
   session = Session(
     wanted.map(line => db.recognize_row(line)),

@@ -1,6 +1,6 @@
 // The database's folder, and the only module that writes files.
 //
-//   catalog        lists the tables and their files
+//   catalog        lists the tables and their files, and reserves question numbers
 //   table-DIGEST   holds one table with its index, and is never changed
 //   session        holds the examples, the questions and the candidates
 //
@@ -22,8 +22,16 @@ const catalog_file = "catalog"
 const session_file = "session"
 const table_prefix = "table-"
 
+// Question numbers are reserved this many at a time, so that few answers have to save the catalog.
+const number_block = 100
+
 data Entry { name: Text, file: Text }
-data Catalog { entries: List<Entry> = [] }
+
+data Catalog {
+  entries: List<Entry> = [],
+  reserved_numbers: Size = 0,  // No question has a higher number, even if its session is lost.
+}
+
 Catalog is Bytes { is_saved = true }
 
 // A file that's missing, or isn't what was written.
@@ -31,6 +39,7 @@ pub data Damaged { file: Text }
 
 // Other runs wait for as long as a Store is open.
 pub type Store { folder: Path, lock: io.Lock, catalog: Catalog }
+  claim every method { @catalog.reserved_numbers >= old @catalog.reserved_numbers }
 
 // Opens a database that has at least one table.
 pub fn Store.open(folder: Path) -> Store {
@@ -47,7 +56,7 @@ pub fn Store.open_or_create(folder: Path) -> Store {
   var store = lock_folder(folder)
 
   // The catalog comes before any table file, so table files without one are a sign of damage.
-  if store.catalog.entries.is_empty() { store.save_catalog(Catalog {}) }
+  if store.catalog.entries.is_empty() { store.save_catalog(store.catalog) }
   store
 }
 
@@ -84,21 +93,40 @@ pub fn Store.drop_table(edit self, name: Str) {
 }
 
 // The catalog names each table's file by its digest, so this changes whenever a table does.
-pub fn Store.fingerprint(self) -> Fingerprint { copy sha256.sha256(bytes.encode(@catalog))[..] }
+pub fn Store.fingerprint(self) -> Fingerprint {
+  copy sha256.sha256(bytes.encode(Catalog { ..@catalog, reserved_numbers: 0 }))[..]
+}
 
 pub fn Store.read_session(self) -> Session? {
   damaged = Damaged { file: session_file }
-  contents = try read_file(@folder, session_file)
+  contents = read_file(@folder, session_file) else {
+    // A session is saved before its first question is chosen, so there has been one.
+    if @catalog.reserved_numbers > 0 { fail damaged }
+    return none
+  }
+
   bytes.try_decode<Session>(unseal(contents) else fail damaged) else fail damaged
 }
 
 // No question that has been shown has a higher number than this.
 pub fn Store.last_question_number(self) -> Size {
+  claim if succeeds {
+    (last Store.read_session returned some(session) and result == session.last_number())
+      or result == @catalog.reserved_numbers
+  }
+
   session = @read_session() catch Damaged(_) { none }
-  session?.last_number() else 0
+  session?.last_number() else @catalog.reserved_numbers
 }
 
-pub fn Store.save_session(self, session: Session) {
+pub fn Store.save_session(edit self, session: Session) {
+  claim if succeeds { session.last_number() <= @catalog.reserved_numbers }
+
+  if session.last_number() > @catalog.reserved_numbers {
+    reserved_numbers = session.last_number().round_up(number_block)
+    @save_catalog(Catalog { ..@catalog, reserved_numbers })
+  }
+
   @save_file(session_file, bytes.encode(session))
 }
 
@@ -123,7 +151,7 @@ fn Store.read_entry(self, entry: Entry) -> Table {
 fn Store.commit(edit self, take entries: List<Entry>) {
   claim before io.remove(_, _) { io.save returned _ }
 
-  @save_catalog(Catalog { entries })
+  @save_catalog(Catalog { ..@catalog, entries })
 
   // The change has been made, so it mustn't be reported as failed. The next run tries again.
   for file in @unused_files() { @discard(file) }
@@ -138,6 +166,8 @@ fn Store.unused_files(self) -> List<Text> {
 }
 
 fn Store.save_catalog(edit self, take catalog: Catalog) {
+  proved require catalog.reserved_numbers >= @catalog.reserved_numbers
+
   @save_file(catalog_file, bytes.encode(catalog))
   @catalog = catalog
 }
