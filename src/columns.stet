@@ -48,8 +48,19 @@ pub fn Column.new(name: Str, kind: Kind, cells: [Text]) -> Column {
 
 pub fn Column.cell(self, row: Size) -> Str { @values[@codes[row]] }
 
+pub spec fn Column.cell_at(self, row: Int) -> Text? { @values.get(try @codes.get(row)) }
+
 pub fn Column.rows_with_code(self, code: Code) -> [Size] {
+  claim result == @listed(code)
+
   @postings[@starts[code]..@starts[code + 1]]
+}
+
+// The rows that the index lists under this code.
+pub spec fn Column.listed(self, code: Int) -> [Size] {
+  from = @starts.get(code) else return []
+  to = @starts.get(code + 1) else return []
+  if from <= to <= @postings.size { @postings[from..to] } else { [] }
 }
 
 // Returns the code of the value that's spelled exactly so.

@@ -41,6 +41,14 @@ pub fn Database.new(take tables: List<Table>) -> Database {
 
 pub fn Database.column(self, id: ColumnId) -> read Column { @tables[id.table].columns[id.column] }
 
+pub spec fn Database.column_at(self, table: Int, column: Int) -> Column? {
+  (try @tables.get(table)).columns.get(column)
+}
+
+pub spec fn Database.rows_in(self, table: Int) -> Int {
+  if @column_at(table, 0) is some(first) { first.codes.size } else { 0 }
+}
+
 // Says whether the column is a numeric key, or refers to one.
 pub fn Database.holds_ids(self, id: ColumnId) -> Bool {
   owner = @tables[id.table]
@@ -50,8 +58,22 @@ pub fn Database.holds_ids(self, id: ColumnId) -> Bool {
 
 // Returns the rows that the link leads to from this row. An empty cell leads nowhere.
 pub fn Database.follow(self, link: Link, row: Size) -> [Size] {
+  claim result == @partners(link, row)
+
   code = link.matching_codes[@column(link.from).codes[row]]
   if code == null_code { [] } else { @column(link.to).rows_with_code(code) }
+}
+
+pub spec fn Database.partners(self, link: Link, row: Int) -> [Size] {
+  from = @column_at(link.from.table, link.from.column) else return []
+  to = @column_at(link.to.table, link.to.column) else return []
+  from_code = from.codes.get(row) else return []
+  code = link.matching_codes.get(from_code) else return []
+  if code == null_code { [] } else { to.listed(code) }
+}
+
+pub spec fn Database.leads(self, link: Link, row: Int, partner: Int) -> Bool {
+  any listed in @partners(link, row) { listed == partner }
 }
 
 // Looks each value up in every column's index.

@@ -1,32 +1,51 @@
 // Runs a query on the whole database.
-import ./database { Database }
+import ./database { ColumnId, Database }
+import ./meaning {
+  Choice, cell_at, is_joined, is_kept, is_match, lets_through, shows, table_at, yields,
+}
 import ./query { Query }
 import ./values { Row }
+
+part proofs/evaluate
 
 // Making a row of the result takes about as long as looking at this many stored rows.
 const steps_per_result_row = 20
 
 pub fn rows_of(db: Database, query: Query) -> Set<Row> {
+  claim every row: Row { result.has(row) == yields(db, query, row) }
+
   metered_rows_of(db, query, _ => {})
 }
 
 // Tells `spend` how many steps each piece of work takes, so that it can fail to stop the work.
 pub fn metered_rows_of<E>(db: Database, query: Query, spend: fn(Int) fails E) -> Set<Row> {
+  require every at, join in query.joins {
+    join.parent <= at and db.links[join.link].from.table == query.table_of(db, join.parent)
+  }
+
+  claim if succeeds {
+    every row: Row { result.has(row) == yields(db, query, row) }
+  }
+
   usable = usable_rows(db, query, spend)
-  shown = shown_nodes(query)
-  columns = query.output.map(place => query.column_id(db, place))
+  is_shown = shown_nodes(query)
   var found = Set<Row>(), chosen = List.filled(query.node_count(), Size(0))
 
   for root_row, is_usable in usable[0] {
+    invariant chosen.size == query.joins.size + 1
+    invariant every row: Row {
+      if found.has(row) { yields(db, query, row) }
+    }
+
+    invariant every choice: Choice {
+      if is_match(db, query, choice.rows) and choice.rows[0] < root_row {
+        has_output(db, query, found, choice.rows)
+      }
+    }
+
     if not is_usable { continue }
     chosen[0] = root_row
-
-    each_combination(db, query, usable, shown, edit chosen, rows => {
-      spend(steps_per_result_row)
-      found.put(List.filled_by(columns.size, at => {
-        "{db.column(columns[at]).cell(rows[query.output[at].node])}"
-      }))
-    })
+    add_combinations(db, query, usable, is_shown, 1, edit chosen, edit found, spend)
   }
 
   found
@@ -35,63 +54,178 @@ pub fn metered_rows_of<E>(db: Database, query: Query, spend: fn(Int) fails E) ->
 // For each node, marks the rows that pass its filters and have a usable partner in each of its
 // children. So a join that only filters never multiplies the rows that are visited.
 fn usable_rows<E>(db: Database, query: Query, spend: fn(Int) fails E) -> List<List<Bool>> {
+  proved require is_tree(query)
+  claim if succeeds { is_narrowed(db, query, result, 0) }
+
   var usable = List<List<Bool>>()
   for node in 0..query.node_count() {
-    row_count = db.tables[query.table_of(db, node)].row_count()
-    spend(row_count)
-    usable.push(List.filled(row_count, true))
-  }
-
-  for filter in query.filters {
-    for row, cell in db.column(query.column_id(db, filter.place)).codes {
-      if not filter.passes(cell) { usable[filter.place.node][row] = false }
+    invariant usable.size == node
+    invariant every done in 0..node {
+      every row: Int { marks(usable, done, row) == is_kept(db, query, done, row) }
     }
+
+    spend(db.tables[query.table_of(db, node)].row_count())
+    usable.push(kept_rows(db, query, node))
   }
 
   // A child comes after its parent, so it's finished first.
   for at, join in reverse query.joins {
+    invariant is_narrowed(db, query, usable, at)
+
+    spec before = usable
     link = db.links[join.link]
     for row in 0..usable[join.parent].size {
+      invariant usable.size == before.size and usable[join.parent].size == before[join.parent].size
+      invariant every node in 0..usable.size { node == join.parent or usable[node] == before[node] }
+      invariant every other in 0..usable[join.parent].size {
+        usable[join.parent][other]
+          == (before[join.parent][other]
+            and (other >= row or has_partner(db, query, before, at + 1, other)))
+      }
+
       if not db.follow(link, row).any(partner => usable[at + 1][partner]) {
         usable[join.parent][row] = false
       }
     }
+
+    proof narrows(db, query, before, usable, at)
   }
 
   usable
 }
 
-// Returns the nodes, besides the root, that give an output column or lead to one that does.
-fn shown_nodes(query: Query) -> List<Size> {
+// Marks the node's rows that pass its filters.
+fn kept_rows(db: Database, query: Query, node: Size) -> List<Bool> {
+  claim every row: Int { (result.get(row) == true) == is_kept(db, query, node, row) }
+
+  var kept = List.filled(db.tables[query.table_of(db, node)].row_count(), true)
+  for at, filter in query.filters {
+    invariant kept.size == db.rows_in(table_at(db, query, node))
+    invariant every row in 0..kept.size {
+      kept[row] == every done in query.filters[..at] {
+        if done.place.node == node { lets_through(db, query, done, row) }
+      }
+    }
+
+    if filter.place.node != node { continue }
+    codes = db.column(query.column_id(db, filter.place)).codes
+    spec before = kept
+    for row in 0..kept.size {
+      invariant kept.size == before.size
+      invariant every other in 0..kept.size {
+        kept[other] == (before[other] and (other >= row or lets_through(db, query, filter, other)))
+      }
+
+      if not filter.passes(codes[row]) { kept[row] = false }
+    }
+  }
+
+  kept
+}
+
+// Marks the root, and the nodes that give an output column or lead to one that does.
+fn shown_nodes(query: Query) -> List<Bool> {
+  proved require is_tree(query)
+  claim covers_output(query, result)
+
   var is_shown = List.filled(query.node_count(), false)
+  is_shown[0] = true
   for place in query.output { is_shown[place.node] = true }
   for at, join in reverse query.joins {
+    invariant every later in at..query.joins.size {
+      if is_shown[later + 1] { is_shown[query.joins[later].parent] }
+    }
+
     if is_shown[at + 1] { is_shown[join.parent] = true }
   }
 
-  var shown = List<Size>()
-  for node in 1..query.node_count() {
-    if is_shown[node] { shown.push(node) }
-  }
-
-  shown
+  is_shown
 }
 
-// Visits each way to choose a usable row for each of `nodes`, given the rows chosen so far.
-fn each_combination<E>(
+// Adds the output for each way to choose a usable row for the shown nodes from `node` on, given the
+// rows chosen so far.
+fn add_combinations<E>(
   db: Database,
   query: Query,
   usable: [List<Bool>],
-  nodes: [Size],
+  is_shown: [Bool],
+  node: Size,
   edit chosen: List<Size>,
-  visit: fn([Size]) fails E,
+  edit found: Set<Row>,
+  spend: fn(Int) fails E,
 ) {
-  [node, ..] = nodes else return visit(chosen)
-  join = query.joins[node - 1]
+  proved require is_tree(query)
+    and is_narrowed(db, query, usable, 0)
+    and covers_output(query, is_shown)
+  proved require 1 <= node <= chosen.size and chosen.size == is_shown.size
+  proved require is_begun(db, query, usable, is_shown, chosen, node)
+  claim chosen.size == old chosen.size
+    and every earlier in 0..node { chosen[earlier] == (old chosen)[earlier] }
+  claim every row: Row {
+    if (old found).has(row) { found.has(row) }
+  }
 
-  for row in db.follow(db.links[join.link], chosen[join.parent]) {
+  claim every row: Row {
+    if found.has(row) { (old found).has(row) or yields(db, query, row) }
+  }
+
+  claim if succeeds {
+    every choice: Choice {
+      if is_match(db, query, choice.rows) and agrees(is_shown, old chosen, choice.rows, node) {
+        has_output(db, query, found, choice.rows)
+      }
+    }
+  }
+
+  if node == is_shown.size {
+    spend(steps_per_result_row)
+    row = output_row(db, query, chosen)
+    proof is_yielded(db, query, usable, is_shown, chosen, row)
+    prove every choice: Choice {
+      if is_match(db, query, choice.rows) and agrees(is_shown, chosen, choice.rows, node) {
+        every other: Row {
+          if shows(db, query, choice.rows, other) { other == row }
+        }
+      }
+    }
+
+    found.put(row)
+    return
+  }
+
+  if not is_shown[node] {
+    return add_combinations(db, query, usable, is_shown, node + 1, edit chosen, edit found, spend)
+  }
+
+  join = query.joins[node - 1]
+  partners = db.follow(db.links[join.link], chosen[join.parent])
+  for at, row in partners {
+    invariant chosen.size == old chosen.size
+      and every earlier in 0..node { chosen[earlier] == (old chosen)[earlier] }
+    invariant every other: Row {
+      if (old found).has(other) { found.has(other) }
+    }
+
+    invariant every other: Row {
+      if found.has(other) { (old found).has(other) or yields(db, query, other) }
+    }
+
+    invariant every choice: Choice {
+      if is_match(db, query, choice.rows) and agrees(is_shown, old chosen, choice.rows, node) {
+        every done in 0..at {
+          if partners[done] == choice.rows[node] { has_output(db, query, found, choice.rows) }
+        }
+      }
+    }
+
     if not usable[node][row] { continue }
     chosen[node] = row
-    each_combination(db, query, usable, nodes[1..], edit chosen, visit)
+    add_combinations(db, query, usable, is_shown, node + 1, edit chosen, edit found, spend)
   }
+}
+
+fn output_row(db: Database, query: Query, chosen: [Size]) -> Row {
+  claim is_output(db, query, chosen, result)
+
+  query.output.map(place => "{db.column(query.column_id(db, place)).cell(chosen[place.node])}")
 }

@@ -1,0 +1,63 @@
+// What a query means, as SQL has it: its result has a row for each way to choose one stored row
+// per node so that every join and every filter holds. Only claims use this module.
+import ./database { Database }
+import ./query { Filter, Place, Query }
+import ./values { Row }
+
+// A stored row's number for each node.
+pub spec data Choice { rows: List<Int> }
+
+// Says whether the row is in the query's result.
+pub spec fn yields(db: Database, query: Query, row: Row) -> Bool {
+  any choice: Choice {
+    is_match(db, query, choice.rows) and shows(db, query, choice.rows, row)
+  }
+}
+
+pub spec fn is_match(db: Database, query: Query, rows: [Int]) -> Bool {
+  rows.size == query.joins.size + 1
+    and (every node in 0..rows.size { is_kept(db, query, node, rows[node]) })
+    and every node in 1..rows.size { is_joined(db, query, rows, node) }
+}
+
+// The node's table has this row, and it passes the node's filters.
+pub spec fn is_kept(db: Database, query: Query, node: Int, row: Int) -> Bool {
+  0 <= row < db.rows_in(table_at(db, query, node)) and every filter in query.filters {
+    if filter.place.node == node { lets_through(db, query, filter, row) }
+  }
+}
+
+pub spec fn lets_through(db: Database, query: Query, filter: Filter, row: Int) -> Bool {
+  db.column_at(table_at(db, query, filter.place.node), filter.place.column) is some(column)
+    and column.codes.get(row) is some(code)
+    and filter.passes(code)
+}
+
+// The node's join leads from its parent's row to its own.
+pub spec fn is_joined(db: Database, query: Query, rows: [Int], node: Int) -> Bool {
+  query.joins.get(node - 1) is some(join)
+    and db.links.get(join.link) is some(link)
+    and rows.get(join.parent) is some(parent_row)
+    and rows.get(node) is some(row)
+    and db.leads(link, parent_row, row)
+}
+
+// The output columns of these stored rows hold the cells of `row`.
+pub spec fn shows(db: Database, query: Query, rows: [Int], row: Row) -> Bool {
+  row.size == query.output.size and every at, place in query.output {
+    rows.get(place.node) is some(stored) and cell_at(db, query, place, stored) == row[at]
+  }
+}
+
+pub spec fn cell_at(db: Database, query: Query, place: Place, row: Int) -> Text? {
+  column = try db.column_at(table_at(db, query, place.node), place.column)
+  column.cell_at(row)
+}
+
+// This is -1 if the query has no such node.
+pub spec fn table_at(db: Database, query: Query, node: Int) -> Int {
+  if node == 0 { return query.root }
+  join = query.joins.get(node - 1) else return -1
+  link = db.links.get(join.link) else return -1
+  link.to.table
+}

@@ -1,0 +1,199 @@
+// Why running a query gives its result. Every match has only usable rows, so none is missed. And
+// a usable row has a usable partner in each child, so usable rows for the shown nodes can always be
+// completed to a match.
+part of evaluate
+
+spec fn is_tree(query: Query) -> Bool {
+  every at, join in query.joins { join.parent <= at }
+}
+
+spec fn marks(usable: [List<Bool>], node: Int, row: Int) -> Bool {
+  0 <= node < usable.size and 0 <= row < usable[node].size and usable[node][row]
+}
+
+// The rows that this node's join leads to from a row of its parent.
+spec fn partners_at(db: Database, query: Query, node: Int, parent_row: Int) -> [Size] {
+  join = query.joins.get(node - 1) else return []
+  link = db.links.get(join.link) else return []
+  db.partners(link, parent_row)
+}
+
+spec fn has_partner(
+  db: Database,
+  query: Query,
+  usable: [List<Bool>],
+  node: Int,
+  parent_row: Int,
+) -> Bool {
+  any partner in partners_at(db, query, node, parent_row) { marks(usable, node, partner) }
+}
+
+// What's known of `usable` once the joins from `from` on have been applied to it.
+spec fn is_narrowed(db: Database, query: Query, usable: [List<Bool>], from: Int) -> Bool {
+  usable.size == query.joins.size + 1
+    and (every node in 0..usable.size {
+      every row in 0..usable[node].size {
+        if usable[node][row] { is_kept(db, query, node, row) }
+      }
+    })
+    and (every at, join in query.joins {
+      every row: Int {
+        if at >= from and marks(usable, join.parent, row) {
+          has_partner(db, query, usable, at + 1, row)
+        }
+      }
+    })
+    and every choice: Choice {
+      if is_match(db, query, choice.rows) {
+        every node in 0..usable.size { marks(usable, node, choice.rows[node]) }
+      }
+    }
+}
+
+proof fn narrows(db: Database, query: Query, before: [List<Bool>], after: [List<Bool>], at: Int) {
+  require is_tree(query), 0 <= at < query.joins.size, is_narrowed(db, query, before, at + 1)
+  require after.size == before.size
+  require every node in 0..after.size {
+    node == query.joins[at].parent or after[node] == before[node]
+  }
+
+  require after[query.joins[at].parent].size == before[query.joins[at].parent].size
+  require every row in 0..after[query.joins[at].parent].size {
+    after[query.joins[at].parent][row]
+      == (before[query.joins[at].parent][row] and has_partner(db, query, before, at + 1, row))
+  }
+
+  claim is_narrowed(db, query, after, at)
+
+  prove every choice: Choice {
+    if is_match(db, query, choice.rows) {
+      is_joined(db, query, choice.rows, at + 1)
+        and marks(before, at + 1, choice.rows[at + 1])
+        and has_partner(db, query, before, at + 1, choice.rows[query.joins[at].parent])
+    }
+  }
+}
+
+spec fn covers_output(query: Query, is_shown: [Bool]) -> Bool {
+  is_shown.size == query.joins.size + 1
+    and is_shown[0]
+    and (every place in query.output { place.node < is_shown.size and is_shown[place.node] })
+    and every at, join in query.joins {
+      if is_shown[at + 1] { join.parent < is_shown.size and is_shown[join.parent] }
+    }
+}
+
+// Each shown node before `count` has a usable row, to which its join leads.
+spec fn is_begun(
+  db: Database,
+  query: Query,
+  usable: [List<Bool>],
+  is_shown: [Bool],
+  chosen: [Size],
+  count: Int,
+) -> Bool {
+  count <= is_shown.size and count <= chosen.size and every node in 0..count {
+    if is_shown[node] {
+      marks(usable, node, chosen[node])
+        and (node == 0
+          or (query.joins.get(node - 1) is some(join)
+            and join.parent < node
+            and partners_at(db, query, node, chosen[join.parent]).has(chosen[node])))
+    }
+  }
+}
+
+// The shown nodes before `count` have the same rows in both.
+spec fn agrees(is_shown: [Bool], chosen: [Size], rows: [Int], count: Int) -> Bool {
+  count <= is_shown.size
+    and count <= chosen.size
+    and count <= rows.size
+    and every node in 0..count {
+      if is_shown[node] { chosen[node] == rows[node] }
+    }
+}
+
+spec fn is_output(db: Database, query: Query, chosen: [Size], row: Row) -> Bool {
+  row.size == query.output.size and every at, place in query.output {
+    place.node < chosen.size and cell_at(db, query, place, chosen[place.node]) == row[at]
+  }
+}
+
+spec fn has_output(db: Database, query: Query, found: Set<Row>, rows: [Int]) -> Bool {
+  every row: Row {
+    if shows(db, query, rows, row) { found.has(row) }
+  }
+}
+
+// The first `count` rows of a match: the chosen row of a shown node, or else any usable partner.
+spec fn completed(
+  db: Database,
+  query: Query,
+  usable: [List<Bool>],
+  is_shown: [Bool],
+  chosen: [Size],
+  count: Int,
+) -> [Int] {
+  decreases count
+  claim result.size == max(count, 0)
+
+  if count <= 0 { return [] }
+  node = count - 1
+  earlier = completed(db, query, usable, is_shown, chosen, node)
+  if is_shown.get(node) == true { return earlier + [Int(chosen.get(node) else 0)] }
+
+  parent_row = earlier.get(query.joins.get(node - 1)?.parent else 0) else 0
+  partners = partners_at(db, query, node, parent_row)
+  earlier + [Int(partners.first_where(partner => marks(usable, node, partner)) else 0)]
+}
+
+proof fn completes(
+  db: Database,
+  query: Query,
+  usable: [List<Bool>],
+  is_shown: [Bool],
+  chosen: [Size],
+  count: Int,
+) {
+  require is_tree(query), is_narrowed(db, query, usable, 0), covers_output(query, is_shown)
+  require is_begun(db, query, usable, is_shown, chosen, is_shown.size), 0 <= count <= is_shown.size
+  decreases count
+
+  spec rows = completed(db, query, usable, is_shown, chosen, count)
+  claim agrees(is_shown, chosen, rows, count)
+  claim every node in 0..count { marks(usable, node, rows[node]) }
+  claim every node in 1..count { is_joined(db, query, rows, node) }
+
+  if count > 0 {
+    completes(db, query, usable, is_shown, chosen, count - 1)
+    earlier = completed(db, query, usable, is_shown, chosen, count - 1)
+    prove every node in 0..count - 1 { rows[node] == earlier[node] }
+    if count > 1 {
+      parent = query.joins[count - 2].parent
+      prove marks(usable, parent, earlier[parent])
+      prove has_partner(db, query, usable, count - 1, earlier[parent])
+      prove marks(usable, count - 1, rows[count - 1]) and is_joined(db, query, rows, count - 1) by {
+        cases is_shown[count - 1]
+      }
+    }
+  }
+}
+
+proof fn is_yielded(
+  db: Database,
+  query: Query,
+  usable: [List<Bool>],
+  is_shown: [Bool],
+  chosen: [Size],
+  row: Row,
+) {
+  require is_tree(query), is_narrowed(db, query, usable, 0), covers_output(query, is_shown)
+  require is_begun(db, query, usable, is_shown, chosen, is_shown.size),
+    is_output(db, query, chosen, row)
+  claim yields(db, query, row)
+
+  completes(db, query, usable, is_shown, chosen, is_shown.size)
+  choice = Choice { rows: completed(db, query, usable, is_shown, chosen, is_shown.size) }
+  prove is_match(db, query, choice.rows)
+  prove shows(db, query, choice.rows, row)
+}
