@@ -3,12 +3,23 @@ import cli
 import io
 import system
 import ./dialogue
+import ./pool { fits }
 import ./refusal { Refusal }
 import ./search { Limits }
+import ./session { Session }
 import ./session_commands
+import ./sql { sql_lines }
 import ./store { Damaged, Store }
 import ./table_commands
 import ./tables { Declarations }
+
+// Any query that's written out fits the examples, on the tables that this run read.
+claim before sql_lines(db, query) {
+  last Store.read_database returned stored
+    and identical(stored, db)
+    and last Session.advance returned standing
+    and fits(db, query, standing.pool.examples)
+}
 
 // A question's number is never given to another row. Whatever session is saved either keeps the
 // questions of the one that was read, or numbers its own after them.

@@ -1,5 +1,6 @@
 // What a query means, as SQL has it: its result has a row for each way to choose one stored row
 // per node so that every join and every filter holds. Only claims use this module.
+import ./columns { null_code }
 import ./database { Database }
 import ./query { Filter, Place, Query }
 import ./values { Row }
@@ -52,6 +53,20 @@ pub spec fn shows(db: Database, query: Query, rows: [Int], row: Row) -> Bool {
 pub spec fn cell_at(db: Database, query: Query, place: Place, row: Int) -> Text? {
   column = try db.column_at(table_at(db, query, place.node), place.column)
   column.cell_at(row)
+}
+
+// Each join and each filter counts 1, and a filter that compares with an id number 1 more.
+pub spec fn size_of(db: Database, query: Query) -> Int {
+  query.joins.size + query.filters.sum(filter => if names_id(db, query, filter) { 2 } else { 1 })
+}
+
+pub spec fn names_id(db: Database, query: Query, filter: Filter) -> Bool {
+  (owner, at) = (db.tables.get(table_at(db, query, filter.place.node)), filter.place.column)
+  filter.code != null_code
+    and owner is some(holder)
+    and holder.columns.get(at) is some(column)
+    and column.kind is :number
+    and (holder.key == at or any reference in holder.references { reference.column == at })
 }
 
 // This is -1 if the query has no such node.

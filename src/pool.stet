@@ -1,6 +1,8 @@
 // The candidates that are on offer, and the question that best tells them apart. Whatever proposes
 // a query, it's only offered once its whole result has passed through `admit`.
 import bitset { BitSet }
+import ./database { Database }
+import ./meaning { size_of, yields }
 import ./query { Query, Rank }
 import ./values { Row }
 
@@ -12,14 +14,25 @@ pub type Candidate {
   rows: BitSet,  // Its result, as positions in the pool's `known`.
 }
 
+// The query returns all the wanted rows and none of the rejected ones.
+pub spec fn fits(db: Database, query: Query, examples: [Example]) -> Bool {
+  every example in examples { yields(db, query, example.row) == example.is_wanted }
+}
+
 pub type Pool {
+  pub readonly db: ProofOnly<Database>,
   pub readonly examples: List<Example>,
   pub readonly candidates: List<Candidate> = [],
   known: Set<Row> = Set(),  // Results overlap a lot, so each row is only kept once.
 }
   // Every candidate returns all the wanted rows and none of the rejected ones.
+  claim every candidate in @candidates { fits(@db, candidate.query, @examples) }
+
+  // What's kept with a query is its own result and its own size.
   claim every candidate in @candidates {
-    every example in @examples { returns(@known, candidate, example.row) == example.is_wanted }
+    candidate.rank.size == size_of(@db, candidate.query) and every row: Row {
+      returns(@known, candidate, row) == yields(@db, candidate.query, row)
+    }
   }
 
   claim every candidate in @candidates {
@@ -29,8 +42,8 @@ pub type Pool {
   }
 
   // The smallest come first.
-  claim every at in 1..@candidates.size {
-    @candidates[at - 1].rank.size <= @candidates[at].rank.size
+  claim every at, later in @candidates {
+    every earlier in 0..at { @candidates[earlier].rank.size <= later.rank.size }
   }
 
 spec fn returns(known: Set<Row>, candidate: Candidate, row: Row) -> Bool {
@@ -52,14 +65,18 @@ spec fn extends(known: Set<Row>, earlier: Set<Row>) -> Bool {
   }
 }
 
-pub fn Pool.new(examples: [Example]) -> Pool { Pool { examples: copy examples } }
+pub fn Pool.new(db: Database, examples: [Example]) -> Pool {
+  Pool { db: proof_only(db), examples: copy examples }
+}
 
 pub fn Candidate.row_count(self) -> Size { @rows.count() }
 
 // Adds the query, whose result is `rows`, if that fits the examples. A query with the same result
 // as an earlier one is left out, since no question could tell them apart.
 pub fn Pool.admit(edit self, query: Query, rank: Rank, rows: Set<Row>) {
-  claim @examples == old @examples
+  proved require every row: Row { rows.has(row) == yields(@db, query, row) }
+  proved require rank.size == size_of(@db, query)
+  claim @examples == old @examples and identical(@db, old @db)
 
   // A result that fits is on offer afterward.
   claim if every example in @examples { rows.has(example.row) == example.is_wanted } {
@@ -104,13 +121,16 @@ fn add_rows(edit known: Set<Row>, rows: Set<Row>) -> BitSet {
   positions
 }
 
+// One candidate returns the row, and another doesn't.
+pub spec fn Pool.is_split_by(self, row: Row) -> Bool {
+  (any candidate in @candidates { yields(@db, candidate.query, row) })
+    and any candidate in @candidates { not yields(@db, candidate.query, row) }
+}
+
 // Returns a row that splits the candidates as evenly as any does.
 pub fn Pool.best_question(self) -> Row? {
   // Either answer rules out a candidate, and keeps another.
-  claim if result is some(row) {
-    (any candidate in @candidates { returns(@known, candidate, row) })
-      and any candidate in @candidates { not returns(@known, candidate, row) }
-  }
+  claim if result is some(row) { @is_split_by(row) }
 
   // Nobody is asked about a row that she has already wanted or rejected.
   claim if result is some(row) {
@@ -119,10 +139,7 @@ pub fn Pool.best_question(self) -> Row? {
 
   // The questions only end when the candidates agree on every row.
   claim if result is none {
-    every row: Row {
-      (every candidate in @candidates { returns(@known, candidate, row) })
-        or every candidate in @candidates { not returns(@known, candidate, row) }
-    }
+    every row: Row { not @is_split_by(row) }
   }
 
   var best = List<Size>(), best_minority = 1

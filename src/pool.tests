@@ -1,3 +1,5 @@
+import ./school { school }
+
 fn row_of(number: Int) -> Row { ["{number}"] }
 
 // Stands in for a query that returns these numbers. Its root tells it from the others.
@@ -9,7 +11,10 @@ fn Pool.offer(edit self, root: Size, size: Int, numbers: [Int]) {
 fn Pool.roots(self) -> List<Size> { @candidates.map(candidate => candidate.query.root) }
 
 fn wanting_1_and_not_2() -> Pool {
-  Pool([Example { row: row_of(1), is_wanted: true }, Example { row: row_of(2), is_wanted: false }])
+  Pool(school(), [
+    Example { row: row_of(1), is_wanted: true },
+    Example { row: row_of(2), is_wanted: false },
+  ])
 }
 
 test "only queries that fit and have a new result are admitted, the simplest first" {

@@ -3,6 +3,7 @@
 // for the database that it was made for.
 import ./columns { Code, null_code }
 import ./database { ColumnId, Database }
+import ./meaning { names_id, size_of }
 
 // A node is one use of a table. Node 0 is the root, and joins[i] adds node i + 1.
 pub data Join { parent: Size, link: Size }
@@ -82,10 +83,14 @@ pub fn Query.without_node(self, node: Size) -> Query? {
 // Each join and each filter counts 1. A comparison with an id number counts 2, since `major = 3`
 // tells a reader no more than the join and the filter that name that major.
 pub fn Query.size_in(self, db: Database) -> Int {
+  claim result == size_of(db, self)
+
   @joins.size + @filters.sum(filter => @filter_size(db, filter))
 }
 
 pub fn Query.filter_size(self, db: Database, filter: Filter) -> Int {
+  claim result == if names_id(db, self, filter) { 2 } else { 1 }
+
   if filter.code != null_code and db.holds_ids(@column_id(db, filter.place)) { 2 } else { 1 }
 }
 

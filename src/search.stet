@@ -3,6 +3,7 @@ import ./budget { Budget, OutOfSteps }
 import ./database { ColumnId, Database }
 import ./evaluate { metered_rows_of }
 import ./filters { derive_filters }
+import ./meaning { yields }
 import ./pool { Example, Pool }
 import ./query { Query }
 import ./shapes { each_shape, likely_columns, witnesses }
@@ -29,7 +30,7 @@ pub data Outcome { pool: Pool, ending: Ending }
 
 // The examples have to be equally wide, and one has to be wanted.
 pub fn search(db: Database, examples: [Example], limits: Limits) -> Outcome {
-  claim result.pool.examples == examples
+  claim result.pool.examples == examples and identical(result.pool.db, db)
 
   // A search that finds nothing always names what stopped it.
   claim if result.ending is :enough(_) | :pool_full { not result.pool.candidates.is_empty() }
@@ -37,7 +38,7 @@ pub fn search(db: Database, examples: [Example], limits: Limits) -> Outcome {
   wanted = examples.filter(example => example.is_wanted).map(example => copy example.row)
   rejected = examples.filter(example => not example.is_wanted).map(example => copy example.row)
   likely = likely_columns(db, wanted)
-  var pool = Pool(examples)
+  var pool = Pool(db, examples)
   if likely.find_where(columns => columns.is_empty()) is some(position) {
     return Outcome { pool, ending: :no_column(position) }
   }
@@ -94,6 +95,10 @@ fn propose(
 
 // Runs the query, unless it would fit just as well without one of its joins.
 fn rows_if_concise(db: Database, query: Query, rejected: [Row], edit budget: Budget) -> Set<Row>? {
+  claim if succeeds and result is some(rows) {
+    every row: Row { rows.has(row) == yields(db, query, row) }
+  }
+
   for node in 1..query.node_count() {
     shorter = query.without_node(node) else continue
     if not rejected.any(row => returns_row(db, shorter, row, edit budget)) { return none }

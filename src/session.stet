@@ -2,7 +2,8 @@
 import bytes { Bytes }
 import ./database { Database }
 import ./evaluate { rows_of }
-import ./pool { Example, Pool }
+import ./meaning { size_of }
+import ./pool { Example, Pool, fits }
 import ./query { Query }
 import ./refusal { refusal }
 import ./search { Ending, Limits, Outcome, max_candidates, search }
@@ -155,6 +156,13 @@ spec fn keeps_others(before: [Example], after: [Example], row: Row) -> Bool {
 // `tables` has to be the fingerprint of `db`.
 pub fn Session.advance(edit self, db: Database, tables: Fingerprint) -> Standing {
   claim @examples == old @examples and result.pool.examples == @examples
+  claim identical(result.pool.db, db)
+
+  // Every candidate fits all that she has said, and none is smaller than the first.
+  claim every candidate in result.pool.candidates {
+    fits(db, candidate.query, @examples)
+      and size_of(db, result.pool.candidates[0].query) <= size_of(db, candidate.query)
+  }
 
   // The question is the pool's, and its number leads back to its row from now on.
   claim (result.question is none) == (result.pool.best_question() is none)
@@ -164,7 +172,7 @@ pub fn Session.advance(edit self, db: Database, tables: Fingerprint) -> Standing
 
   claim @questions[..(old @questions).size] == old @questions
 
-  var survivors = Pool(@examples), ruled_out = 0, ending: Ending? = none
+  var survivors = Pool(db, @examples), ruled_out = 0, ending: Ending? = none
   if @findings is some(found) and found.tables == tables {
     for query in found.queries { survivors.admit(query, query.rank(db), rows_of(db, query)) }
     ruled_out = found.queries.size - survivors.candidates.size
@@ -200,7 +208,8 @@ fn is_used_up(db: Database, found: Findings, survivors: Pool) -> Bool {
 
 // A search that runs out of steps may not get as far as the survivors, so they're kept.
 fn search_again(db: Database, survivors: Pool, limits: Limits) -> Outcome {
-  claim result.pool.examples == survivors.examples
+  proved require identical(survivors.db, db)
+  claim result.pool.examples == survivors.examples and identical(result.pool.db, db)
 
   var outcome = search(db, survivors.examples, limits)
   if outcome.ending is :step_limit(_) {

@@ -93,7 +93,7 @@ test "examples that make no sense together are refused" {
 
 test "a search that runs out of steps keeps the candidates that survived" {
   db = school()
-  var survivors = Pool(examples_of(["Ann"], []))
+  var survivors = Pool(db, examples_of(["Ann"], []))
   query = search(db, survivors.examples, Limits {}).pool.candidates[0].query
   survivors.admit(query, query.rank(db), rows_of(db, query))
 
