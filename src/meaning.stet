@@ -15,6 +15,11 @@ pub spec fn yields(db: Database, query: Query, row: Row) -> Bool {
   }
 }
 
+// The two have the same result.
+pub spec fn are_alike(db: Database, a: Query, b: Query) -> Bool {
+  every row: Row { yields(db, a, row) == yields(db, b, row) }
+}
+
 pub spec fn is_match(db: Database, query: Query, rows: [Int]) -> Bool {
   rows.size == query.joins.size + 1
     and (every node in 0..rows.size { is_kept(db, query, node, rows[node]) })

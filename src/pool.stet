@@ -2,7 +2,7 @@
 // a query, it's only offered once its whole result has passed through `admit`.
 import bitset { BitSet }
 import ./database { Database }
-import ./meaning { size_of, yields }
+import ./meaning { are_alike, size_of, yields }
 import ./query { Query, Rank }
 import ./values { Row }
 
@@ -41,10 +41,26 @@ pub type Pool {
     }
   }
 
+  // No two have the same result.
+  claim every at, later in @candidates {
+    every earlier in 0..at { not are_alike(@db, @candidates[earlier].query, later.query) }
+  }
+
   // The smallest come first.
   claim every at, later in @candidates {
     every earlier in 0..at { @candidates[earlier].rank.size <= later.rank.size }
   }
+
+pub spec fn Pool.offers(self, query: Query) -> Bool {
+  any candidate in @candidates { candidate.query == query }
+}
+
+// A candidate has the query's result, and is no larger.
+pub spec fn Pool.covers(self, query: Query) -> Bool {
+  any candidate in @candidates {
+    are_alike(@db, candidate.query, query) and candidate.rank.size <= size_of(@db, query)
+  }
+}
 
 spec fn returns(known: Set<Row>, candidate: Candidate, row: Row) -> Bool {
   is_marked(known, candidate.rows, row)
@@ -71,37 +87,70 @@ pub fn Pool.new(db: Database, examples: [Example]) -> Pool {
 
 pub fn Candidate.row_count(self) -> Size { @rows.count() }
 
-// Adds the query, whose result is `rows`, if that fits the examples. A query with the same result
-// as an earlier one is left out, since no question could tell them apart.
+// Adds the query, whose result is `rows`, if that fits the examples. Of two queries with the same
+// result only the simpler is kept, since no question could tell them apart.
 pub fn Pool.admit(edit self, query: Query, rank: Rank, rows: Set<Row>) {
   proved require every row: Row { rows.has(row) == yields(@db, query, row) }
   proved require rank.size == size_of(@db, query)
   claim @examples == old @examples and identical(@db, old @db)
 
-  // A result that fits is on offer afterward.
-  claim if every example in @examples { rows.has(example.row) == example.is_wanted } {
-    any candidate in @candidates {
-      every row: Row { returns(@known, candidate, row) == rows.has(row) }
-    }
-  }
+  // A query that fits is on offer afterward, or else one that's as good. Nor is any other lost.
+  claim if fits(@db, query, @examples) { @covers(query) }
+  claim every earlier in old @candidates { @covers(earlier.query) }
 
-  // A new candidate is this query, with this result.
+  // No other query is added.
   claim every candidate in @candidates {
-    (any earlier in old @candidates { identical(earlier, candidate) })
-      or (candidate.query == query
-        and candidate.rank == rank
-        and every row: Row { returns(@known, candidate, row) == rows.has(row) })
+    candidate.query == query or (old self).offers(candidate.query)
   }
 
   if not @examples.all(example => rows.has(example.row) == example.is_wanted) { return }
 
   positions = add_rows(edit @known, rows)
-  if @candidates.any(other => other.rows.has_all(positions) and positions.has_all(other.rows)) {
-    return
+  twin = @candidates.find_where(other => is_same_set(other.rows, positions))
+  prove every other in @candidates {
+    is_same_set(other.rows, positions) == are_alike(@db, other.query, query)
+  } by {
+    same_rows(@known, other.rows, positions)
+  }
+
+  if twin is some(earlier) {
+    if @candidates[earlier].rank <= rank { return }
+    _ = @candidates.remove(earlier)
   }
 
   at = @candidates.find_where(other => rank < other.rank) else @candidates.size
+  spec others = @candidates
+  prove every other in others {
+    not are_alike(@db, other.query, query) and not are_alike(@db, query, other.query)
+  }
+
+  prove every earlier in old @candidates {
+    (any other in others { identical(other, earlier) })
+      or (are_alike(@db, query, earlier.query) and rank.size <= earlier.rank.size)
+  }
+
   @candidates.insert(at, Candidate { query, rank, rows: positions })
+  prove every index, other in others {
+    identical(@candidates[if index < at { index } else { index + 1 }], other)
+  }
+
+  prove every other in others { @covers(other.query) }
+  prove @candidates[at].query == query
+  prove every earlier in old @candidates { @covers(earlier.query) } by {
+    cases any other in others { identical(other, earlier) }
+  }
+}
+
+fn is_same_set(a: BitSet, b: BitSet) -> Bool { a.has_all(b) and b.has_all(a) }
+
+proof fn same_rows(known: Set<Row>, a: BitSet, b: BitSet) {
+  require every position: Int {
+    if a.has(position) or b.has(position) { position < known.size }
+  }
+
+  claim is_same_set(a, b) == every row: Row { is_marked(known, a, row) == is_marked(known, b, row) }
+
+  prove every position in 0..known.size { known.position(known.key_at(position)) == position }
 }
 
 fn add_rows(edit known: Set<Row>, rows: Set<Row>) -> BitSet {

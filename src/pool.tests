@@ -30,6 +30,14 @@ test "only queries that fit and have a new result are admitted, the simplest fir
   expect pool.candidates.map(candidate => candidate.row_count()) == [3, 2, 1]
 }
 
+test "a simpler query takes the place of one with the same result" {
+  var pool = wanting_1_and_not_2()
+  pool.offer(10, size: 2, numbers: [1])
+  pool.offer(11, size: 3, numbers: [1, 3])
+  pool.offer(12, size: 1, numbers: [1, 3])
+  expect pool.roots() == [12, 10]
+}
+
 test "there's no question until two candidates disagree" {
   var pool = wanting_1_and_not_2()
   expect pool.best_question() is none

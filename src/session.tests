@@ -100,3 +100,15 @@ test "a search that runs out of steps keeps the candidates that survived" {
   outcome = search_again(db, survivors, Limits { max_steps: 0 })
   expect outcome.ending == :step_limit(0) and outcome.pool.candidates.size == 1
 }
+
+test "a search that runs out of steps doesn't trade a survivor for a less simple query" {
+  db = school()
+  examples = examples_of(["Ann", "Bo", "Hal", "Jo"], ["Cy", "Dee", "Eli", "Fay", "Gus", "Ivy"])
+  survivors = search(db, examples, Limits {}).pool
+
+  // Some of these searches get as far as `major = 1`, but not to the join that names the major.
+  for steps in 0..200_000 by 2000 {
+    outcome = search_again(db, survivors, Limits { max_steps: steps })
+    expect outcome.pool.candidates[0].query == survivors.candidates[0].query
+  }
+}
