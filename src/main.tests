@@ -244,6 +244,18 @@ test "a search that finds nothing names its limit, and can be taken further" wit
   })
 }
 
+test "each command names the limit, whether it searches or reuses the last search" with scenarios {
+  (option, limit) =
+    each(("--max-size 0", "its size limit of 0."), ("--max-steps 10", "its step limit"))
+  with_students(() => {
+    _ = output_of("start -w ann -r bo {option}")
+    for command in ["status", "ask", "reject bo", "reject cy", "status", "forget cy", "search"] {
+      output = output_of(command)
+      expect output.contains("No query has been found so far.") and output.contains(limit)
+    }
+  })
+}
+
 test "the candidates follow the tables when those change" with scenarios {
   with_session(() => {
     expect output_of("run") == "Ann\nDee\nGus\n"

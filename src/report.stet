@@ -9,6 +9,8 @@ import ./values { show_row }
 const simplest_count = 3
 
 pub fn describe(db: Database, standing: Standing, limits: Limits, shows_all: Bool = false) -> Text {
+  claim result.contains(describe_ending(standing.ending, limits))
+
   candidates = standing.pool.candidates
   shown = if shows_all { candidates[..] } else { candidates.first_items(simplest_count) }
 
@@ -60,7 +62,7 @@ fn heading(count: Size, shown: Size) -> Text {
 }
 
 // No search covers every query, so none of these may say that there isn't one.
-fn describe_ending(ending: Ending, limits: Limits) -> Text {
+pub fn describe_ending(ending: Ending, limits: Limits) -> Text {
   match ending {
     :enough(size) => "Searched up to size {size}. Larger queries may fit too.\n"
     :pool_full =>

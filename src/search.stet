@@ -26,6 +26,9 @@ pub type Ending =
   | step_limit(size: Size)     // It ran out of steps at this size.
   | no_column(position: Size)  // No one column holds the wanted values at this position.
 
+// Says whether a search can only have ended like this with a candidate. The rest name a limit.
+pub fn Ending.implies_a_candidate(self) -> Bool { self is :enough(_) | :pool_full }
+
 pub data Outcome { pool: Pool, ending: Ending }
 
 // The examples have to be equally wide, and one has to be wanted.
@@ -33,7 +36,15 @@ pub fn search(db: Database, examples: [Example], limits: Limits) -> Outcome {
   claim result.pool.examples == examples and identical(result.pool.db, db)
 
   // A search that finds nothing always names what stopped it.
-  claim if result.ending is :enough(_) | :pool_full { not result.pool.candidates.is_empty() }
+  claim if result.ending.implies_a_candidate() { not result.pool.candidates.is_empty() }
+
+  // One that ran out of steps never passes for one that finished its sizes.
+  claim if propose failed _ or rows_if_concise failed _ {
+    result.ending is :step_limit(_) | :pool_full
+  }
+
+  claim if result.ending is :size_limit { propose.calls.size == limits.max_size + 1 }
+  claim if result.ending is :enough(size) { propose.calls.size == size + 1 }
 
   wanted = examples.filter(example => example.is_wanted).map(example => copy example.row)
   rejected = examples.filter(example => not example.is_wanted).map(example => copy example.row)
@@ -46,6 +57,8 @@ pub fn search(db: Database, examples: [Example], limits: Limits) -> Outcome {
   // Half is kept for running what's proposed, so that a search that's cut short can still offer it.
   var proposing = Budget(limits.max_steps / 2), running = Budget(limits.max_steps / 2)
   for size in 0..=limits.max_size {
+    invariant propose.calls.size == size and propose never failed and rows_if_concise never failed
+
     has_simpler = not pool.candidates.is_empty()
     var proposals = List<Query>(), is_cut_short = false
     propose(

@@ -31,6 +31,15 @@ pub type Session {
 }
   claim every method { @continues(old self) }
 
+  claim if @findings is some(found) and found.ending.implies_a_candidate() {
+    not found.queries.is_empty()
+  }
+
+  // A search's findings don't outlive its limits, or an example that it had to fit.
+  claim every method {
+    @findings is none or (@limits == old @limits and (old @examples).is_prefix_of(@examples))
+  }
+
 // Each question that had been asked still has its number and its row.
 pub spec fn Session.continues(self, earlier: Session) -> Bool {
   @numbers_before == earlier.numbers_before and earlier.questions.is_prefix_of(@questions)
@@ -172,13 +181,22 @@ pub fn Session.advance(edit self, db: Database, tables: Fingerprint) -> Standing
 
   claim @questions[..(old @questions).size] == old @questions
 
+  // The ending is that of a search of these tables, and if nothing is on offer it names a limit.
+  claim @findings is some(found) and found.tables == tables and found.ending == result.ending
+  claim if result.has_searched {
+    result.ending == search(db, @examples, @limits).ending
+  } else {
+    old @findings is some(found) and found.tables == tables and found.ending == result.ending
+  }
+
+  claim if result.ending.implies_a_candidate() { not result.pool.candidates.is_empty() }
+
   var survivors = Pool(db, @examples), ruled_out = 0, ending: Ending? = none
   if @findings is some(found) and found.tables == tables {
     for query in found.queries { survivors.admit(query, query.rank(db), rows_of(db, query)) }
     ruled_out = found.queries.size - survivors.candidates.size
-    if found.example_count == @examples.size or not is_used_up(db, found, survivors) {
-      ending = found.ending
-    }
+    is_unchanged = found.example_count == @examples.size and ruled_out == 0
+    if is_unchanged or not is_used_up(db, found, survivors) { ending = found.ending }
   }
 
   outcome = if ending is some(earlier) {
@@ -210,6 +228,8 @@ fn is_used_up(db: Database, found: Findings, survivors: Pool) -> Bool {
 fn search_again(db: Database, survivors: Pool, limits: Limits) -> Outcome {
   proved require identical(survivors.db, db)
   claim result.pool.examples == survivors.examples and identical(result.pool.db, db)
+  claim result.ending == search(db, survivors.examples, limits).ending
+  claim if result.ending.implies_a_candidate() { not result.pool.candidates.is_empty() }
 
   var outcome = search(db, survivors.examples, limits)
   if outcome.ending is :step_limit(_) {
