@@ -39,5 +39,6 @@
   refused. After a damaged or missing session, the numbers skip past the next multiple of 100.
 - A later answer or example about a row replaces an earlier one. The last wanted row can't be removed.
 - A session with no candidates isn't an error, and exits with 0.
+- If `run` has to search again, or has no candidates, it says on standard error how the search ended.
 - One damaged table can be replaced by `import --replace`, and a damaged session by `start`. With more
   damage than that, import the tables into a new folder.

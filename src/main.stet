@@ -5,6 +5,7 @@ import system
 import ./dialogue
 import ./pool { fits }
 import ./refusal { Refusal }
+import ./report { describe_ending }
 import ./search { Limits }
 import ./session { Session }
 import ./session_commands
@@ -94,6 +95,15 @@ const exit_refused: u8 = 1
 const exit_file_failed: u8 = 3
 
 fn run(folder: Path, command: Command) -> Text {
+  // Whichever command runs a search also describes how it ended.
+  claim if succeeds {
+    after Session.advance returned standing {
+      if standing.has_searched {
+        any describe_ending(ending, _) returned _ { ending == standing.ending }
+      }
+    }
+  }
+
   match command {
     :start(given) => {
       limits = Limits {}.with_changes(given.max_size, given.max_steps)

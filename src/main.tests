@@ -253,6 +253,9 @@ test "each command names the limit, whether it searches or reuses the last searc
       output = output_of(command)
       expect output.contains("No query has been found so far.") and output.contains(limit)
     }
+
+    nothing_to_run = run_command("run")
+    expect nothing_to_run.exit_code == 1 and nothing_to_run.stderr.contains(limit)
   })
 }
 
@@ -262,6 +265,11 @@ test "the candidates follow the tables when those change" with scenarios {
 
     // A second Cy has no mentor either, so the first candidate would return a rejected row.
     _ = output_of("insert students 11,Cy,3,2.0,,")
+    expect run_command("run") == CommandResult {
+      stdout: "Ann\nDee\nGus\nHal\n",
+      stderr: "Searched again. Searched up to size 2. Larger queries may fit too.\n",
+    }
+
     expect output_of("run") == "Ann\nDee\nGus\nHal\n"
 
     _ = output_of("delete students name Cy")

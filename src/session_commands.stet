@@ -1,9 +1,10 @@
 // The commands that drive a session. Each saves it before it returns what it has to print.
 import csv
+import io
 import ./database { Database, read_row }
 import ./evaluate { rows_of }
 import ./refusal { refusal }
-import ./report { describe, describe_progress, describe_question }
+import ./report { describe, describe_ending, describe_progress, describe_question }
 import ./search { Limits }
 import ./session { Question, Session, Standing }
 import ./store { Store }
@@ -102,7 +103,15 @@ pub fn search_with(folder: Path, max_size: Size?, max_steps: Size?) -> Text {
 
 pub fn run_candidate(folder: Path, number: Int) -> Text {
   var sitting = Sitting.resume(folder)
-  candidates = sitting.advance().pool.candidates
+  standing = sitting.advance()
+  candidates = standing.pool.candidates
+
+  // Standard output is just the rows, so that it can be saved as CSV.
+  if standing.has_searched or candidates.is_empty() {
+    opening = if standing.has_searched { "Searched again. " } else { "" }
+    io.print_error(opening + describe_ending(standing.ending, sitting.session.limits).trim_end())
+  }
+
   if not 1 <= number <= candidates.size { fail refusal("there's no candidate {number}") }
 
   var out = ""
