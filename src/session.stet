@@ -2,12 +2,14 @@
 import bytes { Bytes }
 import ./database { Database }
 import ./evaluate { rows_of }
-import ./meaning { size_of }
+import ./meaning { are_alike, size_of, yields }
 import ./pool { Example, Pool, fits }
 import ./query { Query }
 import ./refusal { refusal }
 import ./search { Ending, Limits, Outcome, max_candidates, search }
 import ./values { Row, show_row }
+
+part proofs/session
 
 // Identifies the contents of all the tables.
 pub type Fingerprint = List<u8>
@@ -97,6 +99,14 @@ pub fn Session.label(edit self, row: Row, is_wanted: Bool) {
   claim keeps_others(old @examples, @examples, row)
   claim @questions == old @questions
 
+  // A new row of the right width is always taken, and nothing else changes.
+  claim if row.size == (old @examples)[0].row.size
+      and every example in old @examples { example.row != row } {
+    succeeds
+      and @examples == old @examples + [Example { row, is_wanted }]
+      and @findings == old @findings
+  }
+
   width = @examples[0].row.size
   if row.size != width {
     fail refusal("the examples have {width.with_noun("cell")}, but {show_row(row)} has {row.size}")
@@ -161,6 +171,18 @@ spec fn keeps_others(before: [Example], after: [Example], row: Row) -> Bool {
   every example in before { example.row == row or after.has(example) }
 }
 
+// The candidates that were on offer after the last `advance`, if that was on these tables.
+spec fn Session.offered(self, tables: Fingerprint) -> [Query] {
+  if @findings is some(found) and found.tables == tables { found.queries } else { [] }
+}
+
+// The pool has those of the queries that fit, and no others.
+spec fn is_narrowed_from(pool: Pool, queries: [Query]) -> Bool {
+  (every candidate in pool.candidates { queries.has(candidate.query) }) and every query in queries {
+    if fits(pool.db, query, pool.examples) { pool.covers(query) }
+  }
+}
+
 // Narrows the candidates by any new examples, searches if that's needed, and picks a question.
 // `tables` has to be the fingerprint of `db`.
 pub fn Session.advance(edit self, db: Database, tables: Fingerprint) -> Standing {
@@ -191,9 +213,19 @@ pub fn Session.advance(edit self, db: Database, tables: Fingerprint) -> Standing
 
   claim if result.ending.implies_a_candidate() { not result.pool.candidates.is_empty() }
 
+  // Short of a new search, the candidates are just those from last time that still fit.
+  claim result.has_searched or is_narrowed_from(result.pool, (old self).offered(tables))
+  claim if (old self).offered(tables).first() is some(first) and fits(db, first, @examples) {
+    not result.has_searched or every query in (old self).offered(tables) {
+      if fits(db, query, @examples) { are_alike(db, first, query) }
+    }
+  }
+
+  claim @offered(tables) == result.pool.candidates.map(candidate => candidate.query)
+
   var survivors = Pool(db, @examples), ruled_out = 0, ending: Ending? = none
   if @findings is some(found) and found.tables == tables {
-    for query in found.queries { survivors.admit(query, query.rank(db), rows_of(db, query)) }
+    survivors = narrow(db, found.queries, @examples)
     ruled_out = found.queries.size - survivors.candidates.size
     is_unchanged = found.example_count == @examples.size and ruled_out == 0
     if is_unchanged or not is_used_up(db, found, survivors) { ending = found.ending }
@@ -216,6 +248,21 @@ pub fn Session.advance(edit self, db: Database, tables: Fingerprint) -> Standing
     ruled_out,
     has_searched: ending is none,
   }
+}
+
+fn narrow(db: Database, queries: [Query], examples: [Example]) -> Pool {
+  claim result.examples == examples and identical(result.db, db)
+  claim is_narrowed_from(result, queries)
+
+  var pool = Pool(db, examples)
+  for at, query in queries {
+    invariant pool.examples == examples and identical(pool.db, db)
+    invariant is_narrowed_from(pool, queries[..at])
+
+    pool.admit(query, query.rank(db), rows_of(db, query))
+  }
+
+  pool
 }
 
 // New examples suggest new filters. Those are worth looking for once there's nothing left to ask,
