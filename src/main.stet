@@ -5,7 +5,7 @@ import system
 import ./dialogue
 import ./pool { fits }
 import ./refusal { Refusal }
-import ./report { describe_ending }
+import ./report { describe_ending, describe_question }
 import ./search { Limits }
 import ./session { Session }
 import ./session_commands
@@ -27,6 +27,13 @@ claim before sql_lines(db, query) {
 claim before Store.save_session(_, saved) {
   (last Store.read_session returned some(earlier) and saved.continues(earlier))
     or (last Store.last_question_number returned number and saved.numbers_before == number)
+}
+
+// A question is only put into words once it's in the saved session, under its number.
+claim before describe_question(question) {
+  (last Store.save_session(_, saved) returned _ and saved.asked(question.number) == question.row)
+    or (last Store.read_session returned some(saved)
+      and saved.asked(question.number) == question.row)
 }
 
 // Finds small queries that return the rows you want.

@@ -70,6 +70,12 @@ pub fn Session.new(
     result.numbers_before == numbers_before and result.questions.is_empty()
   }
 
+  // Every row that she gave is an example, as she gave it.
+  claim if succeeds {
+    (every row in wanted { result.examples.has(Example { row, is_wanted: true }) })
+      and every row in rejected { result.examples.has(Example { row, is_wanted: false }) }
+  }
+
   first = wanted.first() else fail refusal("give at least one row that you want")
   if wanted.first_where(row => rejected.has(row)) is some(row) {
     fail refusal("{show_row(row)} is both wanted and rejected")
@@ -81,8 +87,23 @@ pub fn Session.new(
     numbers_before,
   }
 
-  for row in wanted { session.label(row, is_wanted: true) }
-  for row in rejected { session.label(row, is_wanted: false) }
+  for at, row in wanted {
+    invariant every done in wanted[..at] {
+      session.examples.has(Example { row: done, is_wanted: true })
+    }
+
+    session.label(row, is_wanted: true)
+  }
+
+  for at, row in rejected {
+    invariant every done in wanted { session.examples.has(Example { row: done, is_wanted: true }) }
+    invariant every done in rejected[..at] {
+      session.examples.has(Example { row: done, is_wanted: false })
+    }
+
+    session.label(row, is_wanted: false)
+  }
+
   session
 }
 
@@ -98,6 +119,10 @@ pub fn Session.label(edit self, row: Row, is_wanted: Bool) {
   claim if succeeds { is_labeled(@examples, row, is_wanted) }
   claim keeps_others(old @examples, @examples, row)
   claim @questions == old @questions
+
+  claim if row.size == (old @examples)[0].row.size and is_labeled(old @examples, row, is_wanted) {
+    succeeds and self == old self
+  }
 
   // A new row of the right width is always taken, and nothing else changes.
   claim if row.size == (old @examples)[0].row.size
@@ -126,6 +151,12 @@ pub fn Session.answer(edit self, number: Int, is_wanted: Bool) {
       and keeps_others(old @examples, @examples, row)
   }
 
+  // A first answer is taken, and sending it again changes nothing.
+  claim if @asked(number) is some(row) and (old @examples).first()?.row.size == row.size {
+    (if every example in old @examples { example.row != row } { succeeds })
+      and if is_labeled(old @examples, row, is_wanted) { succeeds and self == old self }
+  }
+
   // An answer to an earlier session's question is never taken for an answer to this one's.
   claim if number <= @numbers_before { fails and @examples == old @examples }
   claim @questions == old @questions
@@ -139,6 +170,8 @@ pub fn Session.answer(edit self, number: Int, is_wanted: Bool) {
 }
 
 pub fn Session.forget(edit self, row: Row) {
+  claim keeps_others(old @examples, @examples, row)
+
   if not @examples.any(example => example.row == row) {
     fail refusal("{show_row(row)} isn't one of the examples")
   }
@@ -157,6 +190,8 @@ fn Session.remove(edit self, row: Row) {
 }
 
 pub fn Session.set_limits(edit self, limits: Limits) {
+  claim @limits == limits and @examples == old @examples
+
   @limits = limits
   @findings = none
 }

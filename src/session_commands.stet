@@ -22,7 +22,9 @@ fn Sitting.resume(folder: Path) -> Sitting {
 
 // What she said is saved first, since a search can take a while and may be killed.
 fn Sitting.change<E>(edit self, apply: fn(edit Session) fails E) -> Standing {
-  claim before Session.advance(_, _, _) { Store.save_session returned _ }
+  claim before Session.advance(session, _, _) {
+    last Store.save_session(_, saved) returned _ and saved == session
+  }
 
   apply(edit @session)
   @store.save_session(@session)
@@ -31,6 +33,10 @@ fn Sitting.change<E>(edit self, apply: fn(edit Session) fails E) -> Standing {
 
 // A question is saved before it's shown, so that its number means the same to the next run.
 fn Sitting.advance(edit self) -> Standing {
+  claim if succeeds {
+    @session == old @session or (last Store.save_session(_, saved) returned _ and saved == @session)
+  }
+
   before = copy @session
   standing = @session.advance(@db, @store.fingerprint())
   if @session != before { @store.save_session(@session) }

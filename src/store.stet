@@ -121,6 +121,11 @@ pub fn Store.last_question_number(self) -> Size {
 
 pub fn Store.save_session(edit self, session: Session) {
   claim if succeeds { session.last_number() <= @catalog.reserved_numbers }
+  claim if succeeds {
+    last Store.save_file(_, file, payload) returned _
+      and file == session_file
+      and payload == bytes.encode(session)
+  }
 
   if session.last_number() > @catalog.reserved_numbers {
     reserved_numbers = session.last_number().round_up(number_block)
@@ -173,6 +178,8 @@ fn Store.save_catalog(edit self, take catalog: Catalog) {
 }
 
 fn Store.save_file(self, file: Str, payload: [u8]) {
+  claim if succeeds { last io.save(_, _, durable) returned _ and durable }
+
   io.save("{@folder}/{file}", concat([format_tag, sha256.sha256(payload), payload]))
 }
 
