@@ -32,6 +32,22 @@ pub fn Kind.is_before(self, a: Str, b: Str) -> Bool {
   }
 }
 
+// Of two different cells, exactly one comes first, and the order has no cycles.
+pub proof fn is_total_order(kind: Kind) {
+  claim every a: Text { not kind.is_before(a, a) and not kind.is_before(a, "") }
+  claim every a: Text {
+    every b: Text { a == b or kind.is_before(a, b) != kind.is_before(b, a) }
+  }
+
+  claim every a: Text {
+    every b: Text {
+      every c: Text {
+        if kind.is_before(a, b) and kind.is_before(b, c) { kind.is_before(a, c) }
+      }
+    }
+  }
+}
+
 // Returns the narrowest kind that holds every cell. With no evidence, that's text.
 pub fn infer_kind(cells: [Text]) -> Kind {
   if cells.all(cell => cell.is_empty()) { return :text }
