@@ -1,8 +1,8 @@
 // All the tables, with their references checked and turned into links that a query can follow.
 import unicode
-import ./columns { Code, Column, null_code }
+import ./columns { Code, Column, compares_as_values, lists_its_rows, null_code }
 import ./refusal { refusal }
-import ./tables { Reference, Table, is_same_name }
+import ./tables { Table, is_same_name }
 import ./values { Kind, Row, parse_row }
 
 // A column of the database, by position.
@@ -19,16 +19,119 @@ pub type Link {
 }
 
 pub type Database { pub readonly tables: List<Table>, pub readonly links: List<Link> }
+  claim if are_sound(@tables) {
+    every link in @links { matches_values(@tables, link) }
+  }
+
+pub spec fn are_sound(tables: [Table]) -> Bool {
+  every each in tables { each.is_sound() }
+}
+
+spec fn matches_values(tables: [Table], link: Link) -> Bool {
+  column_in(tables, link.from) is some(from)
+    and column_in(tables, link.to) is some(to)
+    and link.matching_codes.size == from.values.size
+    and every code, matching in link.matching_codes {
+      to.values.get(matching) == from.values[code]
+        or (matching == null_code and not to.values.has(from.values[code]))
+    }
+}
+
+// Each cell of `from` is empty, or some row of `to` has the same.
+spec fn points_at_rows(tables: [Table], from: ColumnId, to: ColumnId) -> Bool {
+  column_in(tables, from) is some(source)
+    and column_in(tables, to) is some(target)
+    and every row in 0..source.codes.size {
+      source.cell_at(row) == ""
+        or any other in 0..target.codes.size { target.cell_at(other) == source.cell_at(row) }
+    }
+}
+
+// A link leads from the column to the key of a table with this name, which has all its values.
+spec fn is_kept_by(tables: [Table], links: [Link], from: ColumnId, target: Text) -> Bool {
+  any link in links {
+    link.from == from
+      and is_key_of(tables, link.to, target)
+      and points_at_rows(tables, from, link.to)
+  }
+}
+
+spec fn is_key_of(tables: [Table], id: ColumnId, name: Text) -> Bool {
+  tables.get(id.table) is some(owner) and is_same_name(owner.name, name) and owner.key == id.column
+}
+
+spec fn column_in(tables: [Table], id: ColumnId) -> Column? {
+  (try tables.get(id.table)).columns.get(id.column)
+}
 
 // Refuses tables whose references point at a missing table or row.
 pub fn Database.new(take tables: List<Table>) -> Database {
+  claim if succeeds { is_permutation(result.tables, old tables) }
+  claim if succeeds and are_sound(result.tables) {
+    every at, source in result.tables {
+      every reference in source.references {
+        is_kept_by(
+          result.tables,
+          result.links,
+          ColumnId { table: at, column: reference.column },
+          reference.target,
+        )
+      }
+    }
+  }
+
   tables.sort_by(each => each.name[..])
   var db = Database { tables, links: [] }
   var links = List<Link>()
   for at, source in db.tables {
-    for reference in source.references {
+    invariant if are_sound(db.tables) {
+      every link in links { matches_values(db.tables, link) }
+    }
+
+    invariant if are_sound(db.tables) {
+      every done in 0..at {
+        every reference in db.tables[done].references {
+          is_kept_by(
+            db.tables,
+            links,
+            ColumnId { table: done, column: reference.column },
+            reference.target,
+          )
+        }
+      }
+    }
+
+    for position, reference in source.references {
+      invariant if are_sound(db.tables) {
+        every link in links { matches_values(db.tables, link) }
+      }
+
+      invariant if are_sound(db.tables) {
+        every done in 0..at {
+          every earlier in db.tables[done].references {
+            is_kept_by(
+              db.tables,
+              links,
+              ColumnId { table: done, column: earlier.column },
+              earlier.target,
+            )
+          }
+        }
+      }
+
+      invariant if are_sound(db.tables) {
+        every earlier in source.references[..position] {
+          is_kept_by(
+            db.tables,
+            links,
+            ColumnId { table: at, column: earlier.column },
+            earlier.target,
+          )
+        }
+      }
+
       from = ColumnId { table: at, column: reference.column }
-      to = db.checked_target(source, reference)
+      to = db.checked_target(from, reference.target)
       number = links.size / 2
       links.push(db.link(number, from, to))
       links.push(db.link(number, to, from))
@@ -74,6 +177,23 @@ pub spec fn Database.partners(self, link: Link, row: Int) -> [Size] {
 
 pub spec fn Database.leads(self, link: Link, row: Int, partner: Int) -> Bool {
   any listed in @partners(link, row) { listed == partner }
+}
+
+// A link leads to just the rows with an equal cell, unless that's empty.
+pub proof fn leads_to_equal_cells(db: Database, at: Size, row: Size, partner: Size) {
+  require are_sound(db.tables), at < db.links.size
+
+  spec link = db.links[at]
+  claim db.leads(link, row, partner)
+    == (db.column_at(link.from.table, link.from.column)?.cell_at(row) is some(cell)
+      and cell != ""
+      and db.column_at(link.to.table, link.to.column)?.cell_at(partner) == cell)
+
+  if column_in(db.tables, link.from) is some(from) and column_in(db.tables, link.to) is some(to) {
+    compares_as_values(from)
+    compares_as_values(to)
+    lists_its_rows(to)
+  }
 }
 
 // Looks each value up in every column's index.
@@ -123,23 +243,24 @@ pub fn read_row(line: Str) -> Row {
 
 fn Database.holds(self, value: Str) -> Bool { not @columns_holding([value]).is_empty() }
 
-fn Database.checked_target(self, source: Table, reference: Reference) -> ColumnId {
-  column = source.columns[reference.column]
-  name = "{source.name}.{column.name}"
-  at = @tables.find_where(each => is_same_name(each.name, reference.target))
-    else fail refusal("{name} refers to {reference.target}, so that table has to stay")
+fn Database.checked_target(self, from: ColumnId, target_name: Str) -> ColumnId {
+  claim if succeeds { is_key_of(@tables, result, target_name) }
+  claim if succeeds and are_sound(@tables) { points_at_rows(@tables, from, result) }
+
+  column = @column(from)
+  name = "{@tables[from.table].name}.{column.name}"
+  at = @tables.find_where(each => is_same_name(each.name, target_name))
+    else fail refusal("{name} refers to {target_name}, so that table has to stay")
   target = ColumnId { table: at, column: @tables[at].referable_key() }
 
   key = @column(target)
   if key.kind != column.kind {
-    fail refusal(
-      "{name} is {column.kind.name}, but the key of {reference.target} is {key.kind.name}"
-    )
+    fail refusal("{name} is {column.kind.name}, but the key of {target_name} is {key.kind.name}")
   }
 
   for value in column.values {
     if not value.is_empty() and not key.holds(value) {
-      fail refusal("{name} refers to {value}, which {reference.target} wouldn't have")
+      fail refusal("{name} refers to {value}, which {target_name} wouldn't have")
     }
   }
 
@@ -147,6 +268,9 @@ fn Database.checked_target(self, source: Table, reference: Reference) -> ColumnI
 }
 
 fn Database.link(self, reference: Size, from: ColumnId, to: ColumnId) -> Link {
+  claim result.from == from and result.to == to
+  claim if are_sound(@tables) { matches_values(@tables, result) }
+
   matching_codes = @column(from).values.map(value => @column(to).code_of(value) else null_code)
   Link { reference, from, to, matching_codes }
 }

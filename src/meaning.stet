@@ -1,9 +1,9 @@
 // What a query means, as SQL has it: its result has a row for each way to choose one stored row
 // per node so that every join and every filter holds. Only claims use this module.
-import ./columns { null_code }
-import ./database { Database }
-import ./query { Filter, Place, Query }
-import ./values { Row }
+import ./columns { compares_as_values, null_code }
+import ./database { Database, are_sound }
+import ./query { Comparison, Filter, Place, Query }
+import ./values { Kind, Row }
 
 // A stored row's number for each node.
 pub spec data Choice { rows: List<Int> }
@@ -37,6 +37,35 @@ pub spec fn lets_through(db: Database, query: Query, filter: Filter, row: Int) -
   db.column_at(table_at(db, query, filter.place.node), filter.place.column) is some(column)
     and column.codes.get(row) is some(code)
     and filter.passes(code)
+}
+
+// A filter compares codes, and that comes to the same as SQL's test of the cell.
+pub proof fn filters_test_cells(db: Database, query: Query, filter: Filter, row: Int) {
+  require are_sound(db.tables)
+  require filter.code != null_code or filter.comparison is :equals | :differs
+  claim if db.column_at(table_at(db, query, filter.place.node), filter.place.column) is some(column)
+      and column.cell_at(row) is some(cell)
+      and column.values.get(filter.code) is some(constant) {
+    lets_through(db, query, filter, row) == is_true(column.kind, cell, filter.comparison, constant)
+  }
+
+  if db.column_at(table_at(db, query, filter.place.node), filter.place.column) is some(column) {
+    compares_as_values(column)
+  }
+}
+
+// With an empty constant, the test is IS NULL or IS NOT NULL. Any other is false of an empty cell.
+pub spec fn is_true(kind: Kind, cell: Text, comparison: Comparison, constant: Text) -> Bool {
+  if constant == "" { return (cell == "") == (comparison is :equals) }
+
+  cell != "" and match comparison {
+    :equals => cell == constant
+    :differs => cell != constant
+    :at_least => not kind.is_before(cell, constant)
+    :at_most => not kind.is_before(constant, cell)
+    :above => kind.is_before(constant, cell)
+    :below => kind.is_before(cell, constant)
+  }
 }
 
 // The node's join leads from its parent's row to its own.

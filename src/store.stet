@@ -77,6 +77,16 @@ pub fn Store.read_database(self) -> Database {
 
 // Adds the table, or replaces the one with its name, unless that would break a reference.
 pub fn Store.put_table(edit self, take changed: Table) {
+  proved require changed.is_sound()
+
+  // Nothing is written until the references have been checked, with this table among the others.
+  claim before Store.save_file(_, _, _) {
+    last Store.read_other_tables(_, name) returned others
+      and name == (old changed).name
+      and last Database.new(checked) returned _
+      and checked == others + [old changed]
+  }
+
   payload = bytes.encode(changed)
   entry = Entry { name: changed.name, file: table_file(payload) }
   _ = Database(@read_other_tables(entry.name) + [changed])
@@ -87,6 +97,12 @@ pub fn Store.put_table(edit self, take changed: Table) {
 
 // Removes the table, unless another refers to it.
 pub fn Store.drop_table(edit self, name: Str) {
+  claim before Store.save_file(_, _, _) {
+    last Store.read_other_tables returned others
+      and last Database.new(checked) returned _
+      and checked == others
+  }
+
   dropped = @entry(name)
   _ = Database(@read_other_tables(dropped.name))
   @commit(@other_entries(dropped.name))

@@ -18,6 +18,10 @@ pub type Table {
 
 pub Table is Bytes { is_saved = true }
 
+pub spec fn Table.is_sound(self) -> Bool {
+  every column in @columns { column.is_sound() }
+}
+
 // What a CSV file can't say about its table. Columns are given by name.
 pub data Declarations {
   key: Text? = none,
@@ -31,6 +35,8 @@ pub fn is_same_name(a: Str, b: Str) -> Bool { unicode.name_key(a) == unicode.nam
 // Reads CSV that starts with a header. `others` are the tables that it may refer to, besides
 // itself.
 pub fn Table.from_csv(name: Str, text: Str, declared: Declarations, others: [Table]) -> Table {
+  claim if succeeds { result.is_sound() }
+
   (names, cells) = read_columns(text) catch e { fail refusal("the file isn't valid CSV: {e}") }
   check_names(name, names)
 
@@ -93,6 +99,8 @@ pub fn Table.without_rows_holding(self, column_name: Str, value: Str) -> Table {
 }
 
 fn Table.with_rows(self, rows: [Row]) -> Table {
+  claim if succeeds { result.is_sound() }
+
   var columns = List<Column>()
   for at, column in @columns {
     columns.push(make_column(column.name, column.kind, rows.map(row => "{row[at]}")))
