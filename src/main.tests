@@ -106,6 +106,45 @@ test "a damaged catalog is reported" (position: u16, cuts: Bool) with scenarios 
   })
 }
 
+fn stored_paths() -> List<Text> {
+  paths = main_host().edit_disk(disk => disk.files.keys())
+  paths.filter(path => path.starts_with("qfe-data/")).sorted()
+}
+
+type Damage = flipped(position: u16) | cut(position: u16) | extended | removed | swapped(other: u8)
+
+test "damage to any file is reported, and nothing is changed" (file: u8, damage: Damage)
+    with scenarios {
+  with_session(() => {
+    paths = stored_paths()
+    path = paths[Int(file) % paths.size]
+    intact = read_file_bytes(path) else panic("it was listed")
+    before = output_of("status")
+
+    var contents = copy intact
+    match damage {
+      :flipped(position) => contents[Int(position) % intact.size] ^= 1
+      :cut(position) => contents.truncate(Int(position) % intact.size)
+      :extended => contents.push(0)
+      :removed => {}
+      :swapped(other) => {
+        others = paths.filter(each => each != path)
+        contents = read_file_bytes(others[Int(other) % others.size]) else panic("it was listed")
+      }
+    }
+
+    if damage is :removed { remove_file(path) } else { write_file(path, contents) }
+    for command in ["status", "yes 1", "run"] {
+      outcome = run_command(command)
+      expect (outcome.exit_code, outcome.stdout) == (3, "")
+      expect outcome.stderr.starts_with("qfe: the file {path.trim_prefix("qfe-data/")}")
+    }
+
+    write_file(path, intact)
+    expect output_of("status") == before
+  })
+}
+
 test "the first import happens completely or not at all" with scenarios {
   with_files(() => check_all_or_nothing("import majors majors.csv", reads: ["tables"]))
 }
@@ -133,8 +172,7 @@ test "two table commands at once act as if one ran after the other" with scenari
 
 // The names in the database's folder, with each table's file as just "table".
 fn stored_names() -> List<Text> {
-  paths = main_host().edit_disk(disk => disk.files.keys())
-  names = paths.filter_map(path => path.strip_prefix("qfe-data/"))
+  names = stored_paths().map(path => "{path.trim_prefix("qfe-data/")}")
   names.map(name => if name.starts_with("table-") { "table" } else { "{name}" }).sorted()
 }
 

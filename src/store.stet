@@ -236,6 +236,10 @@ fn read_file(folder: Path, file: Str) -> List<u8>? {
 
 // Returns what follows a file's tag and digest, if both are right.
 fn unseal(contents: [u8]) -> [u8]? {
+  claim if result is some(payload) {
+    contents == format_tag.bytes + sha256.sha256(payload)[..] + payload
+  }
+
   sealed = try contents.strip_prefix(format_tag)
   payload = try sealed.slice(digest_size, sealed.size)
   if sealed.starts_with(sha256.sha256(payload)) { payload } else { none }
