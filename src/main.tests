@@ -84,6 +84,8 @@ test "a change that would break a key, a kind or a reference changes nothing" wi
       == refused("students.major refers to 9, which majors wouldn't have")
     expect run_command("delete students name Ann")
       == refused("students.mentor refers to 1, which students wouldn't have")
+    expect run_command("import majors majors.csv --replace")
+      == refused("majors has no key to refer to")
     expect run_command("drop majors")
       == refused("students.major refers to majors, so that table has to stay")
 
@@ -325,6 +327,8 @@ test "a mistaken session command changes nothing" with scenarios {
     expect run_command("start -r bo") == refused("give at least one row that you want")
     expect run_command("yes 2") == refused("question 2 hasn't been asked")
     expect run_command("want cy,2") == refused("the examples have 1 cell, but Cy,2 has 2")
+    expect run_command(`want '"cy'`)
+      == refused(`a row has to be one line of CSV, and this isn't: "cy`)
     expect run_command("run 0") == refused("there's no candidate 0")
     expect run_command("search --max-size -1").exit_code == 2
     expect output_of("status") == before

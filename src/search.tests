@@ -4,6 +4,7 @@ import ./model {
 }
 import ./school { examples_of, school }
 import ./sql { sql_lines }
+import ./tables { Declarations, Table }
 
 fn simplest(wanted: [Str], rejected: [Str]) -> Text {
   db = school()
@@ -33,6 +34,16 @@ test "a search names the limit that stopped it" {
   expect search(db, examples, Limits { max_steps: 0 }).ending == :step_limit(0)
   expect search(db, examples, Limits { max_size: 3 }).pool.candidates.size > 0
   expect search(db, examples_of(["1,Ann", "1,History"], []), Limits {}).ending == :no_column(1)
+}
+
+test "a query that's proposed but too long to run is reported as the step limit" {
+  numbers = List.filled_by(1000, number => "{number}").join("\n")
+  db = Database([Table.from_csv("t", "n\n{numbers}", Declarations {}, [])])
+  examples = examples_of(["1"], [])
+
+  cut = search(db, examples, Limits { max_size: 0, max_steps: 10_000 })
+  expect cut.ending == :step_limit(0) and cut.pool.candidates.is_empty()
+  expect search(db, examples, Limits { max_size: 0 }).pool.candidates.size == 1
 }
 
 test "the step limit ends a search that has no size limit to speak of" {
