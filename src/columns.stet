@@ -98,32 +98,22 @@ fn group_starts(codes: [Code], code_count: Size) -> List<Size> {
   claim result.size == code_count + 1 and are_starts(codes, result)
 
   var starts = List.filled(code_count + 1, Size(0))
-  for row, code in codes {
+  for code in codes {
     invariant starts.size == code_count + 1 and starts[0] == 0
-    invariant every each in 0..code_count {
-      starts[each + 1] == codes[..row].count(other => other == each)
-    }
 
     starts[code + 1] += 1
   }
 
   for code in 0..code_count {
-    invariant starts.size == code_count + 1
     invariant every done in 0..code + 1 { starts[done] == codes.count(other => other < done) }
     invariant every each in code..code_count {
       starts[each + 1] == codes.count(other => other == each)
     }
 
-    proof counts_add_up(codes, code)
     starts[code + 1] += starts[code]
   }
 
   starts
-}
-
-proof fn counts_add_up(codes: [Code], code: Int) {
-  claim codes.count(other => other < code + 1)
-    == codes.count(other => other < code) + codes.count(other => other == code)
 }
 
 fn grouped_rows(codes: [Code], starts: [Size]) -> List<Size> {
@@ -135,8 +125,6 @@ fn grouped_rows(codes: [Code], starts: [Size]) -> List<Size> {
   spec code_count = starts.size - 1
   prove every code in 0..code_count {
     starts[code + 1] == starts[code] + codes.count(other => other == code)
-  } by {
-    counts_add_up(codes, code)
   }
 
   prove every high in 0..starts.size {
@@ -145,12 +133,10 @@ fn grouped_rows(codes: [Code], starts: [Size]) -> List<Size> {
 
   var next: List<Size> = copy starts, postings = List.filled(codes.size, Size(0))
   for row, code in codes {
-    invariant next.size == starts.size and postings.size == codes.size
     invariant every each in 0..code_count {
       next[each] == starts[each] + codes[..row].count(other => other == each)
     }
 
-    invariant every each in 0..code_count { starts[each] <= next[each] <= starts[each + 1] }
     invariant every each in 0..code_count {
       every at in starts[each]..next[each] { codes.get(postings[at]) == each }
     }
@@ -159,12 +145,8 @@ fn grouped_rows(codes: [Code], starts: [Size]) -> List<Size> {
       any at in starts[codes[done]]..next[codes[done]] { postings.get(at) == done }
     }
 
-    prove codes[..row + 1].count(other => other == code) <= codes.count(other => other == code)
+    // This code's part still has room, so no other code's rows are overwritten.
     prove next[code] < starts[code + 1]
-    prove every each in 0..code_count {
-      each == code or next[code] < starts[each] or next[each] <= next[code]
-    }
-
     postings[next[code]] = row
     next[code] += 1
   }
@@ -194,7 +176,6 @@ pub fn Column.code_of(self, value: Str) -> Code? {
   claim if result is some(code) { @values.get(code) == value }
   claim if @is_sound() and result is none { not @values.has(value) }
 
-  proof is_total_order(@kind)
   code = @values.partition_point(other => @kind.is_before(other, value))
   if code < @values.size and @values[code] == value { code } else { none }
 }
@@ -210,8 +191,6 @@ pub fn Column.holds(self, value: Str) -> Bool {
     result == any row in 0..@codes.size { @cell_at(row) == value }
   }
 
-  proof compares_as_values(self)
-  proof lists_its_rows(self)
   not @rows_with(value).is_empty()
 }
 
@@ -224,8 +203,6 @@ pub proof fn compares_as_values(column: Column) {
       }
     }
   }
-
-  is_total_order(column.kind)
 }
 
 // In a sound column, the index finds what a scan would.

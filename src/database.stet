@@ -1,6 +1,6 @@
 // All the tables, with their references checked and turned into links that a query can follow.
 import unicode
-import ./columns { Code, Column, compares_as_values, lists_its_rows, null_code }
+import ./columns { Code, Column, null_code }
 import ./refusal { refusal }
 import ./tables { Table, is_same_name }
 import ./values { Kind, Row, parse_row }
@@ -188,12 +188,6 @@ pub proof fn leads_to_equal_cells(db: Database, at: Size, row: Size, partner: Si
     == (db.column_at(link.from.table, link.from.column)?.cell_at(row) is some(cell)
       and cell != ""
       and db.column_at(link.to.table, link.to.column)?.cell_at(partner) == cell)
-
-  if column_in(db.tables, link.from) is some(from) and column_in(db.tables, link.to) is some(to) {
-    compares_as_values(from)
-    compares_as_values(to)
-    lists_its_rows(to)
-  }
 }
 
 // Looks each value up in every column's index.

@@ -1,8 +1,6 @@
 // Runs a query on the whole database.
-import ./database { ColumnId, Database }
-import ./meaning {
-  Choice, cell_at, is_joined, is_kept, is_match, lets_through, shows, table_at, yields,
-}
+import ./database { Database }
+import ./meaning { Choice, cell_at, is_joined, is_kept, is_match, lets_through, shows, yields }
 import ./query { Query }
 import ./values { Row }
 
@@ -32,7 +30,6 @@ pub fn metered_rows_of<E>(db: Database, query: Query, spend: fn(Int) fails E) ->
   var found = Set<Row>(), chosen = List.filled(query.node_count(), Size(0))
 
   for root_row, is_usable in usable[0] {
-    invariant chosen.size == query.joins.size + 1
     invariant every row: Row {
       if found.has(row) { yields(db, query, row) }
     }
@@ -60,9 +57,6 @@ fn usable_rows<E>(db: Database, query: Query, spend: fn(Int) fails E) -> List<Li
   var usable = List<List<Bool>>()
   for node in 0..query.node_count() {
     invariant usable.size == node
-    invariant every done in 0..node {
-      every row: Int { marks(usable, done, row) == is_kept(db, query, done, row) }
-    }
 
     spend(db.tables[query.table_of(db, node)].row_count())
     usable.push(kept_rows(db, query, node))
@@ -70,13 +64,12 @@ fn usable_rows<E>(db: Database, query: Query, spend: fn(Int) fails E) -> List<Li
 
   // A child comes after its parent, so it's finished first.
   for at, join in reverse query.joins {
+    // The joins from this one on have been applied, and no row of a match has been lost.
     invariant is_narrowed(db, query, usable, at)
 
     spec before = usable
     link = db.links[join.link]
     for row in 0..usable[join.parent].size {
-      invariant usable.size == before.size and usable[join.parent].size == before[join.parent].size
-      invariant every node in 0..usable.size { node == join.parent or usable[node] == before[node] }
       invariant every other in 0..usable[join.parent].size {
         usable[join.parent][other]
           == (before[join.parent][other]
@@ -100,7 +93,6 @@ fn kept_rows(db: Database, query: Query, node: Size) -> List<Bool> {
 
   var kept = List.filled(db.tables[query.table_of(db, node)].row_count(), true)
   for at, filter in query.filters {
-    invariant kept.size == db.rows_in(table_at(db, query, node))
     invariant every row in 0..kept.size {
       kept[row] == every done in query.filters[..at] {
         if done.place.node == node { lets_through(db, query, done, row) }
@@ -112,6 +104,8 @@ fn kept_rows(db: Database, query: Query, node: Size) -> List<Bool> {
     spec before = kept
     for row in 0..kept.size {
       invariant kept.size == before.size
+
+      // The rows so far have been put through this filter, and the rest are as they were.
       invariant every other in 0..kept.size {
         kept[other] == (before[other] and (other >= row or lets_through(db, query, filter, other)))
       }
@@ -132,10 +126,6 @@ fn shown_nodes(query: Query) -> List<Bool> {
   is_shown[0] = true
   for place in query.output { is_shown[place.node] = true }
   for at, join in reverse query.joins {
-    invariant every later in at..query.joins.size {
-      if is_shown[later + 1] { is_shown[query.joins[later].parent] }
-    }
-
     if is_shown[at + 1] { is_shown[join.parent] = true }
   }
 
@@ -181,13 +171,6 @@ fn add_combinations<E>(
     spend(steps_per_result_row)
     row = output_row(db, query, chosen)
     proof is_yielded(db, query, usable, is_shown, chosen, row)
-    prove every choice: Choice {
-      if is_match(db, query, choice.rows) and agrees(is_shown, chosen, choice.rows, node) {
-        every other: Row {
-          if shows(db, query, choice.rows, other) { other == row }
-        }
-      }
-    }
 
     found.put(row)
     return
@@ -202,13 +185,6 @@ fn add_combinations<E>(
   for at, row in partners {
     invariant chosen.size == old chosen.size
       and every earlier in 0..node { chosen[earlier] == (old chosen)[earlier] }
-    invariant every other: Row {
-      if (old found).has(other) { found.has(other) }
-    }
-
-    invariant every other: Row {
-      if found.has(other) { (old found).has(other) or yields(db, query, other) }
-    }
 
     invariant every choice: Choice {
       if is_match(db, query, choice.rows) and agrees(is_shown, old chosen, choice.rows, node) {

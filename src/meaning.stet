@@ -1,6 +1,6 @@
 // What a query means, as SQL has it: its result has a row for each way to choose one stored row
 // per node so that every join and every filter holds. Only claims use this module.
-import ./columns { compares_as_values, null_code }
+import ./columns { null_code }
 import ./database { Database, are_sound }
 import ./query { Comparison, Filter, Place, Query }
 import ./values { Kind, Row }
@@ -47,10 +47,6 @@ pub proof fn filters_test_cells(db: Database, query: Query, filter: Filter, row:
       and column.cell_at(row) is some(cell)
       and column.values.get(filter.code) is some(constant) {
     lets_through(db, query, filter, row) == is_true(column.kind, cell, filter.comparison, constant)
-  }
-
-  if db.column_at(table_at(db, query, filter.place.node), filter.place.column) is some(column) {
-    compares_as_values(column)
   }
 }
 

@@ -57,6 +57,7 @@ pub fn search(db: Database, examples: [Example], limits: Limits) -> Outcome {
   // Half is kept for running what's proposed, so that a search that's cut short can still offer it.
   var proposing = Budget(limits.max_steps / 2), running = Budget(limits.max_steps / 2)
   for size in 0..=limits.max_size {
+    // Each smaller size was searched to its end.
     invariant propose.calls.size == size and propose never failed and rows_if_concise never failed
 
     has_simpler = not pool.candidates.is_empty()

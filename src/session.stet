@@ -291,7 +291,6 @@ fn narrow(db: Database, queries: [Query], examples: [Example]) -> Pool {
 
   var pool = Pool(db, examples)
   for at, query in queries {
-    invariant pool.examples == examples and identical(pool.db, db)
     invariant is_narrowed_from(pool, queries[..at])
 
     pool.admit(query, query.rank(db), rows_of(db, query))

@@ -64,14 +64,6 @@ proof fn narrows(db: Database, query: Query, before: [List<Bool>], after: [List<
   }
 
   claim is_narrowed(db, query, after, at)
-
-  prove every choice: Choice {
-    if is_match(db, query, choice.rows) {
-      is_joined(db, query, choice.rows, at + 1)
-        and marks(before, at + 1, choice.rows[at + 1])
-        and has_partner(db, query, before, at + 1, choice.rows[query.joins[at].parent])
-    }
-  }
 }
 
 spec fn covers_output(query: Query, is_shown: [Bool]) -> Bool {
@@ -164,19 +156,7 @@ proof fn completes(
   claim every node in 0..count { marks(usable, node, rows[node]) }
   claim every node in 1..count { is_joined(db, query, rows, node) }
 
-  if count > 0 {
-    completes(db, query, usable, is_shown, chosen, count - 1)
-    earlier = completed(db, query, usable, is_shown, chosen, count - 1)
-    prove every node in 0..count - 1 { rows[node] == earlier[node] }
-    if count > 1 {
-      parent = query.joins[count - 2].parent
-      prove marks(usable, parent, earlier[parent])
-      prove has_partner(db, query, usable, count - 1, earlier[parent])
-      prove marks(usable, count - 1, rows[count - 1]) and is_joined(db, query, rows, count - 1) by {
-        cases is_shown[count - 1]
-      }
-    }
-  }
+  if count > 0 { completes(db, query, usable, is_shown, chosen, count - 1) }
 }
 
 proof fn is_yielded(
