@@ -29,6 +29,12 @@ claim before Store.save_session(_, saved) {
     or (last Store.last_question_number returned number and saved.numbers_before == number)
 }
 
+// Whatever she has said is saved before the candidates are worked out from it.
+claim before Session.advance(session, _, _) {
+  (last Store.save_session(_, saved) returned _ and saved == session)
+    or (last Store.read_session returned some(saved) and saved == session)
+}
+
 // A question is only put into words once it's in the saved session, under its number.
 claim before describe_question(question) {
   (last Store.save_session(_, saved) returned _ and saved.asked(question.number) == question.row)

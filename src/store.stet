@@ -172,6 +172,14 @@ fn Store.read_entry(self, entry: Entry) -> Table {
 fn Store.commit(edit self, take entries: List<Entry>) {
   claim before io.remove(_, _) { io.save returned _ }
 
+  // No table loses its file: the saved catalog doesn't list one that's removed.
+  claim before Store.discard(store, unused) {
+    last Store.save_file(_, file, payload) returned _
+      and file == catalog_file
+      and payload == bytes.encode(store.catalog)
+      and every entry in store.catalog.entries { entry.file != unused }
+  }
+
   @save_catalog(Catalog { ..@catalog, entries })
 
   // The change has been made, so it mustn't be reported as failed. The next run tries again.
