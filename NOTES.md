@@ -7,7 +7,8 @@
 - **May the candidates grow again?** An answer only removes candidates. But filters are derived from
   the examples, so a new example can suggest a query that no earlier search had a reason to try.
   When the answers have used up the simplest candidates, we search again and say so. A query that an
-  answer ruled out never comes back.
+  answer ruled out never comes back. The new search may leave out a candidate that still fits, as when
+  it finds smaller ones.
 - **What if the tables change during a session?** The examples are kept, and the search is redone.
 
 ## Rules that must always hold
@@ -40,5 +41,7 @@
 - A later answer or example about a row replaces an earlier one. The last wanted row can't be removed.
 - A session with no candidates isn't an error, and exits with 0.
 - If `run` has to search again, or has no candidates, it says on standard error how the search ended.
+- Any command that opens the database removes the files that a killed one left in its folder.
+- A session file that has gone missing after a question was asked counts as damaged.
 - One damaged table can be replaced by `import --replace`, and a damaged session by `start`. With more
   damage than that, import the tables into a new folder.

@@ -27,7 +27,8 @@ Among what that prints:
        Gus
 
 Answer with `./qfe no 1`, or run `./qfe ask` and type `y` or `n` to each question. `./qfe run` prints
-the first candidate's rows. You can stop as soon as they look right.
+the first candidate's rows. You can stop as soon as they look right. Question numbers go on from one
+session to the next, so use the number that you were shown.
 
 A row of several cells is a line of CSV, as in `./qfe start -w ann,databases -r ann,statistics`.
 
@@ -60,23 +61,60 @@ answer usually takes a few tenths of a second. With 4 million it takes about 2 s
 
 ## What's proved and what's tested
 
-**Checked on every call.** A query is run on the whole database before it's offered, and is left out
-unless its result has all the wanted rows and none of the rejected ones.
+The numbers are those of the rules in NOTES.md. A query's *result* is defined in `src/meaning.stet`,
+apart from the code that runs queries.
 
-**Proved,** given each query's result and size:
-- No candidate is kept without passing that check, and the smallest candidates come first.
-- Some candidate returns a question's row and another doesn't, and that row isn't already an example.
-  There's a question whenever two candidates disagree.
-- Within a session, an answer is recorded for the row that was asked under its number, and it removes
-  no example of another row.
-- A search that finds nothing ends by naming one of its limits.
+**Proved:**
+- **Results (1).** Running a query gives every row of its result and no other. Each query that's
+  written out has all the wanted rows in its result and none of the rejected ones, on the tables that
+  the command read. Every row that's given to `start` becomes such an example.
+- **Questions (2).** Some candidate returns a question's row and another doesn't, and that row isn't
+  already an example. There's a question whenever two candidates disagree.
+- **Answers (2).** An answer rules out every candidate that disagrees with it. Unless the search is run
+  again, all the others stay and none is added. On unchanged tables, it isn't run again while the first
+  candidate and one with a different result still fit.
+- **Limits (3).** A session's ending is that of its last search, and is only reused while the tables
+  and the limits are the same and no example has been taken back. With no candidates, it's one of the
+  endings that name a limit. A search that runs out of steps never passes for one that finished its
+  sizes. A command that searches and succeeds describes how the search ended.
+- **Order (4).** No candidate is smaller than one before it, and no two have the same result.
+- **Saving (5).** An answer is saved, and synced, before the candidates are worked out from it. A
+  change to the tables only removes a file once a catalog that doesn't list it has been saved.
+- **Numbers (6).** A question is in the saved session before it's put into words. It keeps its number,
+  and a new session's numbers follow the last one's. An answer is recorded for the row that was asked
+  under its number, and is refused if that was in an earlier session. Sending it twice changes nothing,
+  and it removes no example of another row.
+- **Tables (7).** Each table that's saved has an index that finds just what a scan would, so that joins
+  and filters compare the stored cells. Nothing is written for a table until the references have been
+  checked. If they pass, each cell of a reference is empty or is the key of a row.
+
+**Where the proofs stop:**
+- They're about calls that return. None rules out a panic or a search that never ends.
+- They assume that a file still holds what was saved. A table's index isn't checked again when it's
+  loaded, and tables with the same SHA-256 digests are taken to be the same tables.
+- They begin once the command line has been read, and end at what's handed over to be printed.
+- They take the order of cells from the code, and prove only that it's a total order. They assume that
+  a range filter's bound isn't NULL.
+- A new search may leave out a candidate that agreed with every answer.
+
+**Checked on every call:**
+- A query is run on the whole database before it's offered, and is left out unless it fits. So rule 1
+  doesn't depend on how the search proposes queries.
+- A query's joins form a tree over the right tables, or else running it panics.
+- Keys and references are checked at each change, and references again when all the tables are read.
+- A file's checksum is checked each time that it's read.
 
 **Only tested:**
-- Running a query, and the SQL and messages that are printed. Results are compared with nested loops
-  on random databases, and the printed SQL is run by SQLite.
+- The SQL and the messages: that SQLite gets the same rows from the printed SQL, that no ending says
+  that no query exists, that a reused ending is shown again, and the count in "That ruled out".
 - That the search finds a smallest fitting query when one is within its limits. It's compared with
-  trying every query on small databases.
-- That answers rule out just the candidates that disagree, and lead to the rows that a student means.
-- That tables and sessions survive kills, power cuts, failing disks and commands run at the same time,
-  which is simulated at each file operation.
-- The value index, keys and references, and noticing damaged files.
+  trying every query on small databases. Also the order among candidates of one size.
+- That a question is the most even split, that its answer is accepted, and that the answers lead to
+  the rows that a student means.
+- That tables and sessions survive kills, power cuts, failing or full disks and commands run at the
+  same time, which is simulated at each file operation. The built program is also killed at random.
+- That the next command removes the files that a killed one left, and no others.
+- That no question's number is used again after its session is lost.
+- That the catalog lists the tables whose references were checked, that keys are unique, and that each
+  kind of damage to a file is reported.
+- Reading the command line and CSV, recognizing typed values, and the order of numbers and dates.
