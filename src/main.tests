@@ -335,6 +335,23 @@ test "a mistaken session command changes nothing" with scenarios {
   })
 }
 
+test "a row is rejected even if another column spells its value as she typed it" with scenarios {
+  with_files(() => {
+    write_file("people.csv", "name,login,owes\nAnn,alee,1.25\nBo,bo7,1.25\nCy,cy,3.50\n")
+    write_file("rooms.csv", "room\n3.50\nHall\n")
+    _ = output_of("import people people.csv")
+    _ = output_of("import rooms rooms.csv")
+
+    (examples, rows) = each(
+      ("-w ann -w bo -r cy", "Ann\nBo\n"),
+      ("-w Ann,1.25 -w Bo,1.25 -r Cy,3.50", "Ann,1.25\nBo,1.25\n"),
+    )
+
+    _ = output_of("start {examples}")
+    expect output_of("run") == rows
+  })
+}
+
 test "a damaged session is reported, and a new one can replace it" with scenarios {
   with_session(() => {
     write_file("qfe-data/session", "qfe1")
