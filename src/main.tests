@@ -352,6 +352,43 @@ test "a row is rejected even if another column spells its value as she typed it"
   })
 }
 
+type Spelling = stored | lower_case | upper_case | spaced | padded
+
+fn Spelling.of_row(self, name: Str, number: Str) -> Text {
+  match self {
+    :stored => "{name},{number}"
+    :lower_case => "{name.lower_ascii()},{number}"
+    :upper_case => "{name.upper_ascii()},{number}0"
+    :spaced => "{name} , {number}"
+    :padded => "{name},{number}00"
+  }
+}
+
+test "a table that can't give the wanted rows doesn't change what an example means" (
+  typed: [Spelling; 6],
+  elsewhere: List<Spelling>,
+  lacks_first: Bool,
+) with scenarios {
+  rows = [("Ann", "3.9"), ("Bo", "3.1"), ("Cy", "2.8"), ("Dee", "3.6"), ("Eli", "3.7")]
+  lines = List.filled_by(rows.size, at => typed[at].of_row(rows[at].0, rows[at].1))
+
+  var other = "a,b\n"
+  for at, (name, number) in rows {
+    if at == (if lacks_first { 0 } else { 1 }) { continue }
+    for spelling in elsewhere { other += "{spelling.of_row(name, number)}\n" }
+  }
+
+  with_students(() => {
+    write_file("other.csv", other)
+    _ = output_of("import other other.csv --text b")
+    _ = output_of("start -w '{lines[0]}' -w '{lines[1]}' -r '{lines[2]}'")
+    _ = output_of("reject '{lines[3]}'")
+    expect output_of("want '{lines[4]}'")
+      .contains("Wanted: Ann,3.9; Bo,3.1; Eli,3.7\nRejected: Cy,2.8; Dee,3.6\n")
+    expect output_of("forget '{typed[5].of_row("Cy", "2.8")}'").contains("\nRejected: Dee,3.6\n")
+  })
+}
+
 test "a damaged session is reported, and a new one can replace it" with scenarios {
   with_session(() => {
     write_file("qfe-data/session", "qfe1")
