@@ -29,7 +29,8 @@
 - An empty cell is NULL. An empty cell in an example matches NULL. Blank lines in a CSV file are skipped.
 - A reference points at its table's one key column, takes that column's kind, and may be empty.
 - The names of tables and columns ignore case.
-- A value in an example is taken as typed if any table holds it so. Otherwise it may differ in case,
+- A value in an example is looked for in the columns that hold the wanted values of its cell, and only
+  then in the rest. It's taken as typed if one of them holds it so. Otherwise it may differ in case,
   outer spaces or trailing zeros. One that's unknown or ambiguous is refused, even in a rejected row,
   where a typo would let the real row through. `insert` and `delete` don't guess at case or spaces.
 - Rows are compared as sets, so order and duplicates don't count. No query outputs a column twice.

@@ -192,50 +192,72 @@ pub proof fn leads_to_equal_cells(db: Database, at: Size, row: Size, partner: Si
 
 // Looks each value up in every column's index.
 pub fn Database.columns_holding(self, wanted: [Text]) -> List<ColumnId> {
-  var found = List<ColumnId>()
-  for at, each in @tables {
-    for position, column in each.columns {
-      if wanted.all(value => column.holds(value)) {
-        found.push(ColumnId { table: at, column: position })
-      }
-    }
-  }
-
-  found
+  @column_ids().filter(id => wanted.all(value => @column(id).holds(value)))
 }
 
-// Returns the stored value that someone means. Since it may come from a phone, a value that isn't
-// stored as typed may differ in its case, its outer spaces or its trailing zeros.
-pub fn Database.recognize(self, typed: Str) -> Text {
-  if @holds(typed) { return typed }
-  if Kind.number.spell(typed.trim()) is some(number) and @holds(number) { return number }
+// Returns the stored value that someone means, from the likely columns if one of those has it.
+pub fn Database.recognize(self, typed: Str, likely: [ColumnId] = []) -> Text {
+  var meant = @readings(typed, likely)
+  if meant.is_empty() { meant = @readings(typed, @column_ids()) }
 
-  key = unicode.name_key(typed)
-  var alike = Set<Text>()
-  for each in @tables {
-    for column in each.columns {
-      for value in column.values {
-        if unicode.name_key(value) == key and column.holds(value) { alike.add(value) }
-      }
-    }
-  }
-
-  match alike.into_list() {
+  match meant {
     [] => fail refusal("no table holds the value \"{typed}\"")
     [value] => value
     [first, second, ..] => fail refusal("\"{typed}\" could be \"{first}\" or \"{second}\"")
   }
 }
 
-pub fn Database.recognize_row(self, line: Str) -> Row {
-  read_row(line).map(cell => @recognize(cell))
+// A query's rows come from columns that hold the wanted values, so each cell is read as one of
+// theirs if it can be. To reject another column's spelling of it would rule nothing out.
+pub fn Database.recognize_rows(self, typed: [Row], wanted: [Row]) -> List<Row> {
+  likely = List.filled_by(typed.map(row => row.size).max() else 0, at => {
+    @columns_recognizing(wanted.filter_map(row => row.get(at).map(cell => "{cell}")))
+  })
+
+  typed.map(row => List.filled_by(row.size, at => @recognize(row[at], likely[at])))
 }
 
 pub fn read_row(line: Str) -> Row {
   parse_row(line) else fail refusal("a row has to be one line of CSV, and this isn't: {line}")
 }
 
-fn Database.holds(self, value: Str) -> Bool { not @columns_holding([value]).is_empty() }
+fn Database.column_ids(self) -> List<ColumnId> {
+  var ids = List<ColumnId>()
+  for at, each in @tables {
+    for column in 0..each.columns.size { ids.push(ColumnId { table: at, column }) }
+  }
+
+  ids
+}
+
+// Returns the columns that hold all these values as they were typed, or failing that in any way.
+fn Database.columns_recognizing(self, typed: [Text]) -> List<ColumnId> {
+  exact = @columns_holding(typed)
+  if not exact.is_empty() { return exact }
+
+  @column_ids().filter(id => typed.all(value => not @readings(value, [id]).is_empty()))
+}
+
+// Returns the values in these columns that someone may mean. Since it may come from a phone, a
+// value that they don't hold as typed may differ in its case, its outer spaces or its trailing
+// zeros.
+fn Database.readings(self, typed: Str, ids: [ColumnId]) -> List<Text> {
+  if ids.any(id => @column(id).holds(typed)) { return [typed] }
+  if Kind.number.spell(typed.trim()) is some(number) and ids.any(id => @column(id).holds(number)) {
+    return [number]
+  }
+
+  key = unicode.name_key(typed)
+  var alike = Set<Text>()
+  for id in ids {
+    column = @column(id)
+    for value in column.values {
+      if unicode.name_key(value) == key and column.holds(value) { alike.add(value) }
+    }
+  }
+
+  alike.into_list()
+}
 
 fn Database.checked_target(self, from: ColumnId, target_name: Str) -> ColumnId {
   claim if succeeds { is_key_of(@tables, result, target_name) }

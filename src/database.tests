@@ -49,7 +49,8 @@ test "a reference to a missing row or table is refused" {
 }
 
 test "a typed value is recognized unless it's unknown or ambiguous" {
-  expect school().recognize_row("ann, old library ,3.90,") == ["Ann", "Old Library", "3.9", ""]
+  expect school().recognize_rows([read_row("ann, old library ,3.90,")], wanted: [])
+    == [["Ann", "Old Library", "3.9", ""]]
   expect school().recognize("Anne") fails Refusal { message: `no table holds the value "Anne"` }
 
   db = Database([Table.from_csv("t", "word\nPolish\npolish\n", Declarations {}, [])])

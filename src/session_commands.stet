@@ -8,6 +8,7 @@ import ./report { describe, describe_ending, describe_progress, describe_questio
 import ./search { Limits }
 import ./session { Question, Session, Standing }
 import ./store { Store }
+import ./values { Row }
 
 // A session with the database that it's about, which stays locked for as long as this is kept.
 type Sitting { store: Store, db: Database, session: Session }
@@ -43,6 +44,11 @@ fn Sitting.advance(edit self) -> Standing {
   standing
 }
 
+fn Sitting.recognize(self, typed: Row) -> Row {
+  wanted = @session.examples.filter(example => example.is_wanted).map(example => copy example.row)
+  @db.recognize_rows([typed], wanted)[0]
+}
+
 fn Sitting.describe(self, standing: Standing, shows_all: Bool = false) -> Text {
   var out = describe(@db, standing, @session.limits, shows_all)
   if standing.question is some(question) {
@@ -56,9 +62,11 @@ fn Sitting.describe(self, standing: Standing, shows_all: Bool = false) -> Text {
 pub fn start(folder: Path, wanted: [Text], rejected: [Text], limits: Limits) -> Text {
   var store = Store.open(folder)
   db = store.read_database()
+  typed = wanted.map(line => read_row(line))
+  wanted_rows = db.recognize_rows(typed, wanted: typed)
   session = Session(
-    wanted.map(line => db.recognize_row(line)),
-    rejected.map(line => db.recognize_row(line)),
+    wanted_rows,
+    db.recognize_rows(rejected.map(line => read_row(line)), wanted: wanted_rows),
     limits,
     numbers_before: store.last_question_number(),
   )
@@ -83,7 +91,7 @@ pub fn answer(folder: Path, number: Int, is_wanted: Bool) -> Text {
 
 pub fn label(folder: Path, line: Str, is_wanted: Bool) -> Text {
   var sitting = Sitting.resume(folder)
-  row = sitting.db.recognize_row(line)
+  row = sitting.recognize(read_row(line))
   standing = sitting.change((edit session) => session.label(row, is_wanted))
   describe_progress(standing) + sitting.describe(standing)
 }
@@ -94,7 +102,7 @@ pub fn forget(folder: Path, line: Str) -> Text {
   // An example's values may have left the tables since it was given.
   typed = read_row(line)
   is_exact = sitting.session.examples.any(example => example.row == typed)
-  row = if is_exact { typed } else { sitting.db.recognize_row(line) }
+  row = if is_exact { typed } else { sitting.recognize(typed) }
 
   standing = sitting.change((edit session) => session.forget(row))
   sitting.describe(standing)
