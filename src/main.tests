@@ -418,6 +418,19 @@ test "an answer to the last session's question isn't taken for the new one's" wi
   })
 }
 
+test "the printed way to answer a question answers it in the same database" with scenarios {
+  with_session(() => {
+    usual = output_of("status")
+    _ = output_of("--db 'my own' import students students.csv")
+    asked = output_of("--db 'my own' start -w cy -w dee -r ann")
+    (_, row) = question_in(asked) else panic("the candidates disagree")
+
+    hint = asked.cut_text("Answer with `qfe ").1 else panic("there's a question")
+    expect output_of(hint.cut('`').0).contains("Wanted: Cy; Dee; {row}\n")
+    expect output_of("status") == usual
+  })
+}
+
 test "a question's number isn't used again after its session is lost" with scenarios {
   with_session(() => {
     for table_name in ["students", "majors"] { _ = output_of("drop {table_name}") }
