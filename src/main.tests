@@ -431,6 +431,31 @@ test "the printed way to answer a question answers it in the same database" with
   })
 }
 
+table AnyCommand | arguments: Str {
+  add            | "import students students.csv"
+  start_open     | "start -w ann -r bo"
+  start_settled  | "start -w ann"
+  small_size     | "start -w ann -r bo --max-size 0"
+  few_steps      | "search --max-steps 10"
+  answer         | "no 1"
+  example        | "reject cy"
+  dialogue       | "ask"
+  rows           | "run"
+  look           | "status"
+}
+
+test "every command that's suggested names the database in use" (commands: List<AnyCommand>)
+    with scenarios {
+  with_files(() => {
+    for command in commands + AnyCommand.all {
+      usual = run_command(command.arguments)
+      other = run_command("--db 'my own' {command.arguments}")
+      expect other.stdout + other.stderr
+        == (usual.stdout + usual.stderr).replace("qfe ", "qfe --db='my own' ")
+    }
+  })
+}
+
 test "a question's number isn't used again after its session is lost" with scenarios {
   with_session(() => {
     for table_name in ["students", "majors"] { _ = output_of("drop {table_name}") }
