@@ -40,6 +40,7 @@
 - Question numbers go on from one session to the next. An answer to an earlier session's question is
   refused. After a damaged or missing session, the numbers skip past the next multiple of 100.
 - A later answer or example about a row replaces an earlier one. The last wanted row can't be removed.
+- A command that the program suggests repeats `--db`, unless the folder is the default one.
 - A session with no candidates isn't an error, and exits with 0.
 - If `run` has to search again, or has no candidates, it says on standard error how the search ended.
 - Any command that opens the database removes the files that a killed one left in its folder.

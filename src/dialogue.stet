@@ -1,6 +1,7 @@
 // Asks one question after another, so that an answer is a single letter.
 import io
 import system
+import ./hints { invocation }
 import ./session_commands
 
 // The database isn't locked while she thinks, and each answer is saved before the next question.
@@ -9,7 +10,9 @@ pub fn ask(folder: Path) {
   loop {
     io.write_stdout(turn.text)
     question = turn.question else return
-    is_wanted = read_answer() else return io.write_stdout("\nSaved. To go on: qfe ask\n")
+    is_wanted =
+      read_answer() else return io.write_stdout("\nSaved. To go on: {invocation(folder)} ask\n")
+
     turn = session_commands.next_turn(folder, question, is_wanted)
   }
 }

@@ -3,6 +3,7 @@ import cli
 import io
 import system
 import ./dialogue
+import ./hints { default_folder }
 import ./pool { fits }
 import ./refusal { Refusal }
 import ./report { describe_ending, describe_question }
@@ -112,7 +113,7 @@ fn run(folder: Path, command: Command) -> Text {
   claim if succeeds {
     after Session.advance returned standing {
       if standing.has_searched {
-        any describe_ending(ending, _) returned _ { ending == standing.ending }
+        any describe_ending(ending, _, _) returned _ { ending == standing.ending }
       }
     }
   }
@@ -158,7 +159,7 @@ fn report(exit_code: u8, message: Str) -> u8 {
 
 fn main() -> u8 {
   options = cli.read<Options>("qfe") catch e { return cli.report(e) }
-  folder: Path = options.db?.path() else "qfe-data"
+  folder: Path = options.db?.path() else default_folder
 
   io.write_stdout(run(folder, options.command)) catch failure {
     return match failure {

@@ -1,4 +1,5 @@
-// Describes where a session stands, in lines that suit a narrow screen.
+// Describes where a session stands, in lines that suit a narrow screen. A command that's
+// suggested begins with `qfe`, which is its `hints.invocation`.
 import ./database { Database }
 import ./pool { Example }
 import ./search { Ending, Limits, max_candidates }
@@ -8,8 +9,14 @@ import ./values { show_row }
 
 const simplest_count = 3
 
-pub fn describe(db: Database, standing: Standing, limits: Limits, shows_all: Bool = false) -> Text {
-  claim result.contains(describe_ending(standing.ending, limits))
+pub fn describe(
+  db: Database,
+  standing: Standing,
+  limits: Limits,
+  qfe: Str,
+  shows_all: Bool = false,
+) -> Text {
+  claim result.contains(describe_ending(standing.ending, limits, qfe))
 
   candidates = standing.pool.candidates
   shown = if shows_all { candidates[..] } else { candidates.first_items(simplest_count) }
@@ -23,10 +30,10 @@ pub fn describe(db: Database, standing: Standing, limits: Limits, shows_all: Boo
     for line in sql_lines(db, candidate.query) { out.add("   {line}\n") }
   }
 
-  out.add("\n{describe_ending(standing.ending, limits)}")
+  out.add("\n{describe_ending(standing.ending, limits, qfe)}")
   if candidates.size == 1 {
-    out.add("\nThere's nothing left to ask. See its rows with `qfe run`,\n")
-    out.add("and correct any with `qfe want ROW` or `qfe reject ROW`.\n")
+    out.add("\nThere's nothing left to ask. See its rows with `{qfe} run`,\n")
+    out.add("and correct any with `{qfe} want ROW` or `{qfe} reject ROW`.\n")
   }
 
   out
@@ -62,17 +69,17 @@ fn heading(count: Size, shown: Size) -> Text {
 }
 
 // No search covers every query, so none of these may say that there isn't one.
-pub fn describe_ending(ending: Ending, limits: Limits) -> Text {
+pub fn describe_ending(ending: Ending, limits: Limits, qfe: Str) -> Text {
   match ending {
     :enough(size) => "Searched up to size {size}. Larger queries may fit too.\n"
     :pool_full =>
       "The search reached its limit of {max_candidates} candidates. Others may fit too.\n"
     :size_limit =>
       "The search reached its size limit of {limits.max_size}. A larger query may fit.\n"
-        + "To go further: qfe search --max-size {limits.max_size + 1}\n"
+        + "To go further: {qfe} search --max-size {limits.max_size + 1}\n"
     :step_limit(size) =>
       "The search reached its step limit at size {size}. A query it didn't try may fit.\n"
-        + "To go further: qfe search --max-steps {max(10 * limits.max_steps, 1000)}\n"
+        + "To go further: {qfe} search --max-steps {max(10 * limits.max_steps, 1000)}\n"
     :no_column(position) =>
       "No one column holds all the wanted values of cell {position + 1}, and\n"
         + "the search is limited to such columns. Another kind of query may fit.\n"

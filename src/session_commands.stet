@@ -3,6 +3,7 @@ import csv
 import io
 import ./database { Database, read_row }
 import ./evaluate { rows_of }
+import ./hints { invocation }
 import ./refusal { refusal }
 import ./report { describe, describe_ending, describe_progress, describe_question }
 import ./search { Limits }
@@ -11,14 +12,15 @@ import ./store { Store }
 import ./values { Row }
 
 // A session with the database that it's about, which stays locked for as long as this is kept.
-type Sitting { store: Store, db: Database, session: Session }
+type Sitting { store: Store, db: Database, session: Session, qfe: Text }
 
 fn Sitting.resume(folder: Path) -> Sitting {
   store = Store.open(folder)
+  qfe = invocation(folder)
   session = store.read_session()
-    else fail refusal("there's no session yet, so begin with: qfe start -w ROW -r ROW")
+    else fail refusal("there's no session yet, so begin with: {qfe} start -w ROW -r ROW")
   db = store.read_database()
-  Sitting { store, db, session }
+  Sitting { store, db, session, qfe }
 }
 
 // What she said is saved first, since a search can take a while and may be killed.
@@ -50,10 +52,10 @@ fn Sitting.recognize(self, typed: Row) -> Row {
 }
 
 fn Sitting.describe(self, standing: Standing, shows_all: Bool = false) -> Text {
-  var out = describe(@db, standing, @session.limits, shows_all)
+  var out = describe(@db, standing, @session.limits, @qfe, shows_all)
   if standing.question is some(question) {
     out.add(describe_question(question))
-    out.add("Answer with `qfe yes {question.number}` or `qfe no {question.number}`.\n")
+    out.add("Answer with `{@qfe} yes {question.number}` or `{@qfe} no {question.number}`.\n")
   }
 
   out
@@ -72,7 +74,7 @@ pub fn start(folder: Path, wanted: [Text], rejected: [Text], limits: Limits) -> 
   )
 
   store.save_session(session)
-  var sitting = Sitting { store, db, session }
+  var sitting = Sitting { store, db, session, qfe: invocation(folder) }
   standing = sitting.advance()
   sitting.describe(standing)
 }
@@ -123,7 +125,8 @@ pub fn run_candidate(folder: Path, number: Int) -> Text {
   // Standard output is just the rows, so that it can be saved as CSV.
   if standing.has_searched or candidates.is_empty() {
     opening = if standing.has_searched { "Searched again. " } else { "" }
-    io.print_error(opening + describe_ending(standing.ending, sitting.session.limits).trim_end())
+    ending = describe_ending(standing.ending, sitting.session.limits, sitting.qfe)
+    io.print_error(opening + ending.trim_end())
   }
 
   if not 1 <= number <= candidates.size { fail refusal("there's no candidate {number}") }
@@ -156,7 +159,7 @@ pub fn next_turn(folder: Path, asked: Question, is_wanted: Bool) -> Turn {
 }
 
 fn Sitting.turn(self, opening: Str, standing: Standing) -> Turn {
-  var text = "{opening}{describe(@db, standing, @session.limits)}"
+  var text = "{opening}{describe(@db, standing, @session.limits, @qfe)}"
   if standing.question is some(question) { text.add(describe_question(question)) }
   Turn { text, question: standing.question }
 }

@@ -12,6 +12,7 @@ import file_trees
 import io
 import sha256
 import ./database { Database }
+import ./hints { invocation }
 import ./refusal { refusal }
 import ./session { Fingerprint, Session }
 import ./tables { Table, is_same_name }
@@ -43,7 +44,8 @@ pub type Store { folder: Path, lock: io.Lock, catalog: Catalog }
 
 // Opens a database that has at least one table.
 pub fn Store.open(folder: Path) -> Store {
-  no_tables = refusal("there are no tables yet, so start with: qfe import TABLE FILE")
+  no_tables =
+    refusal("there are no tables yet, so start with: {invocation(folder)} import TABLE FILE")
   if not io.exists(folder) { fail no_tables }
 
   store = lock_folder(folder)
