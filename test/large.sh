@@ -23,3 +23,11 @@ grep -q "WHERE courses.title = 'Course7'" out
 # No join pairs this student with this course, so only the step limit ends the search.
 "$PROGRAM" start -w S0,Course7 --max-size 1000000000 > out
 grep -q 'The search reached its step limit' out
+
+# Each of 300,000 members is paired with the one head among 300,000 staff, in a second or two.
+awk 'BEGIN { print "name,course"; for (i = 0; i < 300000; i++) print "M" i ",0" }' > members.csv
+awk 'BEGIN { print "name,course,role"; for (i = 0; i < 300000; i++) print "T" i ",0," (i ? "tutor" : "head") }' > staff.csv
+"$PROGRAM" import members members.csv --ref course=courses
+"$PROGRAM" import staff staff.csv --ref course=courses
+timeout 20 "$PROGRAM" start -w M0,T0 -r M0,T1 -r M0,T2 --max-size 3 > out
+grep -q "size 3, 300,000 rows" out
