@@ -9,6 +9,13 @@ part proofs/evaluate
 // Making a row of the result takes about as long as looking at this many stored rows.
 const steps_per_result_row = 20
 
+// A row with more partners than this has its usable ones listed, since each visit to it would
+// otherwise look through them all. Looking through this many costs no more than a result's row.
+const max_scanned_partners = 16
+
+// By a node and a row of its parent, that row's usable partners.
+type Shortlists = Map<(Size, Size), List<Size>>
+
 pub fn rows_of(db: Database, query: Query) -> Set<Row> {
   claim every row: Row { result.has(row) == yields(db, query, row) }
 
@@ -27,6 +34,7 @@ pub fn metered_rows_of<E>(db: Database, query: Query, spend: fn(Int) fails E) ->
 
   usable = usable_rows(db, query, spend)
   is_shown = shown_nodes(query)
+  shortlists = shortlists_of(db, query, usable, is_shown)
   var found = Set<Row>(), chosen = List.filled(query.node_count(), Size(0))
 
   for root_row, is_usable in usable[0] {
@@ -42,7 +50,7 @@ pub fn metered_rows_of<E>(db: Database, query: Query, spend: fn(Int) fails E) ->
 
     if not is_usable { continue }
     chosen[0] = root_row
-    add_combinations(db, query, usable, is_shown, 1, edit chosen, edit found, spend)
+    add_combinations(db, query, usable, is_shown, shortlists, 1, edit chosen, edit found, spend)
   }
 
   found
@@ -132,6 +140,25 @@ fn shown_nodes(query: Query) -> List<Bool> {
   is_shown
 }
 
+fn shortlists_of(db: Database, query: Query, usable: [List<Bool>], is_shown: [Bool]) -> Shortlists {
+  claim are_shortlists(db, query, usable, result)
+
+  var shortlists: Shortlists = Map()
+  for at, join in query.joins {
+    if not is_shown[at + 1] { continue }
+
+    for row, is_usable in usable[join.parent] {
+      if not is_usable { continue }
+      partners = db.follow(db.links[join.link], row)
+      if partners.size > max_scanned_partners {
+        shortlists[(at + 1, row)] = partners.filter(partner => usable[at + 1][partner])
+      }
+    }
+  }
+
+  shortlists
+}
+
 // Adds the output for each way to choose a usable row for the shown nodes from `node` on, given the
 // rows chosen so far.
 fn add_combinations<E>(
@@ -139,6 +166,7 @@ fn add_combinations<E>(
   query: Query,
   usable: [List<Bool>],
   is_shown: [Bool],
+  shortlists: Shortlists,
   node: Size,
   edit chosen: List<Size>,
   edit found: Set<Row>,
@@ -147,6 +175,7 @@ fn add_combinations<E>(
   proved require is_tree(query)
     and is_narrowed(db, query, usable, 0)
     and covers_output(query, is_shown)
+    and are_shortlists(db, query, usable, shortlists)
   proved require 1 <= node <= chosen.size and chosen.size == is_shown.size
   proved require is_begun(db, query, usable, is_shown, chosen, node)
   claim chosen.size == old chosen.size
@@ -177,11 +206,26 @@ fn add_combinations<E>(
   }
 
   if not is_shown[node] {
-    return add_combinations(db, query, usable, is_shown, node + 1, edit chosen, edit found, spend)
+    return add_combinations(
+      db,
+      query,
+      usable,
+      is_shown,
+      shortlists,
+      node + 1,
+      edit chosen,
+      edit found,
+      spend,
+    )
   }
 
   join = query.joins[node - 1]
-  partners = db.follow(db.links[join.link], chosen[join.parent])
+  partners = if shortlists.get((node, chosen[join.parent])) is some(shortlist) {
+    shortlist[..]
+  } else {
+    db.follow(db.links[join.link], chosen[join.parent])
+  }
+
   for at, row in partners {
     invariant chosen.size == old chosen.size
       and every earlier in 0..node { chosen[earlier] == (old chosen)[earlier] }
@@ -196,7 +240,17 @@ fn add_combinations<E>(
 
     if not usable[node][row] { continue }
     chosen[node] = row
-    add_combinations(db, query, usable, is_shown, node + 1, edit chosen, edit found, spend)
+    add_combinations(
+      db,
+      query,
+      usable,
+      is_shown,
+      shortlists,
+      node + 1,
+      edit chosen,
+      edit found,
+      spend,
+    )
   }
 }
 

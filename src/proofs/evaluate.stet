@@ -66,6 +66,21 @@ proof fn narrows(db: Database, query: Query, before: [List<Bool>], after: [List<
   claim is_narrowed(db, query, after, at)
 }
 
+// A shortlist has only partners of its row, and all those that are usable.
+spec fn are_shortlists(
+  db: Database,
+  query: Query,
+  usable: [List<Bool>],
+  shortlists: Shortlists,
+) -> Bool {
+  every key, listed in shortlists {
+    (every partner in listed { partners_at(db, query, key.0, key.1).has(partner) })
+      and every partner in partners_at(db, query, key.0, key.1) {
+        if marks(usable, key.0, partner) { listed.has(partner) }
+      }
+  }
+}
+
 spec fn covers_output(query: Query, is_shown: [Bool]) -> Bool {
   is_shown.size == query.joins.size + 1
     and is_shown[0]
