@@ -46,6 +46,22 @@ test "a query that's proposed but too long to run is reported as the step limit"
   expect search(db, examples, Limits { max_size: 0 }).pool.candidates.size == 1
 }
 
+test "the step limit stops a small database from making a huge result" {
+  hubs = Table.from_csv("hubs", "id\n1\n", Declarations { key: "id" }, [])
+  declared = Declarations { references: [("hub", "hubs")] }
+  names = List.filled_by(100, at => "n{at},1\n").join("")
+  notes = List.filled_by(100, at => "{at}{"x".repeat(5000)},1\n").join("")
+  db = Database([
+    Table.from_csv("people", "name,hub\n{names}", declared, [hubs]),
+    Table.from_csv("notes", "note,hub\nhi,1\n{notes}", declared, [hubs]),
+    hubs,
+  ])
+
+  // Every name with every note comes to 50 MB.
+  expect search(db, examples_of(["n0,hi"], []), Limits { max_steps: 1_000_000 }).ending
+    == :step_limit(2)
+}
+
 test "the step limit ends a search that has no size limit to speak of" {
   limits = Limits { max_size: 1 << 56, max_steps: 100_000 }
   expect search(school(), examples_of(["Ann,History"], []), limits).ending is :step_limit(_)
