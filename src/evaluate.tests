@@ -27,3 +27,17 @@ test "a join that only filters takes steps in proportion to the tables" {
   expect metered_rows_of(db, query, steps => spent += steps).size == 1
   expect spent == 2001 + steps_per_result_row
 }
+
+test "a result takes at most 8 bytes for each step" (sizes: List<u16>, width: u8) {
+  lines = List.filled_by(sizes.size, at => "{at}{"x".repeat(sizes[at])}\n").join("")
+  db = Database([Table.from_csv("t", "note\n{lines}", Declarations {}, [])])
+  query = Query { root: 0, output: List.filled(1 + width % 32, Place { node: 0, column: 0 }) }
+
+  var spent = 0, bytes = 0
+  for row in metered_rows_of(db, query, steps => spent += steps) {
+    // Even an empty text takes three words.
+    bytes += row.sum(cell => 24 + cell.size)
+  }
+
+  expect bytes <= 8 * spent
+}
