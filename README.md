@@ -54,7 +54,8 @@ the values in the stored rows behind the examples.
 
 A query's **size** counts 1 for each join and filter, but 2 for a comparison with an id number. Sizes
 are tried from 0 up. The search stops one size past the first that fits, or at 20 candidates, or at
-its size limit (5), or at its step limit (200,000,000). It always says which.
+its size limit (5), or at its step limit (200,000,000). It always says which. Long
+cells in a result count as more steps, so the step limit bounds memory as well as time.
 
 Each command reads all the tables into memory, and a change rewrites its table. With 400,000 rows an
 answer usually takes a few tenths of a second. With 4 million it takes about 2 seconds and 600 MB.

@@ -9,6 +9,10 @@ part proofs/evaluate
 // Making a row of the result takes about as long as looking at this many stored rows.
 const steps_per_result_row = 20
 
+// A long or wide row counts by its size instead, so that the steps bound a result's memory too.
+const steps_per_result_cell = 4
+const bytes_per_step = 8
+
 // A row with more partners than this has its usable ones listed, since each visit to it would
 // otherwise look through them all. Looking through this many costs no more than a result's row.
 const max_scanned_partners = 16
@@ -197,8 +201,8 @@ fn add_combinations<E>(
   }
 
   if node == is_shown.size {
-    spend(steps_per_result_row)
     row = output_row(db, query, chosen)
+    spend(steps_to_make(row))
     proof is_yielded(db, query, usable, is_shown, chosen, row)
 
     found.put(row)
@@ -258,4 +262,8 @@ fn output_row(db: Database, query: Query, chosen: [Size]) -> Row {
   claim is_output(db, query, chosen, result)
 
   query.output.map(place => "{db.column(query.column_id(db, place)).cell(chosen[place.node])}")
+}
+
+fn steps_to_make(row: Row) -> Int {
+  max(steps_per_result_row, row.sum(cell => steps_per_result_cell + cell.size / bytes_per_step))
 }
