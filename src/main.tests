@@ -147,6 +147,19 @@ test "damage to any file is reported, and nothing is changed" (file: u8, damage:
   })
 }
 
+test "a table survives being looked at through an outdated catalog" with scenarios {
+  with_students(() => {
+    outdated = read_file_bytes("qfe-data/catalog") else panic("it was saved")
+    _ = output_of("insert majors 4,Art,Loft")
+    current = read_file_bytes("qfe-data/catalog") else panic("it was saved")
+
+    write_file("qfe-data/catalog", outdated)
+    expect run_command("tables").exit_code == 3
+    write_file("qfe-data/catalog", current)
+    expect output_of("show majors").ends_with("4,Art,Loft\n")
+  })
+}
+
 test "the first import happens completely or not at all" with scenarios {
   with_files(() => check_all_or_nothing("import majors majors.csv", reads: ["tables"]))
 }
