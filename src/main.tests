@@ -160,6 +160,29 @@ test "a table survives being looked at through an outdated catalog" with scenari
   })
 }
 
+test "a run that reports damage has removed nothing" (
+  changes: List<TableCommand>,
+  file: u8,
+  is_renamed: Bool,
+) with scenarios {
+  with_students(() => {
+    outdated = read_file_bytes("qfe-data/catalog") else panic("it was saved")
+    for change in changes { _ = run_command(change.arguments) }
+
+    if is_renamed {
+      paths = stored_paths()
+      path = paths[Int(file) % paths.size]
+      write_file("qfe-data/table-{"0".repeat(64)}", read_file_bytes(path) else panic("it's listed"))
+      remove_file(path)
+    } else {
+      write_file("qfe-data/catalog", outdated)
+    }
+
+    before = stored_paths()
+    if run_command("tables").exit_code == 3 { expect stored_paths() == before }
+  })
+}
+
 test "the first import happens completely or not at all" with scenarios {
   with_files(() => check_all_or_nothing("import majors majors.csv", reads: ["tables"]))
 }
