@@ -196,6 +196,13 @@ fn Store.unused_files(self) -> List<Text> {
   table_files(@folder).filter(file => not @catalog.entries.any(entry => entry.file == file))
 }
 
+// If not, the catalog may be out of date, and a file that it doesn't list may be a table's only
+// copy.
+fn Store.has_every_file(self) -> Bool {
+  files = table_files(@folder)
+  @catalog.entries.all(entry => files.has(entry.file))
+}
+
 fn Store.save_catalog(edit self, take catalog: Catalog) {
   proved require catalog.reserved_numbers >= @catalog.reserved_numbers
 
@@ -223,7 +230,7 @@ fn lock_folder(folder: Path) -> Store {
 
   // An interrupted run left these. Its catalog may not be durable yet, so that's saved again first.
   // If it can't be, as on a full disk, they stay and the tables can still be read.
-  if not store.unused_files().is_empty() {
+  if not store.unused_files().is_empty() and store.has_every_file() {
     store.commit(store.catalog.entries) catch e { Log.line("qfe: an unused file remains: {e}") }
   }
 
