@@ -245,6 +245,16 @@ test "another program's unfinished file is left alone" with scenarios {
   })
 }
 
+test "her own file called session isn't overwritten" with scenarios {
+  with_files(() => {
+    write_file("qfe-data/session", "my notes")
+    expect run_command("import majors majors.csv")
+      == refused("the folder has a file called session that isn't ours, so choose another folder")
+    expect run_command("start -w history").exit_code == 1
+    expect read_file_bytes("qfe-data/session") == "my notes".bytes
+  })
+}
+
 // Returns the number and the row of the question that a command printed.
 fn question_in(output: Str) -> (Int, Text)? {
   lines = (try output.cut_text("\nQuestion ").1).lines()
