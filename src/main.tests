@@ -255,6 +255,20 @@ test "her own file called session isn't overwritten" with scenarios {
   })
 }
 
+test "a file that was in the folder before the database is never changed" with scenarios {
+  var names = List<Text>()
+  with_session(() => names = stored_paths())
+  (path, contents) = (names[each(0..names.size)], each("", "my notes", "qfe1 notes"))
+
+  with_files(() => {
+    write_file(path, contents)
+    _ = run_command("import majors majors.csv --key id")
+    for command in AnyCommand.all { _ = run_command(command.arguments) }
+    for command in TableCommand.all { _ = run_command(command.arguments) }
+    expect read_file_bytes(path) == contents.bytes
+  })
+}
+
 // Returns the number and the row of the question that a command printed.
 fn question_in(output: Str) -> (Int, Text)? {
   lines = (try output.cut_text("\nQuestion ").1).lines()
