@@ -45,6 +45,7 @@
 - If `run` has to search again, or has no candidates, it says on standard error how the search ended.
 - Any command that opens the database removes the files that a killed one left in its folder. But
   while a table's file is missing, only a command that changes the tables removes another's.
+- A database isn't begun in a folder that has someone else's file called `catalog` or `session`.
 - A session file that has gone missing after a question was asked counts as damaged.
 - One damaged table can be replaced by `import --replace`, and a damaged session by `start`. With more
   damage than that, import the tables into a new folder.

@@ -57,6 +57,13 @@ pub fn Store.open_or_create(folder: Path) -> Store {
   io.make_folders(folder)
   var store = lock_folder(folder)
 
+  // Once there's a catalog, this would pass for a damaged session and be replaced.
+  if not io.exists("{folder}/{catalog_file}") {
+    _ = store.read_session() catch Damaged(_) {
+      fail refusal("the folder has a file called session that isn't ours, so choose another folder")
+    }
+  }
+
   // The catalog comes before any table file, so table files without one are a sign of damage.
   if store.catalog.entries.is_empty() { store.save_catalog(store.catalog) }
   store
