@@ -377,6 +377,15 @@ test "the candidates follow the tables when those change" with scenarios {
   })
 }
 
+test "a delete that finds nothing leaves the candidates as they were" with scenarios {
+  with_session(() => {
+    _ = output_of("reject hal")
+    before = output_of("status --all")
+    expect output_of("delete majors id 99") == "Deleted 0 rows from majors.\n"
+    expect output_of("status --all") == before
+  })
+}
+
 test "a mistaken session command changes nothing" with scenarios {
   with_students(() => {
     expect run_command("yes 1")
