@@ -386,6 +386,33 @@ test "a delete that finds nothing leaves the candidates as they were" with scena
   })
 }
 
+table Edit      | arguments: Str {
+  add_student   | "insert students 11,Kim,1,3,2,1"
+  other_student | "insert students 11,Kim,2,3,2,1"
+  undo_student  | "delete students id 11"
+  add_major     | "insert majors 4,Art,Loft"
+  undo_major    | "delete majors id 4"
+  reset_majors  | "import majors majors.csv --key id --replace"
+  add_courses   | "import courses courses.csv --replace"
+  key_courses   | "import courses courses.csv --key id --replace"
+  drop_courses  | "drop courses"
+}
+
+fn all_contents() -> List<Text> {
+  reads = ["tables", "show majors", "show students", "show courses"]
+  reads.map(command => run_command(command).stdout)
+}
+
+test "the search is redone exactly if the tables differ" (rounds: [List<Edit>; 2]) with scenarios {
+  with_session(() => {
+    for changes in rounds {
+      before = all_contents()
+      for change in changes { _ = run_command(change.arguments) }
+      expect run_command("run").stderr.starts_with("Searched again") == (all_contents() != before)
+    }
+  })
+}
+
 test "a mistaken session command changes nothing" with scenarios {
   with_students(() => {
     expect run_command("yes 1")
