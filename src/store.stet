@@ -117,9 +117,10 @@ pub fn Store.drop_table(edit self, name: Str) {
   @commit(@other_entries(dropped.name))
 }
 
-// The catalog names each table's file by its digest, so this changes whenever a table does.
+// The catalog names each table's file by its digest, so this changes exactly when a table does.
 pub fn Store.fingerprint(self) -> Fingerprint {
-  copy sha256.sha256(bytes.encode(Catalog { ..@catalog, reserved_numbers: 0 }))[..]
+  entries = @catalog.entries.sorted_by(entry => entry.name[..])
+  copy sha256.sha256(bytes.encode(Catalog { entries }))[..]
 }
 
 pub fn Store.read_session(self) -> Session? {
