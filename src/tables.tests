@@ -26,6 +26,13 @@ test "a reference takes the kind of its key" {
   expect Table.from_csv(" ", "a\n", Declarations {}, []) fails Refusal { .. }
 }
 
+test "a table can refer to itself by a key that refers to another" {
+  people = Table.from_csv("people", "code\n1\n2\nA\n", Declarations { key: "code" }, [])
+  declared = Declarations { key: "id", references: [("boss", "staff"), ("id", "people")] }
+  staff = Table.from_csv("staff", "id,boss\n1,\n2,1\n", declared, [people])
+  expect staff.columns.map(column => column.kind) == [:text, :text]
+}
+
 test "a bad file or declaration is refused" {
   keyed = Declarations { key: "a" }
   expect refusal_of("") == "the file has no header"
