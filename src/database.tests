@@ -1,3 +1,4 @@
+import random
 import ./refusal { Refusal }
 import ./school { school }
 import ./tables { Declarations }
@@ -46,6 +47,28 @@ test "a reference to a missing row or table is refused" {
   expect Database([lessons, Table.from_csv("rooms", "id\n2\nA\n", keyed, [])]) fails Refusal {
     message: "lessons.room is number, but the key of rooms is text",
   }
+}
+
+test "references that hold are accepted, in whatever order they're declared" (
+  seed: u32,
+  to_itself: [Bool; 3],
+) {
+  key_kind = Declarations {
+    key: "code",
+    text_columns: if each(true, false) { ["code"] } else { [] },
+  }
+
+  other = Table.from_csv("other", "code\n1\n2\n", key_kind, [])
+
+  var rng = random.new(seed), references = List<(Text, Text)>()
+  for at, column in ["id", "a", "b"] {
+    references.push((column, if to_itself[at] { "t" } else { "other" }))
+  }
+
+  rng.shuffle(edit references)
+  declared = Declarations { key: "id", references }
+  made = Table.from_csv("t", "id,a,b\n1,2,\n2,1,\n", declared, [other])
+  expect Database([made, other]).links.size == 6
 }
 
 test "a typed value is recognized unless it's unknown or ambiguous" {
