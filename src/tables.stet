@@ -53,7 +53,6 @@ pub fn Table.from_csv(name: Str, text: Str, declared: Declarations, others: [Tab
 
     // A reference takes its key's kind, so that both spell each value the same way.
     if is_same_name(target_name, name) {
-      kinds[column] = kinds[key else fail refusal("{name} has no key to refer to")]
       references.push(Reference { column, target: name })
     } else {
       target = others.first_where(other => is_same_name(other.name, target_name))
@@ -61,6 +60,12 @@ pub fn Table.from_csv(name: Str, text: Str, declared: Declarations, others: [Tab
       kinds[column] = target.columns[target.referable_key()].kind
       references.push(Reference { column, target: target.name })
     }
+  }
+
+  // Its own key's kind is only settled now, since the key may be a reference too.
+  for reference in references {
+    if reference.target != name { continue }
+    kinds[reference.column] = kinds[key else fail refusal("{name} has no key to refer to")]
   }
 
   var columns = List<Column>()
