@@ -96,6 +96,18 @@ test "a change that would break a key, a kind or a reference changes nothing" wi
   })
 }
 
+test "a row that isn't UTF-8 is refused by insert, as it is by import" with scenarios {
+  with_students(() => {
+    latin_1 = concat(["4,Caf", [0xe9], ",Loft"])
+    write_file("latin.csv", concat(["id,name,building\n", latin_1]))
+    expect run_command("import majors latin.csv --key id --replace").exit_code == 3
+
+    expect run_command("insert majors 5,Art,Loft {system.decode_file_name(latin_1)}")
+      == refused("a row has to be UTF-8 text")
+    expect output_of("show majors") == school.majors_csv
+  })
+}
+
 test "a damaged catalog is reported" (position: u16, cuts: Bool) with scenarios {
   with_students(() => {
     var contents = read_file_bytes("qfe-data/catalog") else panic("it was saved")
