@@ -27,6 +27,7 @@
   text. `007` is text, and a column with no values is text. Only numbers and dates get range filters.
 - Numbers are exact, and lose their trailing zeros: `3.50` is stored as `3.5`. `--text` prevents that.
 - An empty cell is NULL. An empty cell in an example matches NULL. Blank lines in a CSV file are skipped.
+- Cells are UTF-8. A file or an inserted row in another encoding is refused.
 - A reference points at its table's one key column, takes that column's kind, and may be empty.
 - The names of tables and columns ignore case.
 - A value in an example is looked for in the columns that hold the wanted values of its cell, and only

@@ -1,6 +1,7 @@
 // The commands that change and list tables. Each returns what it has to print.
 import csv
 import io
+import system
 import ./database { read_row }
 import ./refusal { refusal }
 import ./store { Store }
@@ -26,6 +27,11 @@ pub fn import_table(
 }
 
 pub fn insert_rows(folder: Path, name: Str, lines: [Text]) -> Text {
+  // An argument's other bytes arrive as escapes, which would be stored as if they were characters.
+  if lines.any(line => system.raw_name_bytes(line).utf8() is none) {
+    fail refusal("a row has to be UTF-8 text")
+  }
+
   var store = Store.open(folder)
   store.put_table(store.read_table(name).with_rows_added(lines.map(line => read_row(line))))
   "Inserted {lines.size.with_noun("row")} into {name}.\n"
