@@ -109,6 +109,11 @@ const exit_refused: u8 = 1
 const exit_file_failed: u8 = 3
 
 fn run(folder: Path, command: Command) -> Text {
+  // A yes is never taken for a no, nor for the answer to another question.
+  claim before Session.answer(_, number, is_wanted) {
+    command is :ask or command == if is_wanted { :yes(number) } else { :no(number) }
+  }
+
   // Whichever command runs a search also describes how it ended.
   claim if succeeds {
     after Session.advance returned standing {

@@ -171,6 +171,9 @@ pub fn Session.answer(edit self, number: Int, is_wanted: Bool) {
 
 pub fn Session.forget(edit self, row: Row) {
   claim keeps_others(old @examples, @examples, row)
+  claim if succeeds {
+    every example in @examples { example.row != row }
+  }
 
   if not @examples.any(example => example.row == row) {
     fail refusal("{show_row(row)} isn't one of the examples")
