@@ -1,6 +1,10 @@
 # Notes
 
 ## Open questions about the spec
+- **Which value is rejected, if the wanted rows could come from two columns that spell it differently?**
+  We take it as typed. So if one table has prices as numbers and another has them as text, rejecting
+  `3.50` rejects the text, and a query on the first table may still return `3.5`. Refusing it as
+  ambiguous would be safer, but then the text could only be rejected by answering a question.
 - **Which queries are searched?** The spec names joins and filters. We search `SELECT DISTINCT` over
   inner joins along declared references, with filters joined by `AND`. There is no `OR`, grouping or
   arithmetic.
@@ -8,8 +12,17 @@
   the examples, so a new example can suggest a query that no earlier search had a reason to try.
   When the answers have used up the simplest candidates, we search again and say so. A query that an
   answer ruled out never comes back. The new search may leave out a candidate that still fits, as when
-  it finds smaller ones.
+  it finds smaller ones or reaches its limit of 20.
 - **What if the tables change during a session?** The examples are kept, and the search is redone.
+- **Should a table's file be kept if the catalog doesn't list it?** We remove it, as what a killed
+  command left. So putting an old catalog back loses a table that was imported since, unless a listed
+  file is missing too. Keeping such files would fill the disk instead.
+- **Should two damaged tables be repairable in place?** Each stops the other from being dropped or
+  replaced, since its references can't be checked. `show` still prints the rest.
+- **How should rows that look alike be shown?** A question about `Ann` with a trailing space looks like
+  one about `Ann`, and every control character is shown as the same mark. Quoting would tell them apart.
+- **Does the printed SQL have to be exact for very long numbers?** We compare all their digits. SQLite
+  rounds decimals to about 16, so it can get other rows from the same query.
 
 ## Rules that must always hold
 1. Every query I'm offered returns all the rows I want, and none that I rejected.
@@ -34,6 +47,8 @@
   then in the rest. It's taken as typed if one of them holds it so. Otherwise it may differ in case,
   outer spaces or trailing zeros. One that's unknown or ambiguous is refused, even in a rejected row,
   where a typo would let the real row through. `insert` and `delete` don't guess at case or spaces.
+- An example keeps the spelling that it's listed with, even if the wanted rows later come from another
+  column.
 - Rows are compared as sets, so order and duplicates don't count. No query outputs a column twice.
 - Of queries with the same result, only the simplest is offered. Nor is one offered if it would fit
   without one of its filters or joins, so with no rejected rows there are no filters.
@@ -45,7 +60,7 @@
 - A session with no candidates isn't an error, and exits with 0.
 - If `run` has to search again, or has no candidates, it says on standard error how the search ended.
 - Any command that opens the database removes the files that a killed one left in its folder. But
-  while a table's file is missing, only a command that changes the tables removes another's.
+  while a table's file is missing, the other table files stay until that table is replaced or dropped.
 - A database isn't begun in a folder that has someone else's file called `catalog` or `session`.
 - A session file that has gone missing after a question was asked counts as damaged.
 - One damaged table can be replaced by `import --replace`, and a damaged session by `start`. With more

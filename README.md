@@ -68,7 +68,7 @@ apart from the code that runs queries.
 **Proved:**
 - **Results (1).** Running a query gives every row of its result and no other. Each query that's
   written out has all the wanted rows in its result and none of the rejected ones, on the tables that
-  the command read. Every row that's given to `start` becomes such an example.
+  the command read. A new session keeps every row that it's given as such an example.
 - **Questions (2).** Some candidate returns a question's row and another doesn't, and that row isn't
   already an example. There's a question whenever two candidates disagree.
 - **Answers (2).** An answer rules out every candidate that disagrees with it. Unless the search is run
@@ -84,7 +84,8 @@ apart from the code that runs queries.
 - **Numbers (6).** A question is in the saved session before it's put into words. It keeps its number,
   and a new session's numbers follow the last one's. An answer is recorded for the row that was asked
   under its number, and is refused if that was in an earlier session. Sending it twice changes nothing,
-  and it removes no example of another row.
+  and it removes no example of another row. The commands `yes` and `no` are never mixed up, and a row
+  that's forgotten is no longer an example.
 - **Tables (7).** Each table that's saved has an index that finds just what a scan would, so that joins
   and filters compare the stored cells. Nothing is written for a table until the references have been
   checked. If they pass, each cell of a reference is empty or is the key of a row.
@@ -92,8 +93,12 @@ apart from the code that runs queries.
 **Where the proofs stop:**
 - They're about calls that return. None rules out a panic or a search that never ends.
 - They assume that a file still holds what was saved. A table's index isn't checked again when it's
-  loaded, and tables with the same SHA-256 digests are taken to be the same tables.
-- They begin once the command line has been read, and end at what's handed over to be printed.
+  loaded.
+- "The same tables" means tables with the same fingerprint. That it changes exactly when they do is
+  only tested.
+- They begin once a typed row has been matched with stored values and handed to the session, and end
+  at what's handed over to be printed. That `start`, `want`, `reject` and `ask` hand over what you
+  meant, and that `run N` prints candidate N, is only tested.
 - They take the order of cells from the code, and prove only that it's a total order. They assume that
   a range filter's bound isn't NULL.
 - A new search may leave out a candidate that agreed with every answer.
@@ -107,9 +112,11 @@ apart from the code that runs queries.
 
 **Only tested:**
 - The SQL and the messages: that SQLite gets the same rows from the printed SQL, that no ending says
-  that no query exists, that a reused ending is shown again, and the count in "That ruled out".
+  that no query exists, that a reused ending is shown again, the count in "That ruled out", and that
+  a suggested command reaches the same database.
 - That the search finds a smallest fitting query when one is within its limits. It's compared with
   trying every query on small databases. Also the order among candidates of one size.
+- That the step limit bounds a search's time and the size of its results.
 - That a question is the most even split, that its answer is accepted, and that the answers lead to
   the rows that a student means.
 - That tables and sessions survive kills, power cuts, failing or full disks and commands run at the
