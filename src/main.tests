@@ -460,6 +460,86 @@ test "a row is rejected even if another column spells its value as she typed it"
   })
 }
 
+fn with_table(name: Str, contents: Str, scene: fn()) {
+  with_files(() => {
+    write_file("table.csv", contents)
+    _ = output_of("import {name} table.csv")
+    scene()
+  })
+}
+
+// `shop` is stored as numbers, and `quote` as text.
+const prices_csv =
+  "item,shop,quote\npen,1.25,1.25\ncap,1.25,1.25\npen ,2.75,n/a\npen\t,3,n/a\nink,3.50,3.50\n"
+
+test "a price is rejected as a number and as text, and is forgotten one at a time" with scenarios {
+  with_table("prices", prices_csv, () => {
+    expect output_of("start -w 1.25 -r 3.50") == """
+      Wanted: 1.25
+      Rejected: 3.5; 3.50
+
+      3 candidates fit:
+
+      1. size 1, 1 row
+         SELECT DISTINCT shop
+         FROM prices
+         WHERE item = 'pen'
+
+      2. size 1, 3 rows
+         SELECT DISTINCT shop
+         FROM prices
+         WHERE shop < 3.5
+
+      3. size 1, 2 rows
+         SELECT DISTINCT quote
+         FROM prices
+         WHERE shop < 3.5
+
+      Searched up to size 2. Larger queries may fit too.
+
+      Question 1: do you want this row?
+         3
+      Answer with `qfe yes 1` or `qfe no 1`.
+
+      """
+    expect output_of("forget 3.5") == """
+      Wanted: 1.25
+      Rejected: 3.50
+
+      3 candidates fit:
+
+      1. size 0, 4 rows
+         SELECT DISTINCT shop
+         FROM prices
+
+      2. size 1, 1 row
+         SELECT DISTINCT quote
+         FROM prices
+         WHERE item = 'pen'
+
+      3. size 1, 2 rows
+         SELECT DISTINCT quote
+         FROM prices
+         WHERE shop < 3.5
+
+      Searched up to size 1. Larger queries may fit too.
+
+      Question 2: do you want this row?
+         3.5
+      Answer with `qfe yes 2` or `qfe no 2`.
+
+      """
+  })
+}
+
+test "a name is rejected along with the login that spells it differently" with scenarios {
+  with_table("people", "name,login\nbo,bo\nCy,cy\n", () => {
+    _ = output_of("start -w bo")
+    expect output_of(each("start -w bo -r cy", "reject cy")).contains("\nRejected: Cy; cy\n")
+    expect output_of("run") == "bo\n"
+  })
+}
+
 type Spelling = stored | lower_case | upper_case | spaced | padded
 
 fn Spelling.of_row(self, name: Str, number: Str) -> Text {
