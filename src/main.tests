@@ -1,9 +1,12 @@
 // These tests run the real main on a simulated machine.
+import csv
+import random
 import server/scenarios {
   CommandResult, becomes_true, start_command, check_all_or_nothing, check_concurrent, main_host,
   power_loss, read_file_bytes, remove_file, run_command, set_disk_fault, write_file,
 }
 import ./school
+import ./values { Row, show_row }
 
 // Runs a command that has to succeed, and returns what it printed.
 fn output_of(command: Str) -> Text {
@@ -574,6 +577,73 @@ test "a table that can't give the wanted rows doesn't change what an example mea
     expect output_of("want '{lines[4]}'")
       .contains("Wanted: Ann,3.9; Bo,3.1; Eli,3.7\nRejected: Cy,2.8; Dee,3.6\n")
     expect output_of("forget '{typed[5].of_row("Cy", "2.8")}'").contains("\nRejected: Dee,3.6\n")
+  })
+}
+
+const number_words: List<Text> = ["1", "2", "3.5", "3.50", "3.500"]
+const text_words: List<Text> = ["1", "2", "cy", "Cy", "CY", "cy ", "3.5", "3.50"]
+
+// A plain model of what a typed value means among these stored ones.
+fn model_meanings(typed: Str, stored: [Text]) -> Set<Text> {
+  if stored.has(typed) { return Set.of(["{typed}"]) }
+  if typed.starts_with("3.5") and stored.has("3.5") { return Set.of(["3.5"]) }
+  Set.of(stored.filter(value => value.trim().lower_ascii() == typed.trim().lower_ascii()))
+}
+
+// A plain model of the rows that a typed one rejects. It's none if the command is refused.
+fn model_rejected(columns: [List<Text>], wanted: [Row], typed: Row) -> List<Row>? {
+  var reading = Row(), formed: List<Row> = [[]]
+  for at, cell in typed {
+    giving = columns.filter(column => wanted.all(row => column.has(row[at])))
+    var meant = model_meanings(cell, giving.flat_map(column => copy column))
+    if meant.is_empty() {
+      meant = model_meanings(cell, columns.flat_map(column => copy column))
+    }
+
+    if meant.size != 1 { return none }
+    reading.push(meant.key_at(0))
+
+    spellings = giving.flat_map(column => model_meanings(cell, column).keys())
+    formed = formed.flat_map(row => spellings.map(spelling => row + [spelling]))
+  }
+
+  rows = Set.of(formed.filter(row => not wanted.has(row)) + [reading]).keys()
+  if wanted.has(reading) or rows.size > 16 { none } else { rows.sorted() }
+}
+
+test "a typed row is rejected in every spelling that could be offered, and no other" (seed: u32)
+    with scenarios {
+  var rng = random.new(seed)
+  words = List.filled_by(4, _ => if rng.below(3) == 0 { number_words } else { text_words })
+  drawn = List.filled_by(
+    5,
+    row => words.map(all => "{all[rng.below(if row < 2 { 2 } else { all.size })]}"),
+  )
+  width = 1 + rng.below(3)
+  typed = List.filled_by(width, at => "{words[at][2 + rng.below(words[at].size - 2)]}")
+  wanted_at = [0, rng.below(drawn.size)]
+
+  with_table("t", "a,b,c,d\n" + drawn.map(row => row.join(",")).join("\n"), () => {
+    stored = csv.rows(output_of("show t"), ',').split_off(1)
+    columns = List.filled_by(words.size, at => stored.map(row => "{row[at]}"))
+    wanted = wanted_at.map(at => copy stored[at][..width])
+    start = "start --max-size 1 " + wanted.map(row => "-w '{row.join(",")}'").join(" ")
+    _ = output_of(start)
+
+    outcome = run_command("{start} -r '{typed.join(",")}'")
+    rejected = model_rejected(columns, wanted, typed) else {
+      expect outcome.exit_code == 1
+      return
+    }
+
+    listed = "\nRejected: {rejected.map(row => show_row(row)).join("; ")}\n"
+    expect outcome.stdout.contains(listed)
+    for number in 1..=outcome.stdout.count("SELECT") {
+      expect not csv.rows(output_of("run {number}"), ',').any(row => rejected.has(row))
+    }
+
+    _ = output_of(start)
+    expect output_of("reject '{typed.join(",")}'").contains(listed)
   })
 }
 
