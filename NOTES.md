@@ -1,10 +1,8 @@
 # Notes
 
 ## Open questions about the spec
-- **Which value is rejected, if the wanted rows could come from two columns that spell it differently?**
-  We take it as typed. So if one table has prices as numbers and another has them as text, rejecting
-  `3.50` rejects the text, and a query on the first table may still return `3.5`. Refusing it as
-  ambiguous would be safer, but then the text could only be rejected by answering a question.
+- **Should `-r 3.5` also reject a text column's `3.50`?** It doesn't. A typed value can lose its
+  trailing zeros but never gains any, so only `-r 3.50` rejects both. She may be asked about `3.50`.
 - **Which queries are searched?** The spec names joins and filters. We search `SELECT DISTINCT` over
   inner joins along declared references, with filters joined by `AND`. There is no `OR`, grouping or
   arithmetic.
@@ -25,7 +23,7 @@
   rounds decimals to about 16, so it can get other rows from the same query.
 
 ## Rules that must always hold
-1. Every query I'm offered returns all the rows I want, and none that I rejected.
+1. Every query I'm offered returns all the rows I want, and none that's listed as rejected.
 2. I'm only asked about a row that some remaining candidates return and others don't, so either
    answer rules one out, and I'm never asked what I've already said.
 3. When the search stops at a limit I'm told so, and I'm never told that no query exists.
@@ -47,6 +45,15 @@
   then in the rest. It's taken as typed if one of them holds it so. Otherwise it may differ in case,
   outer spaces or trailing zeros. One that's unknown or ambiguous is refused, even in a rejected row,
   where a typo would let the real row through. `insert` and `delete` don't guess at case or spaces.
+- A row typed after `-r` or `reject` is rejected as it's read, and also in each spelling that could be
+  offered. For each cell, every column that holds that cell of all the wanted rows is read by itself,
+  by the rule above, and gives all the values that it could mean. Each row that these form is an
+  example of its own, unless it's wanted. If `reject` takes back a wanted row, the columns are those
+  of the rows that are still wanted.
+- The rows that one typed row rejects are listed in text order, cell by cell, but one that was already
+  rejected keeps its place. If they're more than 16, the command is refused as ambiguous. That counts
+  those already rejected, and not those that stay wanted.
+- A wanted row, the answer to a question and a row to `forget` are each one exact row.
 - An example keeps the spelling that it's listed with, even if the wanted rows later come from another
   column.
 - Rows are compared as sets, so order and duplicates don't count. No query outputs a column twice.

@@ -32,6 +32,10 @@ session to the next, so use the number that you were shown.
 
 A row of several cells is a line of CSV, as in `./qfe start -w ann,databases -r ann,statistics`.
 
+A row that you reject by typing it is rejected in every spelling that could be offered. If your prices
+are in one column as numbers and in another as text, `-r 3.50` lists both `3.5` and `3.50` as rejected,
+and `forget` takes back one at a time. A row that could be more than 16 is refused as ambiguous.
+
 | Command | What it does |
 |-|-|
 | `start -w ROW -r ROW` | Begins a session in place of the last one. Repeat `-w` and `-r` for more rows |
@@ -69,6 +73,10 @@ apart from the code that runs queries.
 - **Results (1).** Running a query gives every row of its result and no other. Each query that's
   written out has all the wanted rows in its result and none of the rejected ones, on the tables that
   the command read. A new session keeps every row that it's given as such an example.
+- **Spellings.** Given how a typed row is read and the spellings of each of its cells, the rows that
+  are chosen to be rejected are that reading and every unwanted row that the spellings form. There are
+  no others, and never more than 16. Finding the spellings is only tested, as is that 16 or fewer
+  aren't refused.
 - **Questions (2).** Some candidate returns a question's row and another doesn't, and that row isn't
   already an example. There's a question whenever two candidates disagree.
 - **Answers (2).** An answer rules out every candidate that disagrees with it. Unless the search is run
@@ -96,9 +104,9 @@ apart from the code that runs queries.
   loaded.
 - "The same tables" means tables with the same fingerprint. That it changes exactly when they do is
   only tested.
-- They begin once a typed row has been matched with stored values and handed to the session, and end
-  at what's handed over to be printed. That `start`, `want`, `reject` and `ask` hand over what you
-  meant, and that `run N` prints candidate N, is only tested.
+- Apart from Spellings, they begin once a typed row has been matched with stored values and handed to
+  the session, and end at what's handed over to be printed. That `start`, `want`, `reject` and `ask`
+  hand over what you meant, and that `run N` prints candidate N, is only tested.
 - They take the order of cells from the code, and prove only that it's a total order. They assume that
   a range filter's bound isn't NULL.
 - A new search may leave out a candidate that agreed with every answer.

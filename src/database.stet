@@ -217,6 +217,11 @@ pub fn Database.recognize_rows(self, typed: [Row], wanted: [Row]) -> List<Row> {
   typed.map(row => List.filled_by(row.size, at => @recognize(row[at], likely[at])))
 }
 
+// Returns the values that someone may mean in each of these columns, taking one at a time.
+pub fn Database.spellings(self, typed: Str, ids: [ColumnId]) -> List<Text> {
+  Set.of(ids.flat_map(id => @readings(typed, [id]))).into_list()
+}
+
 pub fn read_row(line: Str) -> Row {
   parse_row(line) else fail refusal("a row has to be one line of CSV, and this isn't: {line}")
 }

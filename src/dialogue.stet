@@ -2,10 +2,21 @@
 import io
 import system
 import ./hints { invocation }
+import ./report { describe_ending }
+import ./session { Session }
 import ./session_commands
 
 // The database isn't locked while she thinks, and each answer is saved before the next question.
 pub fn ask(folder: Path) {
+  // Each turn that runs a search also describes how it ended.
+  claim if succeeds {
+    after Session.advance returned standing {
+      if standing.has_searched {
+        any describe_ending(ending, _, _) returned _ { ending == standing.ending }
+      }
+    }
+  }
+
   var turn = session_commands.first_turn(folder)
   loop {
     io.write_stdout(turn.text)

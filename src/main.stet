@@ -134,8 +134,8 @@ fn run(folder: Path, command: Command) -> Text {
       dialogue.ask(folder)
       ""
     }
-    :want(row) => session_commands.label(folder, row, is_wanted: true)
-    :reject(row) => session_commands.label(folder, row, is_wanted: false)
+    :want(row) => session_commands.want(folder, row)
+    :reject(row) => session_commands.reject(folder, row)
     :forget(row) => session_commands.forget(folder, row)
     :search(given) => session_commands.search_with(folder, given.max_size, given.max_steps)
     :status(given) => session_commands.status(folder, given.all)

@@ -543,6 +543,49 @@ test "a name is rejected along with the login that spells it differently" with s
   })
 }
 
+const logins_csv = "name,login,year\nbo,bo,1\nCy,cy,2\nbo,di,2\n"
+
+test "a wanted row that she then rejects is rejected in the columns that give the rest"
+    with scenarios {
+  with_table("people", logins_csv, () => {
+    expect output_of("start -w bo -w cy").starts_with("Wanted: bo; cy\n\n")
+    expect output_of("reject cy").contains("\nWanted: bo\nRejected: Cy; cy\n")
+  })
+}
+
+test "a wanted row and an answer are one exact row" with scenarios {
+  with_table("people", logins_csv, () => {
+    expect question_in(output_of("start -w bo")) == (1, "cy")
+    expect output_of("no 1").contains("\nWanted: bo\nRejected: cy\n")
+    expect output_of("reject cy").contains("\nWanted: bo\nRejected: cy; Cy\n")
+    expect output_of("want cy").contains("\nWanted: bo; cy\nRejected: Cy\n")
+  })
+}
+
+test "a row that can't be rejected changes nothing" with scenarios {
+  with_table("people", logins_csv, () => {
+    before = output_of("start -w bo,bo,bo,bo,bo")
+    too_many = refused("cy,cy,cy,cy,cy is ambiguous, since it could be more than 16 rows")
+    expect run_command("reject cy,cy,cy,cy,cy") == too_many
+    expect run_command("start -w bo,bo,bo,bo,bo -r cy,cy,cy,cy,cy") == too_many
+
+    expect run_command("reject cy") == refused("the examples have 5 cells, but cy has 1")
+    expect run_command("reject bo,bo,bo,bo,bo")
+      == refused("bo,bo,bo,bo,bo is the only row you want, so add another first")
+    expect run_command("start -w bo,bo -w bo -r cy,cy")
+      == refused("the examples have 2 cells, but bo has 1")
+    expect run_command("start -w bo -w cy -r cy") == refused("cy is both wanted and rejected")
+    expect output_of("status") == before
+  })
+}
+
+test "a row is rejected in all its spellings or in none" with scenarios {
+  with_table("people", logins_csv, () => {
+    _ = output_of("start -w bo")
+    check_all_or_nothing("reject cy", reads: ["status --all"])
+  })
+}
+
 type Spelling = stored | lower_case | upper_case | spaced | padded
 
 fn Spelling.of_row(self, name: Str, number: Str) -> Text {

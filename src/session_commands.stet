@@ -8,6 +8,7 @@ import ./refusal { refusal }
 import ./report { describe, describe_ending, describe_progress, describe_question }
 import ./search { Limits }
 import ./session { Question, Session, Standing }
+import ./spellings { rows_to_reject }
 import ./store { Store }
 import ./values { Row }
 
@@ -46,10 +47,11 @@ fn Sitting.advance(edit self) -> Standing {
   standing
 }
 
-fn Sitting.recognize(self, typed: Row) -> Row {
-  wanted = @session.examples.filter(example => example.is_wanted).map(example => copy example.row)
-  @db.recognize_rows([typed], wanted)[0]
+fn Sitting.wanted(self) -> List<Row> {
+  @session.examples.filter(example => example.is_wanted).map(example => copy example.row)
 }
+
+fn Sitting.recognize(self, typed: Row) -> Row { @db.recognize_rows([typed], @wanted())[0] }
 
 fn Sitting.describe(self, standing: Standing, shows_all: Bool = false) -> Text {
   var out = describe(@db, standing, @session.limits, @qfe, shows_all)
@@ -68,7 +70,7 @@ pub fn start(folder: Path, wanted: [Text], rejected: [Text], limits: Limits) -> 
   wanted_rows = db.recognize_rows(typed, wanted: typed)
   session = Session(
     wanted_rows,
-    db.recognize_rows(rejected.map(line => read_row(line)), wanted: wanted_rows),
+    rows_to_reject(db, rejected.map(line => read_row(line)), wanted_rows),
     limits,
     numbers_before: store.last_question_number(),
   )
@@ -91,10 +93,20 @@ pub fn answer(folder: Path, number: Int, is_wanted: Bool) -> Text {
   describe_progress(standing) + sitting.describe(standing)
 }
 
-pub fn label(folder: Path, line: Str, is_wanted: Bool) -> Text {
+pub fn want(folder: Path, line: Str) -> Text {
   var sitting = Sitting.resume(folder)
   row = sitting.recognize(read_row(line))
-  standing = sitting.change((edit session) => session.label(row, is_wanted))
+  standing = sitting.change((edit session) => session.label(row, is_wanted: true))
+  describe_progress(standing) + sitting.describe(standing)
+}
+
+pub fn reject(folder: Path, line: Str) -> Text {
+  var sitting = Sitting.resume(folder)
+  rows = rows_to_reject(sitting.db, [read_row(line)], sitting.wanted())
+  standing = sitting.change((edit session) => {
+    for row in rows { session.label(row, is_wanted: false) }
+  })
+
   describe_progress(standing) + sitting.describe(standing)
 }
 
