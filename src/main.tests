@@ -690,6 +690,119 @@ test "a typed row is rejected in every spelling that could be offered, and no ot
   })
 }
 
+test "a question about Ann with a trailing space doesn't look like one about Ann" with scenarios {
+  with_table("people", "name,year\nAnn,1\nBo,1\nAnn ,2\nCy,3\n", () => {
+    expect question_in(output_of("start -w Ann -w Bo -r Cy")) == (1, `"Ann "`)
+  })
+}
+
+test "spaces and tabs are shown in questions and examples, but not in the table" with scenarios {
+  with_table("prices", prices_csv, () => {
+    for command in ["start -w 1.25 -r 3.50", "forget 3.5"] { _ = output_of(command) }
+
+    expect output_of("start -w pen -w cap -r ink") == """
+      Wanted: pen; cap
+      Rejected: ink
+
+      2 candidates fit:
+
+      1. size 1, 2 rows
+         SELECT DISTINCT item
+         FROM prices
+         WHERE shop = 1.25
+
+      2. size 1, 4 rows
+         SELECT DISTINCT item
+         FROM prices
+         WHERE shop < 3.5
+
+      Searched up to size 2. Larger queries may fit too.
+
+      Question 3: do you want this row?
+         pen<U+0009>
+      Answer with `qfe yes 3` or `qfe no 3`.
+
+      """
+    expect output_of("no 3") == """
+      Noted. That ruled out 1 candidate. Searched again.
+
+      Wanted: pen; cap
+      Rejected: ink; pen<U+0009>
+
+      2 candidates fit:
+
+      1. size 1, 2 rows
+         SELECT DISTINCT item
+         FROM prices
+         WHERE shop = 1.25
+
+      2. size 1, 3 rows
+         SELECT DISTINCT item
+         FROM prices
+         WHERE shop < 3
+
+      Searched up to size 2. Larger queries may fit too.
+
+      Question 4: do you want this row?
+         "pen "
+      Answer with `qfe yes 4` or `qfe no 4`.
+
+      """
+    expect output_of("forget 'pen<U+0009>'") == """
+      Wanted: pen; cap
+      Rejected: ink
+
+      2 candidates fit:
+
+      1. size 1, 2 rows
+         SELECT DISTINCT item
+         FROM prices
+         WHERE shop = 1.25
+
+      2. size 1, 4 rows
+         SELECT DISTINCT item
+         FROM prices
+         WHERE shop < 3.5
+
+      Searched up to size 2. Larger queries may fit too.
+
+      Question 5: do you want this row?
+         pen<U+0009>
+      Answer with `qfe yes 5` or `qfe no 5`.
+
+      """
+    expect output_of("reject 'pen '") == """
+      Noted. That ruled out 1 candidate. Searched again.
+
+      Wanted: pen; cap
+      Rejected: ink; "pen "
+
+      2 candidates fit:
+
+      1. size 1, 2 rows
+         SELECT DISTINCT item
+         FROM prices
+         WHERE shop = 1.25
+
+      2. size 2, 3 rows
+         SELECT DISTINCT item
+         FROM prices
+         WHERE item <> 'ink'
+         AND item <> 'pen '
+
+      Searched up to size 2. Larger queries may fit too.
+
+      Question 5: do you want this row?
+         pen<U+0009>
+      Answer with `qfe yes 5` or `qfe no 5`.
+
+      """
+    expect output_of("run 2") == "pen\ncap\npen\t\n"
+    expect output_of("show prices")
+      == "item,shop,quote\npen,1.25,1.25\ncap,1.25,1.25\npen ,2.75,n/a\npen\t,3,n/a\nink,3.5,3.50\n"
+  })
+}
+
 test "a damaged session is reported, and a new one can replace it" with scenarios {
   with_session(() => {
     write_file("qfe-data/session", "qfe1")
