@@ -803,6 +803,48 @@ test "spaces and tabs are shown in questions and examples, but not in the table"
   })
 }
 
+// Each of these could be taken for another, as it's typed or as it's listed.
+const look_alikes: List<Text> = [
+  "Ann",
+  "Ann ",
+  " Ann",
+  `"Ann "`,
+  "Ann\t",
+  "Ann\n",
+  "Ann\u{a0}",
+  "Ann\u{200b}",
+  "Ann\u{fffd}",
+  "Ann<U+0009>",
+  "Ann<U+003C>U+0009>",
+  "",
+]
+
+fn listed_rows(title: Str, output: Str) -> List<Text> {
+  line = output.lines().filter_map(each => each.strip_prefix("{title}: ")).first() else return []
+  line.split_text("; ").map(row => "{row}")
+}
+
+test "each example is listed apart, and is forgotten by typing it as it's listed" (
+  seed: u32,
+  is_wanted: Bool,
+) with scenarios {
+  var rng = random.new(seed), cells = copy look_alikes
+  rng.shuffle(edit cells)
+  lines = cells.map(cell => "\"{cell.replace("\"", "\"\"")}\"")
+  (option, title) = if is_wanted { ("-w", "Wanted") } else { ("-r", "Rejected") }
+
+  with_table("t", "name\nBo\n{lines.join("\n")}\n", () => {
+    given = lines.map(line => "{option} '{line}'").join(" ")
+    var rows = listed_rows(title, output_of("start --max-size 0 -w Bo {given}"))
+    expect Set.of(rows).size == cells.size + if is_wanted { 1 } else { 0 }
+
+    for _ in cells {
+      row = rows.remove(rows.size - 1 - rng.below(rows.count(each => each != "Bo")))
+      expect listed_rows(title, output_of("forget '{row}'")) == rows
+    }
+  })
+}
+
 test "a damaged session is reported, and a new one can replace it" with scenarios {
   with_session(() => {
     write_file("qfe-data/session", "qfe1")

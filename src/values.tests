@@ -1,3 +1,5 @@
+import printf
+
 test "a number has one spelling" {
   expect Kind.number.spell("3.50") == "3.5"
   expect Kind.number.spell("100.00") == "100"
@@ -37,4 +39,91 @@ test "a row is typed as it's shown" {
   expect parse_row("") == [""]
   expect parse_row(show_row([""])) == [""]
   expect parse_row(each("a\nb", `"open`)) is none
+}
+
+// What cells are drawn from.
+table Piece   | text: Str {
+  letter      | "A"
+  space       | " "
+  tab         | "\t"
+  line_feed   | "\n"
+  return_mark | "\r"
+  no_break    | "\u{a0}"
+  zero_width  | "\u{200b}"
+  replacement | "\u{fffd}"
+  byte_order  | "\u{feff}"
+  comma       | ","
+  quote       | "\""
+  copy_end    | `\.`
+  less        | "<"
+  code_start  | "U+"
+  code_end    | "0009>"
+  tab_code    | "<U+0009>"
+}
+
+fn cell_of(pieces: [Piece]) -> Text { pieces.map(piece => piece.text).join("") }
+
+fn is_unseen(char: Char) -> Bool {
+  printf.replace_control_chars("{char}") != "{char}" or char is '\u{a0}' | '\u{200b}'
+}
+
+// Drops what a person can't make out, which includes spaces around a cell that has no quotes.
+fn as_seen(line: Str) -> Text {
+  seen = line.chars.filter(char => not is_unseen(char)).map(char => "{char}").join("")
+  var parts = List<Text>()
+  for at, text in seen.split('"').list() {
+    is_quoted = at % 2 == 1
+    parts.push(if is_quoted { text } else { text.split(',').map(cell => cell.trim()).join(",") })
+  }
+
+  parts.join("\"")
+}
+
+fn without_codes(text: Str) -> Text {
+  (before, some(coded)) = text.cut_text("<U+") else return text
+  (digits, some(rest)) = coded.cut('>') else panic("a code has to end")
+  char =
+    Char.of(u32(digits.parse_digits(16) else panic("a code is hex"))) else panic("no such code")
+  "{before}{char}{without_codes(rest)}"
+}
+
+fn expect_legible(row: Row) {
+  expect parse_row(as_seen(show_row(row)))?.map(cell => without_codes(cell)) == row
+
+  // Short of an outer space, it has just the quotes that CSV needs.
+  if not row.any(cell => cell.starts_with(" ") or cell.ends_with(" ")) {
+    var line = ""
+    csv.add_exact_row(edit line, row, ',', :lf)
+    expect without_codes(show_row(row)) + "\n" == line
+  }
+}
+
+test "what she sees of a row is enough to tell it from any other" (
+  first: List<Piece>,
+  rest: List<List<Piece>>,
+) {
+  expect_legible([cell_of(first)] + rest.map(pieces => cell_of(pieces)))
+}
+
+test "every short cell is legible, wherever it stands in a row" {
+  var cells: List<Text> = [""]
+  for _ in 0..3 {
+    cells = [""] + cells.flat_map(cell => Piece.all.map(piece => cell + piece.text))
+  }
+
+  for cell in cells {
+    expect_legible([cell])
+    expect_legible([cell, ""])
+    expect_legible(["", cell])
+  }
+}
+
+test "just the characters that can't be seen are shown by their codes" {
+  for code in 0..=0x10ffff {
+    char = Char.of(u32(code)) else continue
+    if char is ',' | '"' | '\r' | '\n' { continue }  // These are quoted too.
+
+    shown = if is_unseen(char) { "<U+{code.hex(4).upper_ascii()}>" } else { "{char}" }
+    expect show_row(["a{char}b"]) == "a{shown}b"
+  }
 }
