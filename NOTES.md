@@ -17,8 +17,8 @@
   file is missing too. Keeping such files would fill the disk instead.
 - **Should two damaged tables be repairable in place?** Each stops the other from being dropped or
   replaced, since its references can't be checked. `show` still prints the rest.
-- **How should rows that look alike be shown?** A question about `Ann` with a trailing space looks like
-  one about `Ann`, and every control character is shown as the same mark. Quoting would tell them apart.
+- **Should a cell with `; ` in it be quoted among the examples?** It isn't, so the one row `a; b` reads
+  like the two rows `a` and `b`, as that's also what goes between rows. `forget 'a; b'` takes it back.
 - **Does the printed SQL have to be exact for very long numbers?** We compare all their digits. SQLite
   rounds decimals to about 16, so it can get other rows from the same query.
 
@@ -32,6 +32,7 @@
    that's cut short happens completely or not at all.
 6. My answer counts for the question that I was shown, even if I send it twice.
 7. A reference never points at a missing row, and a damaged file is reported instead of believed.
+8. Two different rows are never shown as the same text in a question or among my examples.
 
 ## Other rules
 - A column holds numbers if all its cells are decimals, dates if all are YYYY-MM-DD, and otherwise
@@ -56,6 +57,10 @@
 - A wanted row, the answer to a question and a row to `forget` are each one exact row.
 - An example keeps the spelling that it's listed with, even if the wanted rows later come from another
   column.
+- A row in a question or among the examples is shown as a line of CSV, with the marks that README.md
+  lists. A refusal that names an example shows it in the same way.
+- `forget` first looks for the example that's listed as just what was typed, then for the one whose
+  cells are those typed, and only then reads the row as `want` does. No other command reads codes.
 - Rows are compared as sets, so order and duplicates don't count. No query outputs a column twice.
 - Of queries with the same result, only the simplest is offered. Nor is one offered if it would fit
   without one of its filters or joins, so with no rejected rows there are no filters.

@@ -36,6 +36,17 @@ A row that you reject by typing it is rejected in every spelling that could be o
 are in one column as numbers and in another as text, `-r 3.50` lists both `3.5` and `3.50` as rejected,
 and `forget` takes back one at a time. A row that could be more than 16 is refused as ambiguous.
 
+Questions and examples show what you couldn't otherwise see:
+- A cell that begins or ends with a space is in double quotes, as `"Ann "`.
+- A control character, a line or paragraph separator, a direction mark, a no-break space or a
+  zero-width space is shown by its code, as in `Ann<U+0009>`. A `<` of your own before `U+` is shown as
+  `<U+003C>`.
+- Letters that merely resemble each other, such as a Latin and a Cyrillic `A`, aren't marked. Nor are
+  other kinds of space.
+
+`forget` takes an example just as it's listed, as in `./qfe forget 'Ann<U+0009>'`. The SQL, `run` and
+`show` don't use these marks.
+
 | Command | What it does |
 |-|-|
 | `start -w ROW -r ROW` | Begins a session in place of the last one. Repeat `-w` and `-r` for more rows |
@@ -122,6 +133,8 @@ apart from the code that runs queries.
 - The SQL and the messages: that SQLite gets the same rows from the printed SQL, that no ending says
   that no query exists, that a reused ending is shown again, the count in "That ruled out", and that
   a suggested command reaches the same database.
+- That two different rows are never shown as the same text (8), and that `forget` takes an example as
+  it's listed.
 - That the search finds a smallest fitting query when one is within its limits. It's compared with
   trying every query on small databases. Also the order among candidates of one size.
 - That the step limit bounds a search's time and the size of its results.

@@ -10,7 +10,7 @@ import ./search { Limits }
 import ./session { Question, Session, Standing }
 import ./spellings { rows_to_reject }
 import ./store { Store }
-import ./values { Row }
+import ./values { Row, show_row }
 
 // A session with the database that it's about, which stays locked for as long as this is kept.
 type Sitting { store: Store, db: Database, session: Session, qfe: Text }
@@ -52,6 +52,15 @@ fn Sitting.wanted(self) -> List<Row> {
 }
 
 fn Sitting.recognize(self, typed: Row) -> Row { @db.recognize_rows([typed], @wanted())[0] }
+
+// An example's values may have left the tables since it was given, so those are tried last.
+fn Sitting.recognize_example(self, line: Str) -> Row {
+  listed = @session.examples.first_where(example => show_row(example.row) == line)
+  if listed is some(example) { return example.row }
+
+  typed = read_row(line)
+  if @session.examples.any(example => example.row == typed) { typed } else { @recognize(typed) }
+}
 
 fn Sitting.describe(self, standing: Standing, shows_all: Bool = false) -> Text {
   var out = describe(@db, standing, @session.limits, @qfe, shows_all)
@@ -112,12 +121,7 @@ pub fn reject(folder: Path, line: Str) -> Text {
 
 pub fn forget(folder: Path, line: Str) -> Text {
   var sitting = Sitting.resume(folder)
-
-  // An example's values may have left the tables since it was given.
-  typed = read_row(line)
-  is_exact = sitting.session.examples.any(example => example.row == typed)
-  row = if is_exact { typed } else { sitting.recognize(typed) }
-
+  row = sitting.recognize_example(line)
   standing = sitting.change((edit session) => session.forget(row))
   sitting.describe(standing)
 }

@@ -1,8 +1,11 @@
 // What a cell can hold. Every cell is text in one standard spelling, so two cells are equal exactly
 // when their texts are, and numbers are exact at any size. The empty cell is SQL's NULL.
 import csv
-import printf
 import time
+
+const no_break_space: Char = '\u{a0}'
+const zero_width_space: Char = '\u{200b}'
+const byte_order_mark = "\u{feff}"
 
 pub type Row = List<Text>
 
@@ -92,9 +95,35 @@ pub fn parse_row(line: Str) -> Row? {
   }
 }
 
-// Writes a row as it would be typed, but with control characters replaced, for a person to read.
+// Writes a row as a line of CSV for a person to read. No two rows have the same text, and what she
+// couldn't see is marked.
 pub fn show_row(row: [Text]) -> Text {
-  var line = ""
-  csv.add_exact_row(edit line, row, ',', :lf)
-  printf.replace_control_chars(line.trim_suffix("\n"))
+  row.map(cell => show_cell(cell, is_alone: row.size == 1)).join(",")
+}
+
+fn show_cell(cell: Str, is_alone: Bool) -> Text {
+  var shown = ""
+
+  // Text that looks like a code mustn't pass for one.
+  for char in cell.replace("<U+", "<U+003C>U+").chars {
+    if char.is_unsafe_to_print() or char == no_break_space or char == zero_width_space {
+      shown.add("<U+{Int(char).hex(4).upper_ascii()}>")
+    } else {
+      shown.push_char(char)
+    }
+  }
+
+  has_outer_space = cell.starts_with(" ") or cell.ends_with(" ")
+  if has_outer_space or is_quoted_in_csv(cell, is_alone) {
+    "\"{shown.replace("\"", "\"\"")}\""
+  } else {
+    shown
+  }
+}
+
+// This is the rule of `csv.add_exact_row`, which can't be asked to quote any other cell.
+fn is_quoted_in_csv(cell: Str, is_alone: Bool) -> Bool {
+  cell.bytes.any(byte => byte is ',' | '"' | '\r' | '\n')
+    or cell.starts_with(byte_order_mark)
+    or (is_alone and cell is "" | `\.`)
 }
