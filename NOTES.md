@@ -3,24 +3,8 @@
 ## Open questions about the spec
 - **Should `-r 3.5` also reject a text column's `3.50`?** It doesn't. A typed value can lose its
   trailing zeros but never gains any, so only `-r 3.50` rejects both. She may be asked about `3.50`.
-- **Which queries are searched?** The spec names joins and filters. We search `SELECT DISTINCT` over
-  inner joins along declared references, with filters joined by `AND`. There is no `OR`, grouping or
-  arithmetic.
-- **May the candidates grow again?** An answer only removes candidates. But filters are derived from
-  the examples, so a new example can suggest a query that no earlier search had a reason to try.
-  When the answers have used up the simplest candidates, we search again and say so. A query that an
-  answer ruled out never comes back. The new search may leave out a candidate that still fits, as when
-  it finds smaller ones or reaches its limit of 20.
-- **What if the tables change during a session?** The examples are kept, and the search is redone.
-- **Should a table's file be kept if the catalog doesn't list it?** We remove it, as what a killed
-  command left. So putting an old catalog back loses a table that was imported since, unless a listed
-  file is missing too. Keeping such files would fill the disk instead.
-- **Should two damaged tables be repairable in place?** Each stops the other from being dropped or
-  replaced, since its references can't be checked. `show` still prints the rest.
 - **Should a cell with `; ` in it be quoted among the examples?** It isn't, so the one row `a; b` reads
   like the two rows `a` and `b`, as that's also what goes between rows. `forget 'a; b'` takes it back.
-- **Does the printed SQL have to be exact for very long numbers?** We compare all their digits. SQLite
-  rounds decimals to about 16, so it can get other rows from the same query.
 
 ## Rules that must always hold
 1. Every query I'm offered returns all the rows I want, and none that's listed as rejected.
@@ -56,11 +40,16 @@
   those already rejected, and not those that stay wanted.
 - A wanted row, the answer to a question and a row to `forget` are each one exact row.
 - An example keeps the spelling that it's listed with, even if the wanted rows later come from another
-  column.
+  column. When the tables change, the examples are kept as they're listed, and the search is redone.
 - A row in a question or among the examples is shown as a line of CSV, with the marks that README.md
   lists. A refusal that names an example shows it in the same way.
 - `forget` first looks for the example that's listed as just what was typed, then for the one whose
   cells are those typed, and only then reads the row as `want` does. No other command reads codes.
+- The queries that are searched are `SELECT DISTINCT` over inner joins along declared references, with
+  filters joined by `AND`. There is no `OR`, grouping or arithmetic.
+- When the answers have used up the simplest candidates, we search again and say so. A new search may
+  add candidates, and may leave out one that still fits. A query that an answer ruled out never comes
+  back while that answer stands.
 - Rows are compared as sets, so order and duplicates don't count. No query outputs a column twice.
 - Of queries with the same result, only the simplest is offered. Nor is one offered if it would fit
   without one of its filters or joins, so with no rejected rows there are no filters.
@@ -71,9 +60,10 @@
 - A command that the program suggests repeats `--db`, unless the folder is the default one.
 - A session with no candidates isn't an error, and exits with 0.
 - If `run` has to search again, or has no candidates, it says on standard error how the search ended.
-- Any command that opens the database removes the files that a killed one left in its folder. But
-  while a table's file is missing, the other table files stay until that table is replaced or dropped.
+- Any command that opens the database removes the files that a killed one left in its folder, and any
+  table's file that the catalog doesn't list. But while a listed table's file is missing, the other
+  table files stay until that table is replaced or dropped.
 - A database isn't begun in a folder that has someone else's file called `catalog` or `session`.
 - A session file that has gone missing after a question was asked counts as damaged.
-- One damaged table can be replaced by `import --replace`, and a damaged session by `start`. With more
-  damage than that, import the tables into a new folder.
+- One damaged table can be replaced by `import --replace`, and a damaged session by `start`. Two damaged
+  tables aren't repaired in place. `show` still prints the rest, to be imported into a new folder.

@@ -59,7 +59,14 @@ Questions and examples show what you couldn't otherwise see:
 | `tables`, `show TABLE`, `find VALUE` | Lists the tables, prints one, or says which columns hold a value |
 
 The database is the folder `qfe-data`, unless each command is given `--db FOLDER`. The exit code is 1
-for a refused request, 2 for a wrong command line, and 3 for a file that failed or is damaged.
+for a refused request, 2 for a wrong command line, and 3 for a file that failed or is damaged. A change
+is kept even if its message can't be printed, so look before you repeat one that ended with that error.
+
+**Back up and restore the folder as a whole.** A table's file that the catalog doesn't list is removed,
+so putting back just an old catalog can lose a table.
+
+Numbers are exact, however long they are. SQLite rounds them to about 16 digits, so on very long ones
+it can get other rows from the printed SQL.
 
 ## How it searches
 
@@ -143,6 +150,7 @@ apart from the code that runs queries.
 - That tables and sessions survive kills, power cuts, failing or full disks and commands run at the
   same time, which is simulated at each file operation. The built program is also killed at random.
 - That the next command removes the files that a killed one left, and no others.
+- That a change is kept when its message can't be printed.
 - That no question's number is used again after its session is lost.
 - That the catalog lists the tables whose references were checked, that keys are unique, and that each
   kind of damage to a file is reported.

@@ -392,6 +392,15 @@ test "the candidates follow the tables when those change" with scenarios {
   })
 }
 
+test "the examples keep their spelling when the tables change" with scenarios {
+  with_table("people", "name,login\nbo,bo\nCy,cy\n", () => {
+    _ = output_of("start -w bo -r cy")
+    write_file("table.csv", "name\nbo\nCY\n")
+    _ = output_of("import people table.csv --replace")
+    expect output_of("status").starts_with("Wanted: bo\nRejected: Cy; cy\n")
+  })
+}
+
 test "a delete that finds nothing leaves the candidates as they were" with scenarios {
   with_session(() => {
     _ = output_of("reject hal")

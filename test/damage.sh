@@ -30,6 +30,22 @@ touch qfe-data/table-notes
 rm qfe-data/table-notes
 [ "$(ls qfe-data/table-* | wc -l)" = 1 ]
 
+# A change is kept even if its message can't be printed.
+code=0
+"$PROGRAM" insert people Dee > /dev/full 2> err || code=$?
+[ "$code" = 3 ]
+"$PROGRAM" show people | grep -qx Dee
+
+# Two damaged tables aren't repaired in place, but the rest can still be shown.
+"$PROGRAM" --db two import first people.csv
+"$PROGRAM" --db two import second people.csv
+damaged=$(ls two/table-*)
+"$PROGRAM" --db two import third people.csv
+for file in $damaged; do echo more >> "$file"; done
+expect_damage --db two import first people.csv --replace
+expect_damage --db two drop second
+"$PROGRAM" --db two show third | diff people.csv -
+
 # Without its catalog the database isn't taken for a new one, whose first change would erase it.
 rm qfe-data/catalog
 expect_damage import others people.csv
