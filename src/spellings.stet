@@ -1,6 +1,6 @@
 // Columns may spell the same value differently, as 3.5 and 3.50. A query could take its rows from
 // any column that holds the wanted values, so a typed row is rejected in the spellings of them all.
-import ./database { Database }
+import ./database { ColumnId, Database }
 import ./refusal { refusal }
 import ./shapes { likely_columns }
 import ./values { Row, show_row }
@@ -9,27 +9,37 @@ const max_spellings = 16
 
 // Returns the stored rows that are rejected by typing these.
 pub fn rows_to_reject(db: Database, typed: [Row], wanted: [Row]) -> List<Row> {
+  for_wanted = giving_columns(db, wanted)
   var rows = List<Row>()
   for at, reading in db.recognize_rows(typed, wanted) {
     // If she has changed her mind about a wanted row, more columns may give the rest.
-    still_wanted = wanted.filter(row => row != reading)
-    spellings = cell_spellings(db, typed[at], still_wanted)
-    spelled = rows_meant(reading, spellings, still_wanted) else fail refusal(
+    columns = if wanted.has(reading) {
+      giving_columns(db, wanted.filter(row => row != reading))
+    } else {
+      copy for_wanted
+    }
+
+    // No query gives a row of another width, and the session says what's wrong with it.
+    if columns.size != reading.size {
+      rows.push(reading)
+      continue
+    }
+
+    spellings = List.filled_by(columns.size, cell => db.spellings(typed[at][cell], columns[cell]))
+    spelled = rows_meant(reading, spellings, wanted) else fail refusal(
       "{show_row(typed[at])} is ambiguous, since it could be more than {max_spellings} rows"
     )
+
     rows.append(spelled)
   }
 
   rows
 }
 
-// Returns each cell's spellings, in the columns that could give that cell of the wanted rows.
-fn cell_spellings(db: Database, typed: Row, wanted: [Row]) -> List<List<Text>> {
-  // No column gives examples like these, and the session says what's wrong with them.
-  if wanted.is_empty() or wanted.any(row => row.size != typed.size) { return typed.map(_ => []) }
-
-  likely = likely_columns(db, wanted)
-  List.filled_by(typed.size, at => db.spellings(typed[at], likely[at]))
+// Returns the columns that could give each cell of the rows, if there are rows of just one width.
+fn giving_columns(db: Database, wanted: [Row]) -> List<List<ColumnId>> {
+  first = wanted.first() else return []
+  if wanted.all(row => row.size == first.size) { likely_columns(db, wanted) } else { [] }
 }
 
 // Returns the reading and the other rows that the spellings form, or none if those are too many.
@@ -70,10 +80,16 @@ fn rows_formed(spellings: [List<Text>], limit: Int) -> List<Row>? {
 }
 
 // Returns each row followed by each value.
-fn extended(rows: [Row], values: [Text]) -> List<Row> {
+fn extended(take rows: List<Row>, values: [Text]) -> List<Row> {
   claim every row: Row {
     result.has(row)
-      == (row.last() is some(value) and values.has(value) and rows.has(row[..row.size - 1]))
+      == (row.last() is some(value) and values.has(value) and (old rows).has(row[..row.size - 1]))
+  }
+
+  // Most cells have one spelling, and copying the rows for each would make a wide one slow.
+  if values is [only] {
+    for edit row in rows { row.push(only) }
+    return rows
   }
 
   rows.flat_map(row => values.map(value => row + [value]))

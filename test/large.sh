@@ -31,3 +31,14 @@ awk 'BEGIN { print "name,course,role"; for (i = 0; i < 300000; i++) print "T" i 
 "$PROGRAM" import staff staff.csv --ref course=courses
 timeout 20 "$PROGRAM" start -w M0,T0 -r M0,T1 -r M0,T2 --max-size 3 > out
 grep -q "size 3, 300,000 rows" out
+
+# A row of 40,000 cells is rejected in 16 spellings, and 10,000 examples are read, in a second or so.
+printf 'name,login\nbo,bo\nCy,cy\n' > logins.csv
+"$PROGRAM" --db wide import logins logins.csv
+rest=$(awk 'BEGIN { for (i = 4; i < 40000; i++) printf ",bo" }')
+timeout 20 "$PROGRAM" --db wide start -w "bo,bo,bo,bo$rest" -r "cy,cy,cy,cy$rest" --max-steps 0 > out
+[ "$(grep '^Rejected: ' out | tr ';' '\n' | wc -l)" -eq 16 ]
+
+examples=$(awk 'BEGIN { for (i = 0; i < 10000; i++) print (i % 2 ? "-r" : "-w"), "S" i }')
+timeout 20 "$PROGRAM" start $examples --max-steps 0 > out
+[ "$(grep '^Rejected: ' out | tr ';' '\n' | wc -l)" -eq 5000 ]
