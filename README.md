@@ -34,7 +34,8 @@ A row of several cells is a line of CSV, as in `./qfe start -w ann,databases -r 
 
 A row that you reject by typing it is rejected in every spelling that could be offered. If your prices
 are in one column as numbers and in another as text, `-r 3.50` lists both `3.5` and `3.50` as rejected,
-and `forget` takes back one at a time. A row that could be more than 16 is refused as ambiguous.
+and `forget` takes back one at a time. Zeros are dropped but never added, so `-r 3.5` leaves the text
+`3.50` alone. If a row could mean more than 16 rows, it's refused as ambiguous.
 
 Questions and examples show what you couldn't otherwise see:
 - A cell that begins or ends with a space is in double quotes, as `"Ann "`.
@@ -92,9 +93,9 @@ apart from the code that runs queries.
   written out has all the wanted rows in its result and none of the rejected ones, on the tables that
   the command read. A new session keeps every row that it's given as such an example.
 - **Spellings.** Given how a typed row is read and the spellings of each of its cells, the rows that
-  are chosen to be rejected are that reading and every unwanted row that the spellings form. There are
-  no others, and never more than 16. Finding the spellings is only tested, as is that 16 or fewer
-  aren't refused.
+  are chosen to be rejected are that reading and every row that the spellings form, unless you want it.
+  There are no others, and never more than 16. Finding the spellings is only tested, as is that 16 or
+  fewer aren't refused.
 - **Questions (2).** Some candidate returns a question's row and another doesn't, and that row isn't
   already an example. There's a question whenever two candidates disagree.
 - **Answers (2).** An answer rules out every candidate that disagrees with it. Unless the search is run
