@@ -1,10 +1,10 @@
 # Notes
 
 ## Open questions about the spec
-- **Should `-r 3.5` also reject a text column's `3.50`?** It doesn't. A typed value can lose its
-  trailing zeros but never gains any, so only `-r 3.50` rejects both. She may be asked about `3.50`.
-- **Should a cell with `; ` in it be quoted among the examples?** It isn't, so the one row `a; b` reads
-  like the two rows `a` and `b`, as that's also what goes between rows. `forget 'a; b'` takes it back.
+- **May a count join along the reference that it counts by?** It may not: counting by a reference is
+  taken as following it once. Such a join would only lead back to the row that's being tested.
+- **Should counts go on once the other queries' steps have run out?** They do, as the others go on
+  without counts. The ending names the first size at which either ran out.
 
 ## Rules that must always hold
 1. Every query I'm offered returns all the rows I want, and none that's listed as rejected.
@@ -17,6 +17,9 @@
 6. My answer counts for the question that I was shown, even if I send it twice.
 7. A reference never points at a missing row, and a damaged file is reported instead of believed.
 8. Two different rows are never shown as the same text in a question or among my examples.
+9. A candidate with a count returns just the rows that its printed SQL does.
+10. Wherever a search without counts finds a query, a search with them, on the same examples and
+    limits, finds one that's no larger.
 
 ## Other rules
 - A column holds numbers if all its cells are decimals, dates if all are YYYY-MM-DD, and otherwise
@@ -38,22 +41,44 @@
 - The rows that one typed row rejects are listed in text order, cell by cell, but one that was already
   rejected keeps its place. If they're more than 16, the command is refused as ambiguous. That counts
   those already rejected, and not those that stay wanted.
+- A typed value can lose its trailing zeros but never gains any, so `-r 3.5` leaves the text `3.50` alone.
 - A wanted row, the answer to a question and a row to `forget` are each one exact row.
 - An example keeps the spelling that it's listed with, even if the wanted rows later come from another
   column. When the tables change, the examples are kept as they're listed, and the search is redone.
 - A row in a question or among the examples is shown as a line of CSV, with the marks that README.md
-  lists. A refusal that names an example shows it in the same way.
+  lists. A cell that holds a semicolon is in double quotes. A refusal that names an example shows it
+  in the same way.
 - `forget` first looks for the example that's listed as just what was typed, then for the one whose
   cells are those typed, and only then reads the row as `want` does. No other command reads codes.
 - The queries that are searched are `SELECT DISTINCT` over inner joins along declared references, with
-  filters joined by `AND`. There is no `OR`, grouping or arithmetic.
+  filters joined by `AND`, and at most one count. There is no `OR`, `IN`, sum, average, grouping or
+  arithmetic.
+- A count tests a stored row of any table that the query uses, by how many stored rows point at it
+  through one declared reference. That may be a table's reference to itself, or one that the query
+  also joins along. Namesakes are counted apart, identical rows each count, an empty reference counts
+  for nobody, and a row that nothing points at has the count 0.
+- The counted rows may have filters, and may be joined to the rows that they refer to, and those
+  onward, with filters there too. Inside the count, each reference is followed at most once.
+- A count's tests are `NOT EXISTS`, of size 1, and `= N` and `<= N` from 1 and `>= N` from 2, of size 2.
+  The joins and filters inside add their usual sizes.
+- Of queries of one size, those without a count come first, then `NOT EXISTS`, `=` and the bounds. Then
+  fewer comparisons with ids come first, and then more usual comparisons, inside the count or not.
+- In a query with a count, the count is written last and every column has its table's name. A table
+  that's used again gets a number, and the outer uses are named first.
+- Queries with a count have an allowance of their own, as large as the step limit. If either allowance
+  runs out, the search goes on with the other, and ends by saying that it reached a limit.
+- `--counts` is `yes` unless `start` is told otherwise, and is kept with the session until `search`
+  changes it. A session that was saved before there were counts opens with `no`.
 - When the answers have used up the simplest candidates, we search again and say so. A new search may
   add candidates, and may leave out one that still fits. A query that an answer ruled out never comes
   back while that answer stands.
 - Rows are compared as sets, so order and duplicates don't count. No query outputs a column twice.
 - Of queries with the same result, only the simplest is offered. Nor is one offered if it would fit
-  without one of its filters or joins, so with no rejected rows there are no filters.
-- A bound is offered in its tightest and its loosest form, and questions close the gap.
+  without its count, or one of its filters or joins, inside the count or not. So with no rejected rows
+  there are no filters.
+- A bound is offered in its tightest and its loosest form, and questions close the gap. So is a count's
+  N, written both times with `>=` or `<=`. One bound is loosened at a time, and only if the query with
+  the tightest forms needs all its filters.
 - Question numbers go on from one session to the next. An answer to an earlier session's question is
   refused. After a damaged or missing session, the numbers skip past the next multiple of 100.
 - A later answer or example about a row replaces an earlier one. The last wanted row can't be removed.
