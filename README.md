@@ -38,7 +38,8 @@ and `forget` takes back one at a time. Zeros are dropped but never added, so `-r
 `3.50` alone. If a row could mean more than 16 rows, it's refused as ambiguous.
 
 Questions and examples show what you couldn't otherwise see:
-- A cell that begins or ends with a space is in double quotes, as `"Ann "`.
+- A cell that begins or ends with a space is in double quotes, as `"Ann "`. So is one that holds a
+  semicolon, as `"a; b"`, since that's what goes between examples.
 - A control character, a line or paragraph separator, a direction mark, a no-break space or a
   zero-width space is shown by its code, as in `Ann<U+0009>`. A `<` of your own before `U+` is shown as
   `<U+003C>`.

@@ -705,6 +705,16 @@ test "a question about Ann with a trailing space doesn't look like one about Ann
   })
 }
 
+test "a cell with a semicolon doesn't read like two rows" with scenarios {
+  with_table("t", "name,year\na; b,1\na,1\nc;d,2\nb,3\n", () => {
+    asked = output_of("start -w 'a; b' -w a -r b")
+    expect asked.starts_with("Wanted: \"a; b\"; a\nRejected: b\n")
+    expect question_in(asked) == (1, `"c;d"`)
+    expect output_of("run") == "a; b\na\n"
+    expect output_of(each(`forget '"a; b"'`, "forget 'a; b'")).starts_with("Wanted: a\n")
+  })
+}
+
 test "spaces and tabs are shown in questions and examples, but not in the table" with scenarios {
   with_table("prices", prices_csv, () => {
     for command in ["start -w 1.25 -r 3.50", "forget 3.5"] { _ = output_of(command) }

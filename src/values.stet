@@ -113,8 +113,9 @@ fn show_cell(cell: Str, is_alone: Bool) -> Text {
     }
   }
 
+  // A semicolon is what goes between the rows in a list of examples.
   has_outer_space = cell.starts_with(" ") or cell.ends_with(" ")
-  if has_outer_space or is_quoted_in_csv(cell, is_alone) {
+  if has_outer_space or cell.has(';') or is_quoted_in_csv(cell, is_alone) {
     "\"{shown.replace("\"", "\"\"")}\""
   } else {
     shown

@@ -53,6 +53,7 @@ table Piece   | text: Str {
   replacement | "\u{fffd}"
   byte_order  | "\u{feff}"
   comma       | ","
+  semicolon   | ";"
   quote       | "\""
   copy_end    | `\.`
   less        | "<"
@@ -90,8 +91,11 @@ fn without_codes(text: Str) -> Text {
 fn expect_legible(row: Row) {
   expect parse_row(as_seen(show_row(row)))?.map(cell => without_codes(cell)) == row
 
-  // Short of an outer space, it has just the quotes that CSV needs.
-  if not row.any(cell => cell.starts_with(" ") or cell.ends_with(" ")) {
+  // A semicolon outside quotes would read as the end of the row.
+  for at, text in show_row(row).split('"').list() { expect at % 2 == 1 or not text.has(';') }
+
+  // Short of an outer space or a semicolon, it has just the quotes that CSV needs.
+  if not row.any(cell => cell.starts_with(" ") or cell.ends_with(" ") or cell.has(';')) {
     var line = ""
     csv.add_exact_row(edit line, row, ',', :lf)
     expect without_codes(show_row(row)) + "\n" == line
@@ -121,7 +125,7 @@ test "every short cell is legible, wherever it stands in a row" {
 test "just the characters that can't be seen are shown by their codes" {
   for code in 0..=0x10ffff {
     char = Char.of(u32(code)) else continue
-    if char is ',' | '"' | '\r' | '\n' { continue }  // These are quoted too.
+    if char is ',' | ';' | '"' | '\r' | '\n' { continue }  // These are quoted too.
 
     shown = if is_unseen(char) { "<U+{code.hex(4).upper_ascii()}>" } else { "{char}" }
     expect show_row(["a{char}b"]) == "a{shown}b"
