@@ -10,7 +10,8 @@ pub data ColumnId { table: Size, column: Size }
 
 // One direction of a declared reference.
 pub type Link {
-  pub readonly reference: Size,  // Both directions have the same number.
+  pub readonly reference: Size,    // Both directions have the same number.
+  pub readonly is_backward: Bool,  // It leads from a key to the rows that point at it.
   pub readonly from: ColumnId,
   pub readonly to: ColumnId,
 
@@ -133,8 +134,8 @@ pub fn Database.new(take tables: List<Table>) -> Database {
       from = ColumnId { table: at, column: reference.column }
       to = db.checked_target(from, reference.target)
       number = links.size / 2
-      links.push(db.link(number, from, to))
-      links.push(db.link(number, to, from))
+      links.push(db.link(number, from, to, is_backward: false))
+      links.push(db.link(number, to, from, is_backward: true))
     }
   }
 
@@ -163,8 +164,13 @@ pub fn Database.holds_ids(self, id: ColumnId) -> Bool {
 pub fn Database.follow(self, link: Link, row: Size) -> [Size] {
   claim result == @partners(link, row)
 
-  code = link.matching_codes[@column(link.from).codes[row]]
+  code = @code_across(link, row)
   if code == null_code { [] } else { @column(link.to).rows_with_code(code) }
+}
+
+// Returns the code that this row's cell has at the link's other end, or null_code if it has none.
+pub fn Database.code_across(self, link: Link, row: Size) -> Code {
+  link.matching_codes[@column(link.from).codes[row]]
 }
 
 pub spec fn Database.partners(self, link: Link, row: Int) -> [Size] {
@@ -188,6 +194,25 @@ pub proof fn leads_to_equal_cells(db: Database, at: Size, row: Size, partner: Si
     == (db.column_at(link.from.table, link.from.column)?.cell_at(row) is some(cell)
       and cell != ""
       and db.column_at(link.to.table, link.to.column)?.cell_at(partner) == cell)
+}
+
+// The row `other`, at the link's far end, has the code that this row's cell has there.
+pub spec fn Database.is_pointed_at(self, link: Link, row: Int, other: Int) -> Bool {
+  @column_at(link.from.table, link.from.column)?.codes.get(row) is some(from_code)
+    and link.matching_codes.get(from_code) is some(code)
+    and code != null_code
+    and @column_at(link.to.table, link.to.column)?.codes.get(other) == code
+}
+
+// A row is pointed at by just the rows with an equal cell, unless that's empty.
+pub proof fn is_pointed_at_by_equal_cells(db: Database, at: Size, row: Size, other: Size) {
+  require are_sound(db.tables), at < db.links.size
+
+  spec link = db.links[at]
+  claim db.is_pointed_at(link, row, other)
+    == (db.column_at(link.from.table, link.from.column)?.cell_at(row) is some(cell)
+      and cell != ""
+      and db.column_at(link.to.table, link.to.column)?.cell_at(other) == cell)
 }
 
 // Looks each value up in every column's index.
@@ -288,10 +313,10 @@ fn Database.checked_target(self, from: ColumnId, target_name: Str) -> ColumnId {
   target
 }
 
-fn Database.link(self, reference: Size, from: ColumnId, to: ColumnId) -> Link {
+fn Database.link(self, reference: Size, from: ColumnId, to: ColumnId, is_backward: Bool) -> Link {
   claim result.from == from and result.to == to
   claim if are_sound(@tables) { matches_values(@tables, result) }
 
   matching_codes = @column(from).values.map(value => @column(to).code_of(value) else null_code)
-  Link { reference, from, to, matching_codes }
+  Link { reference, is_backward, from, to, matching_codes }
 }

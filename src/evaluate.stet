@@ -1,7 +1,11 @@
 // Runs a query on the whole database.
+import ./columns { null_code }
 import ./database { Database }
-import ./meaning { Choice, cell_at, is_joined, is_kept, is_match, lets_through, shows, yields }
-import ./query { Query }
+import ./meaning {
+  Choice, cell_at, count_holds, is_joined, is_kept, is_match, lets_through, passes_count, shows,
+  yields,
+}
+import ./query { Count, Query }
 import ./values { Row }
 
 part proofs/evaluate
@@ -28,15 +32,16 @@ pub fn rows_of(db: Database, query: Query) -> Set<Row> {
 
 // Tells `spend` how many steps each piece of work takes, so that it can fail to stop the work.
 pub fn metered_rows_of<E>(db: Database, query: Query, spend: fn(Int) fails E) -> Set<Row> {
-  require every at, join in query.joins {
-    join.parent <= at and db.links[join.link].from.table == query.table_of(db, join.parent)
+  require joins_form_a_tree(db, query)
+  require if query.count is some(count) {
+    db.links[count.link].from.table == query.table_of(db, count.node)
   }
 
   claim if succeeds {
     every row: Row { result.has(row) == yields(db, query, row) }
   }
 
-  usable = usable_rows(db, query, spend)
+  usable = usable_rows(db, query, allowed_rows(db, query, spend))
   is_shown = shown_nodes(query)
   shortlists = shortlists_of(db, query, usable, is_shown)
   var found = Set<Row>(), chosen = List.filled(query.node_count(), Size(0))
@@ -60,19 +65,76 @@ pub fn metered_rows_of<E>(db: Database, query: Query, spend: fn(Int) fails E) ->
   found
 }
 
-// For each node, marks the rows that pass its filters and have a usable partner in each of its
-// children. So a join that only filters never multiplies the rows that are visited.
-fn usable_rows<E>(db: Database, query: Query, spend: fn(Int) fails E) -> List<List<Bool>> {
-  proved require is_tree(query)
-  claim if succeeds { is_narrowed(db, query, result, 0) }
+fn joins_form_a_tree(db: Database, query: Query) -> Bool {
+  every at, join in query.joins {
+    join.parent <= at and db.links[join.link].from.table == query.table_of(db, join.parent)
+  }
+}
 
-  var usable = List<List<Bool>>()
+// For each node, marks the rows that pass its filters, and the count if that tests the node.
+fn allowed_rows<E>(db: Database, query: Query, spend: fn(Int) fails E) -> List<List<Bool>> {
+  claim if succeeds { are_allowed(db, query, result) }
+
+  var allowed = filtered_rows(db, query, spend)
+  count = query.count else return allowed
+  passing = rows_passing(db, count, spend)
+  allowed[count.node] =
+    List.filled_by(passing.size, row => allowed[count.node][row] and passing[row])
+  allowed
+}
+
+// For each node, marks the rows that pass its filters.
+fn filtered_rows<E>(db: Database, query: Query, spend: fn(Int) fails E) -> List<List<Bool>> {
+  claim if succeeds {
+    result.size == query.joins.size + 1 and every node in 0..result.size {
+      every row: Int { marks(result, node, row) == is_kept(db, query, node, row) }
+    }
+  }
+
+  var filtered = List<List<Bool>>()
   for node in 0..query.node_count() {
-    invariant usable.size == node
+    invariant filtered.size == node
 
     spend(db.tables[query.table_of(db, node)].row_count())
-    usable.push(kept_rows(db, query, node))
+    filtered.push(kept_rows(db, query, node))
   }
+
+  filtered
+}
+
+// Marks the rows of the tested table that pass the count.
+pub fn rows_passing<E>(db: Database, count: Count, spend: fn(Int) fails E) -> List<Bool> {
+  require joins_form_a_tree(db, count.counted(db))
+  claim if succeeds {
+    result.size == db.rows_in(db.links[count.link].from.table)
+      and every row, passes in result { passes == count_holds(db, count, row) }
+  }
+
+  (link, counted) = (db.links[count.link], count.counted(db))
+  usable = usable_rows(db, counted, filtered_rows(db, counted, spend))
+
+  pointers = db.column(link.to)
+  var tallies = List.filled(pointers.values.size, Size(0))
+  for row, is_counted in usable[0] {
+    code = pointers.codes[row]
+    if is_counted and code != null_code { tallies[code] += 1 }
+  }
+
+  row_count = db.tables[link.from.table].row_count()
+  spend(row_count)
+  List.filled_by(
+    row_count,
+    row => count.test.passes(count.number, tallies[db.code_across(link, row)]),
+  )
+}
+
+// Of each node's allowed rows, keeps those that have a usable partner in each of its children. So a
+// join that only filters never multiplies the rows that are visited.
+fn usable_rows(db: Database, query: Query, take allowed: List<List<Bool>>) -> List<List<Bool>> {
+  proved require is_tree(query) and are_allowed(db, query, allowed)
+  claim is_narrowed(db, query, result, 0)
+
+  var usable = allowed
 
   // A child comes after its parent, so it's finished first.
   for at, join in reverse query.joins {

@@ -1,8 +1,8 @@
 // What a query means, as SQL has it: its result has a row for each way to choose one stored row
-// per node so that every join and every filter holds. Only claims use this module.
+// per node so that every join, every filter and any count holds. Only claims use this module.
 import ./columns { null_code }
 import ./database { Database, are_sound }
-import ./query { Comparison, Filter, Place, Query }
+import ./query { Comparison, Count, Filter, Place, Query }
 import ./values { Kind, Row }
 
 // A stored row's number for each node.
@@ -21,6 +21,12 @@ pub spec fn are_alike(db: Database, a: Query, b: Query) -> Bool {
 }
 
 pub spec fn is_match(db: Database, query: Query, rows: [Int]) -> Bool {
+  is_combination(db, query, rows)
+    and every node in 0..rows.size { passes_count(db, query, node, rows[node]) }
+}
+
+// The joins and the filters hold.
+pub spec fn is_combination(db: Database, query: Query, rows: [Int]) -> Bool {
   rows.size == query.joins.size + 1
     and (every node in 0..rows.size { is_kept(db, query, node, rows[node]) })
     and every node in 1..rows.size { is_joined(db, query, rows, node) }
@@ -73,6 +79,45 @@ pub spec fn is_joined(db: Database, query: Query, rows: [Int], node: Int) -> Boo
     and db.leads(link, parent_row, row)
 }
 
+// If the query has a count that tests this node, the row passes it.
+pub spec fn passes_count(db: Database, query: Query, node: Int, row: Int) -> Bool {
+  if query.count is some(count) and count.node == node { count_holds(db, count, row) }
+}
+
+pub spec fn count_holds(db: Database, count: Count, row: Int) -> Bool {
+  tally = tally_of(db, count, row)
+  match count.test {
+    :not_exists => tally == 0
+    :exactly => tally == count.number
+    :at_least => tally >= count.number
+    :at_most => tally <= count.number
+  }
+}
+
+// How many stored rows point at this one and are counted.
+pub spec fn tally_of(db: Database, count: Count, row: Int) -> Int {
+  link = db.links.get(count.link) else return 0
+  range_list(0, db.rows_in(link.to.table)).count(other => {
+    db.is_pointed_at(link, row, other) and is_counted(db, inside(db, count), other)
+  })
+}
+
+// Some way to choose the other rows makes the joins and the filters hold for this one.
+pub spec fn is_counted(db: Database, counted: Query, row: Int) -> Bool {
+  any choice: Choice {
+    is_combination(db, counted, choice.rows) and choice.rows[0] == row
+  }
+}
+
+// The count's subquery.
+pub spec fn inside(db: Database, count: Count) -> Query {
+  Query {
+    root: db.links.get(count.link)?.to.table else 0,
+    joins: count.joins,
+    filters: count.filters,
+  }
+}
+
 // The output columns of these stored rows hold the cells of `row`.
 pub spec fn shows(db: Database, query: Query, rows: [Int], row: Row) -> Bool {
   row.size == query.output.size and every at, place in query.output {
@@ -85,8 +130,15 @@ pub spec fn cell_at(db: Database, query: Query, place: Place, row: Int) -> Text?
   column.cell_at(row)
 }
 
-// Each join and each filter counts 1, and a filter that compares with an id number 1 more.
+// NOT EXISTS counts 1 and another test 2, besides what's inside.
 pub spec fn size_of(db: Database, query: Query) -> Int {
+  count = query.count else return size_of_parts(db, query)
+  test_size = if count.test is :not_exists { 1 } else { 2 }
+  size_of_parts(db, query) + test_size + size_of_parts(db, inside(db, count))
+}
+
+// Each join and each filter counts 1, and a filter that compares with an id number 1 more.
+pub spec fn size_of_parts(db: Database, query: Query) -> Int {
   query.joins.size + query.filters.sum(filter => if names_id(db, query, filter) { 2 } else { 1 })
 }
 

@@ -2,7 +2,7 @@
 import random
 import ./database { Database }
 import ./pool { Example }
-import ./query { Comparison, Filter, Join, Place, Query }
+import ./query { Comparison, Count, Filter, Join, Place, Query, Test }
 import ./tables { Declarations, Table }
 import ./values { Row }
 
@@ -91,8 +91,70 @@ pub fn random_query(edit rng: random.Rng, db: Database, max_joins: Int, max_filt
   query
 }
 
+fn points_at_key(db: Database, link: Size) -> Bool {
+  to = db.links[link].to
+  db.tables[to.table].key == to.column
+}
+
+// Every count that may be added, with nothing inside it yet. No row here has more than 7 to count.
+pub fn every_count(db: Database, query: Query) -> List<Count> {
+  var counts = List<Count>()
+  for node in 0..query.node_count() {
+    for at, link in db.links {
+      if link.from.table != query.table_of(db, node) or points_at_key(db, at) { continue }
+
+      counts.push(Count { node, link: at, test: :not_exists })
+      for number in 1..=7 {
+        counts.push(Count { node, link: at, test: :exactly, number })
+        counts.push(Count { node, link: at, test: :at_most, number })
+        if number >= 2 {
+          counts.push(Count { node, link: at, test: :at_least, number })
+        }
+      }
+    }
+  }
+
+  counts
+}
+
+// Every join that may be added inside a count: it leads to the row that's referred to.
+pub fn every_join_inside(db: Database, count: Count) -> List<Join> {
+  every_join(db, count.counted(db)).filter(join => {
+    points_at_key(db, join.link) and db.links[join.link].reference != db.links[count.link].reference
+  })
+}
+
+// Adds a count, if anything points at one of the query's tables.
+pub fn with_random_count(
+  edit rng: random.Rng,
+  db: Database,
+  query: Query,
+  max_parts: Int,
+) -> Query {
+  (test, most) = (Test.all[rng.below(Test.all.size)], 2 + rng.below(2))
+  counts = every_count(db, query).filter(count => count.test == test and count.number <= most)
+  var count = copy (rng.choice(counts) else return query)
+
+  for _ in 0..rng.below(max_parts + 1) {
+    (joins, filters) = (every_join_inside(db, count), every_filter(db, count.counted(db)))
+    if rng.below(3) == 0 and not joins.is_empty() {
+      count.joins.push(joins[rng.below(joins.size)])
+    } else {
+      count.filters.push(filters[rng.below(filters.size)])
+    }
+  }
+
+  Query { ..query, count }
+}
+
 // Tries every combination of rows, and compares the cells' text. It uses no index or link.
 pub fn model_rows(db: Database, query: Query) -> Set<Row> {
+  Set.of(model_matches(db, query).map(rows => {
+    query.output.map(place => model_cell(db, query, place, rows))
+  }))
+}
+
+fn model_matches(db: Database, query: Query) -> List<List<Size>> {
   var combinations =
     List.filled_by(db.tables[query.root].row_count(), row => { List.filled(1, Size(row)) })
 
@@ -109,14 +171,23 @@ pub fn model_rows(db: Database, query: Query) -> Set<Row> {
     combinations = longer
   }
 
-  var found = Set<Row>()
-  for rows in combinations {
-    if query.filters.all(filter => model_passes(db, query, filter, rows)) {
-      found.put(query.output.map(place => model_cell(db, query, place, rows)))
-    }
-  }
+  combinations.retain(rows => query.filters.all(filter => model_passes(db, query, filter, rows)))
+  count = query.count else return combinations
 
-  found
+  // As in SQL, it's the subquery's combinations that are counted.
+  link = db.links[count.link]
+  inside =
+    model_matches(db, Query { root: link.to.table, joins: count.joins, filters: count.filters })
+  combinations.filter(rows => {
+    key = db.column(link.from).cell(rows[count.node])
+    tally = inside.count(other => db.column(link.to).cell(other[0]) == key)
+    match count.test {
+      :not_exists => tally == 0
+      :exactly => tally == count.number
+      :at_least => tally >= count.number
+      :at_most => tally <= count.number
+    }
+  })
 }
 
 fn model_cell(db: Database, query: Query, place: Place, rows: [Size]) -> Text {

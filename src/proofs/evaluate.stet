@@ -11,6 +11,18 @@ spec fn marks(usable: [List<Bool>], node: Int, row: Int) -> Bool {
   0 <= node < usable.size and 0 <= row < usable[node].size and usable[node][row]
 }
 
+spec fn is_allowed(db: Database, query: Query, node: Int, row: Int) -> Bool {
+  is_kept(db, query, node, row) and passes_count(db, query, node, row)
+}
+
+spec fn are_allowed(db: Database, query: Query, allowed: [List<Bool>]) -> Bool {
+  allowed.size == query.joins.size + 1 and every node in 0..allowed.size {
+    every row: Int {
+      marks(allowed, node, row) == is_allowed(db, query, node, row)
+    }
+  }
+}
+
 // The rows that this node's join leads to from a row of its parent.
 spec fn partners_at(db: Database, query: Query, node: Int, parent_row: Int) -> [Size] {
   join = query.joins.get(node - 1) else return []
@@ -33,7 +45,7 @@ spec fn is_narrowed(db: Database, query: Query, usable: [List<Bool>], from: Int)
   usable.size == query.joins.size + 1
     and (every node in 0..usable.size {
       every row in 0..usable[node].size {
-        if usable[node][row] { is_kept(db, query, node, row) }
+        if usable[node][row] { is_allowed(db, query, node, row) }
       }
     })
     and (every at, join in query.joins {
