@@ -1,7 +1,7 @@
 // Writes a query as SQL.
 import ./columns { null_code }
 import ./database { Database }
-import ./query { Filter, Place, Query }
+import ./query { Count, Filter, Place, Query }
 import ./tables { is_same_name }
 
 // Words that SQLite, PostgreSQL or MySQL may not accept as a plain name.
@@ -15,38 +15,72 @@ const keywords = """
   transaction true union unique update user using values when where window with
   """
 
+// A query or a count's subquery, with the names that its nodes go by.
+type Scope { db: read Database, query: read Query, aliases: [Text], is_qualified: Bool }
+
 // Returns one line for each clause.
 pub fn sql_lines(db: Database, query: Query) -> List<Text> {
-  aliases = node_aliases(db, query)
-  selected = query.output.map(place => place_sql(db, query, aliases, place))
-  var lines: List<Text> = ["SELECT DISTINCT {selected.join(", ")}", "FROM {name_sql(aliases[0])}"]
+  aliases = node_aliases(db, query, taken: [])
+  is_qualified = not query.joins.is_empty() or query.count is not none
+  outer = Scope { db, query, aliases, is_qualified }
 
-  for at, join in query.joins {
-    link = db.links[join.link]
-    (joined, alias) = (db.tables[link.to.table].name[..], aliases[at + 1][..])
-    renaming = if alias == joined { "" } else { " AS {name_sql(alias)}" }
-    to = place_sql(db, query, aliases, Place { node: at + 1, column: link.to.column })
-    from = place_sql(db, query, aliases, Place { node: join.parent, column: link.from.column })
-    lines.push("JOIN {name_sql(joined)}{renaming} ON {to} = {from}")
+  selected = query.output.map(place => outer.place_sql(place))
+  lines = ["SELECT DISTINCT {selected.join(", ")}"] + outer.from_lines() + outer.filter_lines(0)
+  count = query.count else return lines
+  lines + outer.count_lines(count)
+}
+
+fn Scope.count_lines(self, count: Count) -> List<Text> {
+  (link, counted) = (@db.links[count.link], count.counted(@db))
+  aliases = node_aliases(@db, counted, taken: @aliases)
+  inner = Scope { db: @db, query: counted, aliases, is_qualified: true }
+
+  pointer = inner.place_sql(Place { node: 0, column: link.to.column })
+  key = @place_sql(Place { node: count.node, column: link.from.column })
+  clauses = inner.from_lines() + ["WHERE {pointer} = {key}"] + inner.filter_lines(1)
+  body = clauses.map(clause => "  {clause}")
+
+  keyword = keyword_after(@query.filters.size)
+  if count.test is :not_exists {
+    ["{keyword} NOT EXISTS (", "  SELECT 1"] + body + [")"]
+  } else {
+    ["{keyword} (", "  SELECT COUNT(*)"] + body + [") {count.test.symbol} {count.number}"]
   }
+}
 
-  for at, filter in query.filters {
-    keyword = if at == 0 { "WHERE" } else { "AND" }
-    lines.push(
-      "{keyword} {place_sql(db, query, aliases, filter.place)} {test_sql(db, query, filter)}"
-    )
+fn Scope.from_lines(self) -> List<Text> {
+  var lines: List<Text> = ["FROM {@table_sql(0)}"]
+  for at, join in @query.joins {
+    link = @db.links[join.link]
+    to = @place_sql(Place { node: at + 1, column: link.to.column })
+    from = @place_sql(Place { node: join.parent, column: link.from.column })
+    lines.push("JOIN {@table_sql(at + 1)} ON {to} = {from}")
   }
 
   lines
 }
 
+fn Scope.filter_lines(self, conditions_before: Size) -> List<Text> {
+  var lines = List<Text>()
+  for at, filter in @query.filters {
+    keyword = keyword_after(conditions_before + at)
+    lines.push("{keyword} {@place_sql(filter.place)} {test_sql(@db, @query, filter)}")
+  }
+
+  lines
+}
+
+fn keyword_after(conditions: Int) -> Str {
+  if conditions == 0 { "WHERE" } else { "AND" }
+}
+
 // A node goes by its table's name, with a number if that's taken.
-fn node_aliases(db: Database, query: Query) -> List<Text> {
-  var aliases = List<Text>()
+fn node_aliases(db: Database, query: Query, taken: [Text]) -> List<Text> {
+  var aliases: List<Text> = copy taken
   for node in 0..query.node_count() {
     name = db.tables[query.table_of(db, node)].name
     var alias = "{name}", number = 1
-    while aliases.any(taken => is_same_name(taken, alias)) {
+    while aliases.any(other => is_same_name(other, alias)) {
       number += 1
       alias = "{name}_{number}"
     }
@@ -54,12 +88,17 @@ fn node_aliases(db: Database, query: Query) -> List<Text> {
     aliases.push(alias)
   }
 
-  aliases
+  aliases.split_off(taken.size)
 }
 
-fn place_sql(db: Database, query: Query, aliases: [Text], place: Place) -> Text {
-  column = name_sql(db.column(query.column_id(db, place)).name)
-  if query.joins.is_empty() { column } else { "{name_sql(aliases[place.node])}.{column}" }
+fn Scope.table_sql(self, node: Size) -> Text {
+  (name, alias) = (@db.tables[@query.table_of(@db, node)].name[..], @aliases[node][..])
+  if alias == name { name_sql(name) } else { "{name_sql(name)} AS {name_sql(alias)}" }
+}
+
+fn Scope.place_sql(self, place: Place) -> Text {
+  column = name_sql(@db.column(@query.column_id(@db, place)).name)
+  if @is_qualified { "{name_sql(@aliases[place.node])}.{column}" } else { column }
 }
 
 fn test_sql(db: Database, query: Query, filter: Filter) -> Text {
