@@ -54,7 +54,7 @@ pub fn derive_filters(
 }
 
 // Appends the witnesses to `all`, and returns their positions there.
-fn number_off(take more: List<Witness>, edit all: List<Witness>) -> List<Size> {
+pub fn number_off(take more: List<Witness>, edit all: List<Witness>) -> List<Size> {
   numbers = List.filled_by(more.size, at => Size(all.size + at))
   all.append(more)
   numbers

@@ -227,13 +227,87 @@ pub fn random_goal(edit rng: random.Rng, db: Database) -> Query {
   }
 }
 
+// Returns a query with a count that a student might have in mind: the count changes its result.
+pub fn random_counting_goal(edit rng: random.Rng, db: Database, max_size: Int) -> Query {
+  loop {
+    outer = random_query(edit rng, db, max_joins: 1, max_filters: 1)
+    goal = with_random_count(edit rng, db, outer, max_parts: 2)
+    if goal.size_in(db) <= max_size
+        and Set.of(goal.output).size == goal.output.size
+        and goal.output[0].node == 0
+        and 0 < model_rows(db, goal).size < model_rows(db, outer).size {
+      return goal
+    }
+  }
+}
+
+// Returns the shape with each count, and each set of filters inside and beside it, of this size.
+pub fn every_counting(db: Database, shape: Query, size: Int) -> List<Query> {
+  var all = List<Query>(), joined = every_count(db, shape)
+  while joined.pop() is some(count) {
+    query = Query { ..shape, count }
+    if query.size_in(db) > size { continue }
+
+    for join in every_join_inside(db, count) {
+      joined.push(Count { ..count, joins: count.joins + [join] })
+    }
+
+    beside = every_filter(db, shape).map(filter => (false, filter))
+    inside = every_filter(db, count.counted(db)).map(filter => (true, filter))
+    add_filtered(db, query, beside + inside, size, edit all)
+  }
+
+  all
+}
+
+fn add_filtered(
+  db: Database,
+  query: Query,
+  choices: [(Bool, Filter)],
+  size: Int,
+  edit all: List<Query>,
+) {
+  if query.size_in(db) == size { all.push(query) }
+  if query.size_in(db) >= size { return }
+
+  for at, (is_inside, filter) in choices {
+    var longer = copy query
+    if is_inside and edit longer.count is some(count) {
+      count.filters.push(filter)
+    } else {
+      longer.filters.push(filter)
+    }
+
+    add_filtered(db, longer, choices[at + 1..], size, edit all)
+  }
+}
+
+// Returns the query without its count, and without each of its filters in turn.
+pub fn with_a_condition_dropped(query: Query) -> List<Query> {
+  var all = query.filters.map(dropped => Query {
+    ..query,
+    filters: query.filters.filter(each => each != dropped),
+  })
+
+  count = query.count else return all
+
+  for dropped in count.filters {
+    all.push(Query {
+      ..query,
+      count: Count { ..count, filters: count.filters.filter(each => each != dropped) },
+    })
+  }
+
+  all + [Query { ..query, count: none }]
+}
+
 // Labels some of the rows that the goal has before its filters. At least one is wanted.
 pub fn random_examples(edit rng: random.Rng, db: Database, goal: Query) -> List<Example> {
   returned = model_rows(db, goal)
   first = returned.key_at(rng.below(returned.size))
   var examples: List<Example> = [Example { row: first, is_wanted: true }]
 
-  for row in model_rows(db, Query { ..goal, filters: [] }) {
+  for row in model_rows(db, Query { ..goal, filters: [], count: none }) {
     if row != first and rng.below(3) > 0 {
       examples.push(Example { row, is_wanted: returned.has(row) })
     }

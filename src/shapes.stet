@@ -1,7 +1,7 @@
 // Proposes shapes: queries with their joins and output columns, but no filters yet. It only visits
 // the rows that the value index and the references lead to from the examples.
 import ./budget { Budget, OutOfSteps }
-import ./database { ColumnId, Database }
+import ./database { ColumnId, Database, Link }
 import ./query { Join, Place, Query }
 import ./values { Row }
 
@@ -32,7 +32,7 @@ pub fn each_shape(
 ) {
   for first in likely[0] {
     start = Query { root: first.table, output: [Place { node: 0, column: first.column }] }
-    each_tree(db, start, join_count, edit budget, (tree, edit left) => {
+    each_tree(db, start, join_count, _ => true, edit budget, (tree, edit left) => {
       each_output(db, tree, wanted, likely, edit left, visit)
     })
   }
@@ -40,10 +40,11 @@ pub fn each_shape(
 
 // Adds `count` joins in every way that follows each reference at most once. They're added in order
 // of their parents and links, so that no tree is visited twice.
-fn each_tree(
+pub fn each_tree(
   db: Database,
   tree: Query,
   count: Size,
+  may_follow: fn(Link) -> Bool,
   edit budget: Budget,
   visit: fn(Query, edit Budget) fails OutOfSteps,
 ) {
@@ -52,13 +53,13 @@ fn each_tree(
 
   for parent in 0..tree.node_count() {
     for at, link in db.links {
-      if link.from.table != tree.table_of(db, parent) { continue }
+      if link.from.table != tree.table_of(db, parent) or not may_follow(link) { continue }
       if tree.joins.last() is some(last) and (parent, at) < (last.parent, last.link) { continue }
       if tree.joins.any(join => db.links[join.link].reference == link.reference) { continue }
 
       var grown = copy tree
       grown.joins.push(Join { parent, link: at })
-      each_tree(db, grown, count - 1, edit budget, visit)
+      each_tree(db, grown, count - 1, may_follow, edit budget, visit)
     }
   }
 }
@@ -109,6 +110,17 @@ pub fn witnesses(db: Database, shape: Query, row: [Text], edit budget: Budget) -
     if position == 0 or (place.node == 0 and holders.size < starts.size) { starts = holders }
   }
 
+  witnesses_from(db, shape, starts, codes, edit budget)
+}
+
+// Returns every way to join from one of these root rows so that the output cells have these codes.
+pub fn witnesses_from(
+  db: Database,
+  shape: Query,
+  starts: [Size],
+  codes: [Size],
+  edit budget: Budget,
+) -> List<Witness> {
   budget.spend(steps_per_witness * starts.size)
   var found = List<Witness>()
   for start in starts {

@@ -1,0 +1,507 @@
+// Derives a count, and the filters inside and beside it, that separate the examples.
+//
+// A filter beside the count stops witnesses, and one inside it stops the rows that they count.
+// While the examples don't fit, some of those are to blame, and any filters that do fit have to
+// stop one of them. So trying just the filters that do misses nothing. The count's N is worked out
+// last.
+import bitset { BitSet }
+import ./budget { Budget }
+import ./database { Database }
+import ./filters { number_off }
+import ./query { Comparison, Count, Filter, Query, Test }
+import ./shapes { Witness, each_tree, witnesses, witnesses_from }
+import ./sieves { Sieve, sieves_for }
+import ./values { Row }
+
+const steps_per_try = 30
+const steps_per_tally = 2
+const steps_per_witness = 20
+const steps_per_proposal = 200
+
+// A set is gone through this many members at a time.
+const members_per_step = 64
+
+// A shape's witnesses, by number, and the filters that could stand beside a count.
+data Evidence {
+  all: List<Witness>,
+  wanted: List<List<Size>>,
+  rejected: List<Size>,
+  sieves: List<Sieve>,
+}
+
+// Some of the witnesses, and some of the rows that they count, by number.
+data Selection { witnesses: BitSet, rows: BitSet }
+
+// A test, with the filters that go with it by number.
+data Plan { chosen: List<Size>, test: Test, number: Size }
+
+type Deriver {
+  db: read Database,
+  shape: read Query,
+  evidence: read Evidence,
+  count: Count,               // Its node, link and joins.
+  spans: List<(Size, Size)>,  // For each witness, the range of the rows that it counts.
+  row_count: Size,
+  inside: List<Sieve>,  // These are numbered after those of `evidence`.
+  inseparable: [Size],
+}
+
+// Adds to `found` the shape with each count and filters that have exactly this size, fit the
+// examples and are all needed. What's been added stays if the budget runs out.
+pub fn derive_counts(
+  db: Database,
+  shape: Query,
+  wanted: [Row],
+  rejected: [Row],
+  size: Int,
+  edit budget: Budget,
+  edit found: List<Query>,
+) {
+  bare_counts = counts_on(db, shape)
+  if bare_counts.is_empty() { return }
+  evidence = gather(db, shape, wanted, rejected, size, edit budget) else return
+
+  for bare in bare_counts {
+    budget.spend(steps_per_witness * evidence.all.size)
+    inseparable = inseparable_witnesses(evidence, bare.node)
+
+    // The test takes some of the size, and so does a filter that stops those witnesses.
+    room = size - Test.not_exists.size - if inseparable.is_empty() { 0 } else { 1 }
+    own = db.links[bare.link].reference
+    for join_count in 0..=room {
+      each_tree(
+        db,
+        bare.counted(db),
+        join_count,
+        link => not link.is_backward and link.reference != own,
+        edit budget,
+        (tree, edit left) => {
+          count = Count { ..bare, joins: tree.joins }
+          deriver = Deriver(db, shape, evidence, count, inseparable, room - join_count, edit left)
+          deriver.derive(size - join_count, edit left, edit found)
+        },
+      )
+    }
+  }
+}
+
+// Returns a count for each of the shape's nodes and each reference that points at its table.
+fn counts_on(db: Database, shape: Query) -> List<Count> {
+  var counts = List<Count>()
+  for node in 0..shape.node_count() {
+    for at, link in db.links {
+      if link.is_backward and link.from.table == shape.table_of(db, node) {
+        counts.push(Count { node, link: at })
+      }
+    }
+  }
+
+  counts
+}
+
+// Returns none if the shape fits by itself.
+fn gather(
+  db: Database,
+  shape: Query,
+  wanted_rows: [Row],
+  rejected_rows: [Row],
+  size: Int,
+  edit budget: Budget,
+) -> Evidence? {
+  var all = List<Witness>(), wanted = List<List<Size>>(), rejected = List<Size>()
+  for row in rejected_rows {
+    rejected.append(number_off(witnesses(db, shape, row, edit budget), edit all))
+  }
+
+  if rejected.is_empty() { return none }
+  for row in wanted_rows {
+    wanted.push(number_off(witnesses(db, shape, row, edit budget), edit all))
+  }
+
+  sieves = sieves_for(db, shape, all, size - Test.not_exists.size, edit budget)
+  Evidence { all, wanted, rejected, sieves }
+}
+
+// Returns the rejected witnesses that no count on this node can stop, since a wanted row can't do
+// without the stored row that they have there.
+fn inseparable_witnesses(evidence: Evidence, node: Size) -> List<Size> {
+  var needed = Set<Size>()
+  for numbers in evidence.wanted {
+    row = evidence.all[numbers[0]][node]
+    if numbers.all(number => evidence.all[number][node] == row) { needed.add(row) }
+  }
+
+  evidence.rejected.filter(number => needed.has(evidence.all[number][node]))
+}
+
+// `room` is the most size that the filters inside the count can have.
+fn Deriver.new(
+  db: Database,
+  shape: Query,
+  evidence: Evidence,
+  count: Count,
+  inseparable: [Size],
+  room: Int,
+  edit budget: Budget,
+) -> Deriver {
+  counted = count.counted(db)
+  budget.spend(steps_per_witness * evidence.all.size)
+
+  var rows = List<Witness>(), span_of = Map<Size, (Size, Size)>(), spans = List<(Size, Size)>()
+  for witness in evidence.all {
+    tested = witness[count.node]
+    if not span_of.has(tested) {
+      from = rows.size
+      rows.append(
+        witnesses_from(db, counted, db.follow(db.links[count.link], tested), [], edit budget)
+      )
+      span_of[tested] = (from, rows.size)
+    }
+
+    spans.push(span_of[tested])
+  }
+
+  inside = sieves_for(db, counted, rows, room, edit budget)
+  Deriver { db, shape, evidence, count, spans, row_count: rows.size, inside, inseparable }
+}
+
+fn Deriver.derive(self, size: Int, edit budget: Budget, edit found: List<Query>) {
+  everything = @left_by([], edit budget)
+
+  var open = List<Size>()
+  for number in 0..@evidence.sieves.size + @inside.size {
+    if @is_inside(number) or @keeps_wanted(@sieve(number).passed, edit budget) { open.push(number) }
+  }
+
+  for test in Test.all {
+    if test.size <= size {
+      @extend(test, [], everything, open, size - test.size, edit budget, edit found)
+    }
+  }
+}
+
+// Adds filters from `open` to those that are chosen, which leave `left`.
+fn Deriver.extend(
+  self,
+  test: Test,
+  chosen: [Size],
+  left: Selection,
+  open: [Size],
+  size_left: Int,
+  edit budget: Budget,
+  edit found: List<Query>,
+) {
+  if size_left == 0 {
+    for number in @tightest_numbers(test, left, edit budget) {
+      if @fits(test, number, left, edit budget) {
+        @finish(Plan { chosen: chosen.sorted(), test, number }, edit budget, edit found)
+      }
+    }
+
+    return
+  }
+
+  blamed = @blame(test, left, edit budget) else return
+  budget.spend(steps_per_try + open.size * (steps_per_tally + @steps_per_set()))
+  var helpful = List<Size>(), others = List<Size>()
+  for number in open {
+    if @sieve(number).size > size_left { continue }
+    if @stops_any(number, blamed) { helpful.push(number) } else { others.push(number) }
+  }
+
+  // Once a filter has had its turn, every set that has it has been tried.
+  in_turn = helpful + others
+  for at, number in helpful {
+    @extend(
+      test,
+      chosen + [number],
+      @narrowed(copy left, number, edit budget),
+      in_turn[at + 1..],
+      size_left - @sieve(number).size,
+      edit budget,
+      edit found,
+    )
+  }
+}
+
+// Returns witnesses and rows of which more filters would have to stop one, to be of use with this
+// test. It's none if they can't be.
+fn Deriver.blame(self, test: Test, left: Selection, edit budget: Budget) -> Selection? {
+  reach = try @reach(left, edit budget)
+  has_floor = test is :exactly | :at_least
+  if has_floor and reach.most < test.lowest { return none }
+
+  // No filter inside the count would stop these, as it can only lower their tallies.
+  budget.spend(@inseparable.size)
+  stubborn = @inseparable.first_where(number => left.witnesses.has(number))
+    else if has_floor { none } else { @first_passing(test, test.lowest, left, edit budget) }
+  if stubborn is some(witness) {
+    return Selection { witnesses: BitSet.of([witness]), rows: BitSet() }
+  }
+
+  // Where nothing is singled out, any filter may lead to another N that fits.
+  heaviest = @evidence.wanted[reach.heaviest]
+  match test {
+    :not_exists => {
+      if reach.least == 0 { return none }
+      Selection { witnesses: BitSet(), rows: @first_rows(heaviest, 1, left, edit budget) }
+    }
+    :exactly => {
+      if reach.least <= reach.most { return left }
+      Selection {
+        witnesses: BitSet(),
+        rows: @first_rows(heaviest, reach.most + 1, left, edit budget),
+      }
+    }
+    :at_least => {
+      witness = @first_passing(test, reach.most, left, edit budget) else return left
+      Selection {
+        witnesses: BitSet.of([witness]),
+        rows: @first_rows([witness], reach.most, left, edit budget),
+      }
+    }
+    :at_most => {
+      witness = @first_passing(test, reach.least, left, edit budget) else return left
+      tally = @tally(witness, left, edit budget)
+      Selection {
+        witnesses: BitSet.of([witness]),
+        rows: @first_rows(heaviest, tally, left, edit budget),
+      }
+    }
+  }
+}
+
+// Each wanted row has a witness whose tally is at most `least`, and one whose tally is at least
+// `most`. The wanted row at `heaviest` has none below `least`.
+data Reach { least: Size, most: Size, heaviest: Size }
+
+// Returns none if a wanted row has no witness left.
+fn Deriver.reach(self, left: Selection, edit budget: Budget) -> Reach? {
+  var reach = Reach { least: 0, most: @row_count, heaviest: 0 }
+  for at, numbers in @evidence.wanted {
+    budget.spend(numbers.size)
+    var range: (Size, Size)? = none
+    for number in numbers {
+      if not left.witnesses.has(number) { continue }
+      tally = @tally(number, left, edit budget)
+      (low, high) = range else (tally, tally)
+      range = (min(low, tally), max(high, tally))
+    }
+
+    (low, high) = try range
+    if low > reach.least { (reach.least, reach.heaviest) = (low, at) }
+    reach.most = min(reach.most, high)
+  }
+
+  reach
+}
+
+// Returns each N that could be the tightest with which the test keeps the wanted rows.
+fn Deriver.tightest_numbers(self, test: Test, left: Selection, edit budget: Budget) -> List<Size> {
+  var numbers: List<Size> = match test {
+    :not_exists => [0]
+    :exactly => @evidence.wanted[0].map(number => @tally(number, left, edit budget)).sorted()
+    :at_least => [(@reach(left, edit budget) else return []).most]
+    :at_most => [max((@reach(left, edit budget) else return []).least, test.lowest)]
+  }
+
+  numbers.dedup()
+  numbers.retain(number => number >= test.lowest)
+  numbers
+}
+
+fn Deriver.fits(self, test: Test, number: Size, left: Selection, edit budget: Budget) -> Bool {
+  @first_passing(test, number, left, edit budget) is none and @evidence.wanted.all(numbers => {
+    numbers.any(witness => @passes(witness, test, number, left, edit budget))
+  })
+}
+
+// Returns the first rejected witness that gets through.
+fn Deriver.first_passing(
+  self,
+  test: Test,
+  number: Size,
+  left: Selection,
+  edit budget: Budget,
+) -> Size? {
+  @evidence.rejected.first_where(witness => @passes(witness, test, number, left, edit budget))
+}
+
+fn Deriver.passes(
+  self,
+  witness: Size,
+  test: Test,
+  number: Size,
+  left: Selection,
+  edit budget: Budget,
+) -> Bool {
+  budget.spend(1)
+  left.witnesses.has(witness) and test.passes(number, @tally(witness, left, edit budget))
+}
+
+fn Deriver.tally(self, witness: Size, left: Selection, edit budget: Budget) -> Size {
+  (from, to) = @spans[witness]
+  budget.spend(steps_per_tally + (to - from) / members_per_step)
+  left.rows.count_in(from, to)
+}
+
+// Returns this many of the rows that each of these witnesses still counts, if it's left itself. Its
+// tally can't go below that many unless one of them is stopped.
+fn Deriver.first_rows(
+  self,
+  numbers: [Size],
+  many: Size,
+  left: Selection,
+  edit budget: Budget,
+) -> BitSet {
+  var rows = BitSet()
+  for witness in numbers {
+    budget.spend(1 + many)
+    if not left.witnesses.has(witness) { continue }
+
+    var from = @spans[witness].0
+    for _ in 0..many {
+      row = left.rows.first_from(from) else panic("the witness counts that many")
+      rows.add(row)
+      from = row + 1
+    }
+  }
+
+  rows
+}
+
+fn Deriver.keeps_wanted(self, passed: BitSet, edit budget: Budget) -> Bool {
+  @evidence.wanted.all(numbers => {
+    budget.spend(numbers.size)
+    numbers.any(number => passed.has(number))
+  })
+}
+
+// Adds the query for a plan that fits, if its bounds are the tightest that do. The examples don't
+// say where between two values a bound or N lies, so it also adds the other extreme of each.
+fn Deriver.finish(self, plan: Plan, edit budget: Budget, edit found: List<Query>) {
+  for at in 0..plan.chosen.size {
+    if @with_bound_moved(plan, at, -1) is some(tighter) and @plan_fits(tighter, edit budget) {
+      return
+    }
+  }
+
+  if not @needs_every_part(plan, edit budget) { return }
+  budget.spend(steps_per_proposal * (plan.chosen.size + 2))
+  filters = plan.chosen.map(number => @sieve(number).filter)
+  found.push(@query(plan, filters))
+
+  other_end = Plan { ..plan, number: @loosest_number(plan, edit budget) }
+  if other_end != plan and @needs_every_part(other_end, edit budget) {
+    found.push(@query(other_end, filters))
+  }
+
+  for at in 0..plan.chosen.size {
+    (looser, bound) = @loosest_bound(plan, at, edit budget) else continue
+    if not @needs_every_part(looser, edit budget) { continue }
+
+    var loosened = copy filters
+    loosened[at] = bound
+    found.push(@query(plan, loosened))
+  }
+}
+
+fn Deriver.needs_every_part(self, plan: Plan, edit budget: Budget) -> Bool {
+  left = @left_by(plan.chosen, edit budget)
+  budget.spend(@evidence.rejected.size)
+  needs_count = @evidence.rejected.any(number => left.witnesses.has(number))
+
+  needs_count and not plan.chosen.any(dropped => {
+    @plan_fits(Plan { ..plan, chosen: plan.chosen.filter(other => other != dropped) }, edit budget)
+  })
+}
+
+// If the test is a bound, returns the loosest N that still stops the rejected witnesses.
+fn Deriver.loosest_number(self, plan: Plan, edit budget: Budget) -> Size {
+  left = @left_by(plan.chosen, edit budget)
+  stopped = @evidence.rejected.filter(number => left.witnesses.has(number))
+  tallies = stopped.map(number => @tally(number, left, edit budget)).sorted()
+
+  match plan.test {
+    :not_exists | :exactly => plan.number
+    :at_least => max(tallies[tallies.size - 1] + 1, plan.test.lowest)
+    :at_most => tallies[0] - 1
+  }
+}
+
+// If the filter is a bound, returns the loosest plan that still fits, and the strict bound that
+// stops just short of the next value.
+fn Deriver.loosest_bound(self, plan: Plan, at: Size, edit budget: Budget) -> (Plan, Filter)? {
+  var loosest = copy plan
+  loop {
+    next = try @with_bound_moved(loosest, at, 1)
+    if not @plan_fits(next, edit budget) {
+      too_loose = @sieve(next.chosen[at]).filter
+      comparison: Comparison = if too_loose.comparison is :at_least { :above } else { :below }
+      return (loosest, Filter { ..too_loose, comparison })
+    }
+
+    loosest = next
+  }
+}
+
+// If the filter is a bound, moves it to the next looser value, or with -1 to the next tighter one.
+fn Deriver.with_bound_moved(self, plan: Plan, at: Size, by: Int) -> Plan? {
+  number = plan.chosen[at]
+  next = try Size.of(number + by)
+  if next >= @evidence.sieves.size + @inside.size or @is_inside(next) != @is_inside(number) {
+    return none
+  }
+
+  if not @sieve(next).is_bound_like(@sieve(number)) { return none }
+
+  var moved = copy plan
+  moved.chosen[at] = next
+  moved
+}
+
+fn Deriver.plan_fits(self, plan: Plan, edit budget: Budget) -> Bool {
+  @fits(plan.test, plan.number, @left_by(plan.chosen, edit budget), edit budget)
+}
+
+// There's a filter for each that the plan has chosen, which goes where that one does.
+fn Deriver.query(self, plan: Plan, filters: [Filter]) -> Query {
+  beside = plan.chosen.count(number => not @is_inside(number))
+  count = Count { ..@count, filters: copy filters[beside..], test: plan.test, number: plan.number }
+  Query { ..@shape, filters: copy filters[..beside], count }
+}
+
+fn Deriver.is_inside(self, number: Size) -> Bool { number >= @evidence.sieves.size }
+
+fn Deriver.sieve(self, number: Size) -> read Sieve {
+  if @is_inside(number) {
+    @inside[number - @evidence.sieves.size]
+  } else {
+    @evidence.sieves[number]
+  }
+}
+
+fn Deriver.stops_any(self, number: Size, some_of: Selection) -> Bool {
+  not @sieve(number).passed
+    .has_all(if @is_inside(number) { some_of.rows } else { some_of.witnesses })
+}
+
+fn Deriver.left_by(self, chosen: [Size], edit budget: Budget) -> Selection {
+  budget.spend(steps_per_try + @steps_per_set())
+  var left = Selection {
+    witnesses: BitSet().complement(@spans.size),
+    rows: BitSet().complement(@row_count),
+  }
+
+  for number in chosen { left = @narrowed(left, number, edit budget) }
+  left
+}
+
+fn Deriver.narrowed(self, take left: Selection, number: Size, edit budget: Budget) -> Selection {
+  budget.spend(steps_per_try + @steps_per_set())
+  edit members = if @is_inside(number) { left.rows } else { left.witnesses }
+  members.retain_all(@sieve(number).passed)
+  left
+}
+
+fn Deriver.steps_per_set(self) -> Int { (@spans.size + @row_count) / members_per_step }
