@@ -117,8 +117,16 @@ pub fn Query.without_node(self, node: Size) -> Query? {
   shorter
 }
 
+// Does the same for a node inside the count.
+pub fn Query.without_counted_node(self, db: Database, node: Size) -> Query? {
+  count = try @count
+  inside = try count.counted(db).without_node(node)
+  Query { ..self, count: Count { ..count, joins: inside.joins, filters: inside.filters } }
+}
+
 // Each join and each filter counts 1. A comparison with an id number counts 2, since `major = 3`
-// tells a reader no more than the join and the filter that name that major.
+// tells a reader no more than the join and the filter that name that major. A count adds the size
+// of its test and of what's inside it.
 pub fn Query.size_in(self, db: Database) -> Int {
   claim result == size_of(db, self)
 

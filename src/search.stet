@@ -1,7 +1,8 @@
 // Searches for queries that fit the examples, from the smallest up.
 import ./budget { Budget, OutOfSteps }
+import ./counts { derive_counts }
 import ./database { ColumnId, Database }
-import ./evaluate { metered_rows_of }
+import ./evaluate { metered_rows_of, rows_passing }
 import ./filters { derive_filters }
 import ./meaning { yields }
 import ./pool { Example, Pool }
@@ -12,10 +13,15 @@ import ./values { Row }
 // Each candidate is run again after every answer, and more of them would mean more questions.
 pub const max_candidates = 20
 
-pub data Limits { max_size: Size = 5, max_steps: Size = 200_000_000 }
+pub data Limits {
+  max_size: Size = 5,
+  max_steps: Size = 200_000_000,
+  // This default is for a session that was saved before there were any.
+  allows_counts: Bool = false,
+}
 
 pub fn Limits.with_changes(self, max_size: Size?, max_steps: Size?) -> Limits {
-  Limits { max_size: max_size else @max_size, max_steps: max_steps else @max_steps }
+  Limits { ..self, max_size: max_size else @max_size, max_steps: max_steps else @max_steps }
 }
 
 // Why a search stopped. None of these says that no query exists.
@@ -23,13 +29,26 @@ pub type Ending =
   | enough(size: Size)         // It tried one size more than its simplest candidate has.
   | pool_full                  // It had max_candidates before it had run every proposal.
   | size_limit                 // It tried every size that's allowed.
-  | step_limit(size: Size)     // It ran out of steps at this size.
+  | step_limit(size: Size)     // It first ran out of steps at this size.
   | no_column(position: Size)  // No one column holds the wanted values at this position.
 
 // Says whether a search can only have ended like this with a candidate. The rest name a limit.
 pub fn Ending.implies_a_candidate(self) -> Bool { self is :enough(_) | :pool_full }
 
 pub data Outcome { pool: Pool, ending: Ending }
+
+// The examples' rows, and the columns that could give each of their cells.
+data Task { wanted: List<Row>, rejected: List<Row>, likely: List<List<ColumnId>> }
+
+// The steps for the queries with a count, or for those without. Neither can use up the other's.
+type Allowance { has_count: Bool, is_open: Bool, proposing: Budget, running: Budget }
+
+// Half is kept for running what's proposed, so that a search that's cut short can still offer it.
+fn Allowance.new(steps: Size, has_count: Bool, is_open: Bool) -> Allowance {
+  Allowance { has_count, is_open, proposing: Budget(steps / 2), running: Budget(steps / 2) }
+}
+
+type Progress = finished | pool_full | out_of_steps
 
 // The examples have to be equally wide, and one has to be wanted.
 pub fn search(db: Database, examples: [Example], limits: Limits) -> Outcome {
@@ -39,12 +58,19 @@ pub fn search(db: Database, examples: [Example], limits: Limits) -> Outcome {
   claim if result.ending.implies_a_candidate() { not result.pool.candidates.is_empty() }
 
   // One that ran out of steps never passes for one that finished its sizes.
-  claim if propose failed _ or rows_if_concise failed _ {
+  claim if propose failed _ or propose_counts failed _ or rows_if_concise failed _ {
     result.ending is :step_limit(_) | :pool_full
   }
 
   claim if result.ending is :size_limit { propose.calls.size == limits.max_size + 1 }
   claim if result.ending is :enough(size) { propose.calls.size == size + 1 }
+
+  // Counts are tried at each of those sizes too, or else not at all.
+  claim if result.ending is :size_limit | :enough(_) and tries_counts(db, examples, limits) {
+    propose_counts.calls.size == propose.calls.size
+  }
+
+  claim if not limits.allows_counts { propose_counts never called }
 
   wanted = examples.filter(example => example.is_wanted).map(example => copy example.row)
   rejected = examples.filter(example => not example.is_wanted).map(example => copy example.row)
@@ -54,75 +80,155 @@ pub fn search(db: Database, examples: [Example], limits: Limits) -> Outcome {
     return Outcome { pool, ending: :no_column(position) }
   }
 
-  // Half is kept for running what's proposed, so that a search that's cut short can still offer it.
-  var proposing = Budget(limits.max_steps / 2), running = Budget(limits.max_steps / 2)
+  task = Task { wanted, rejected, likely }
+  var plain = Allowance(limits.max_steps, has_count: false, is_open: true)
+  var counting =
+    Allowance(limits.max_steps, has_count: true, is_open: tries_counts(db, examples, limits))
+  var cut_short: Ending? = none
   for size in 0..=limits.max_size {
-    // Each smaller size was searched to its end.
-    invariant propose.calls.size == size and propose never failed and rows_if_concise never failed
-
     has_simpler = not pool.candidates.is_empty()
-    var proposals = List<Query>(), is_cut_short = false
-    propose(
-      db,
-      wanted,
-      rejected,
-      likely,
-      size,
-      edit proposing,
-      edit proposals,
-    ) catch OutOfSteps(_) {
-      is_cut_short = true
-    }
+    for has_count in [false, true] {
+      edit allowance = if has_count { counting } else { plain }
+      if not allowance.is_open { continue }
 
-    for query in proposals.sorted_by(each => each.rank(db)) {
-      if pool.candidates.size >= max_candidates { return Outcome { pool, ending: :pool_full } }
-      rows = rows_if_concise(db, query, rejected, edit running) catch OutOfSteps(_) {
-        return Outcome { pool, ending: :step_limit(size) }
+      match offer(db, task, size, edit allowance, edit pool) {
+        :finished => {}
+        :pool_full => return Outcome { pool, ending: cut_short else :pool_full }
+        :out_of_steps => {
+          allowance.is_open = false
+          if cut_short is none { cut_short = :step_limit(size) }
+        }
       }
-
-      if rows is some(result_rows) { pool.admit(query, query.rank(db), result_rows) }
     }
 
-    if is_cut_short { return Outcome { pool, ending: :step_limit(size) } }
-    if has_simpler { return Outcome { pool, ending: :enough(size) } }
+    if has_simpler or not (plain.is_open or counting.is_open) {
+      return Outcome { pool, ending: cut_short else :enough(size) }
+    }
   }
 
-  Outcome { pool, ending: :size_limit }
+  Outcome { pool, ending: cut_short else :size_limit }
+}
+
+// A count needs a reference, and a row to reject.
+fn tries_counts(db: Database, examples: [Example], limits: Limits) -> Bool {
+  limits.allows_counts
+    and not db.links.is_empty()
+    and examples.any(example => not example.is_wanted)
+}
+
+// Adds the allowance's kind of queries of this size to the pool, from the simplest.
+fn offer(
+  db: Database,
+  task: Task,
+  size: Size,
+  edit allowance: Allowance,
+  edit pool: Pool,
+) -> Progress {
+  var proposals = List<Query>(), progress = Progress.finished
+  {
+    if allowance.has_count {
+      propose_counts(db, task, size, edit allowance.proposing, edit proposals)
+    } else {
+      propose(db, task, size, edit allowance.proposing, edit proposals)
+    }
+  } catch OutOfSteps(_) {
+    progress = :out_of_steps
+  }
+
+  for query in proposals.sorted_by(each => each.rank(db)) {
+    if pool.candidates.size >= max_candidates { return :pool_full }
+    rows = rows_if_concise(db, query, task, edit allowance.running) catch OutOfSteps(_) {
+      return :out_of_steps
+    }
+
+    if rows is some(result_rows) { pool.admit(query, query.rank(db), result_rows) }
+  }
+
+  progress
 }
 
 // Shares the size between joins and filters in every way.
-fn propose(
+fn propose(db: Database, task: Task, size: Size, edit budget: Budget, edit proposals: List<Query>) {
+  for join_count in 0..=size {
+    each_shape(db, task.wanted, task.likely, join_count, edit budget, (shape, edit left) => {
+      derive_filters(
+        db,
+        shape,
+        task.wanted,
+        task.rejected,
+        size - join_count,
+        edit left,
+        edit proposals,
+      )
+    })
+  }
+}
+
+// Does the same, but leaves some of the size for a count.
+fn propose_counts(
   db: Database,
-  wanted: [Row],
-  rejected: [Row],
-  likely: [List<ColumnId>],
+  task: Task,
   size: Size,
   edit budget: Budget,
   edit proposals: List<Query>,
 ) {
-  for join_count in 0..=size {
-    each_shape(db, wanted, likely, join_count, edit budget, (shape, edit left) => {
-      derive_filters(db, shape, wanted, rejected, size - join_count, edit left, edit proposals)
+  for join_count in 0..size {
+    each_shape(db, task.wanted, task.likely, join_count, edit budget, (shape, edit left) => {
+      derive_counts(
+        db,
+        shape,
+        task.wanted,
+        task.rejected,
+        size - join_count,
+        edit left,
+        edit proposals,
+      )
     })
   }
 }
 
 // Runs the query, unless it would fit just as well without one of its joins.
-fn rows_if_concise(db: Database, query: Query, rejected: [Row], edit budget: Budget) -> Set<Row>? {
+fn rows_if_concise(db: Database, query: Query, task: Task, edit budget: Budget) -> Set<Row>? {
   claim if succeeds and result is some(rows) {
     every row: Row { rows.has(row) == yields(db, query, row) }
   }
 
+  // Dropping one of these joins can't lose a wanted row, but dropping one inside a count can.
   for node in 1..query.node_count() {
     shorter = query.without_node(node) else continue
-    if not rejected.any(row => returns_row(db, shorter, row, edit budget)) { return none }
+    if agrees_with(db, shorter, [], task.rejected, edit budget) { return none }
+  }
+
+  for node in 1..=(query.count?.joins.size else 0) {
+    shorter = query.without_counted_node(db, node) else continue
+    if agrees_with(db, shorter, task.wanted, task.rejected, edit budget) { return none }
   }
 
   metered_rows_of(db, query, steps => budget.spend(steps))
 }
 
-fn returns_row(db: Database, query: Query, row: Row, edit budget: Budget) -> Bool {
+// Says whether the query returns all of `wanted` and none of `rejected`, without making its result.
+fn agrees_with(
+  db: Database,
+  query: Query,
+  wanted: [Row],
+  rejected: [Row],
+  edit budget: Budget,
+) -> Bool {
+  passing = if query.count is some(count) {
+    rows_passing(db, count, steps => budget.spend(steps))
+  } else {
+    List<Bool>()
+  }
+
+  not rejected.any(row => returns_row(db, query, passing, row, edit budget))
+    and wanted.all(row => returns_row(db, query, passing, row, edit budget))
+}
+
+// `passing` marks the rows that pass the query's count, if it has one.
+fn returns_row(db: Database, query: Query, passing: [Bool], row: Row, edit budget: Budget) -> Bool {
   witnesses(db, query, row, edit budget).any(witness => {
+    if query.count is some(count) and not passing[witness[count.node]] { return false }
     query.filters.all(filter => {
       filter.passes(db.column(query.column_id(db, filter.place)).codes[witness[filter.place.node]])
     })

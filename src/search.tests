@@ -1,7 +1,9 @@
 import random
 import ./model {
   every_filter, every_join, every_place, model_fits, random_database, random_examples, random_goal,
+  every_counting, random_counting_goal, with_a_condition_dropped,
 }
+import ./query { Count, Test }
 import ./school { examples_of, school }
 import ./sql { sql_lines }
 import ./tables { Declarations, Table }
@@ -126,4 +128,148 @@ test "a search that's cut short says so, or else finds what a full one does" (
     expect cut.pool.candidates.map(each => copy each.query)
       == full.pool.candidates.map(each => copy each.query)
   }
+}
+
+const with_counts = Limits { allows_counts: true }
+
+// Returns every tree of joins that extends `query`, with every choice of output columns.
+fn every_shape(db: Database, query: Query, width: Size, max_joins: Int) -> List<Query> {
+  if query.output.size == width { return [query] }
+
+  var shapes = List<Query>()
+  if query.output.is_empty() and query.joins.size < max_joins {
+    for join in every_join(db, query) {
+      shapes.append(
+        every_shape(db, Query { ..query, joins: query.joins + [join] }, width, max_joins)
+      )
+    }
+  }
+
+  for place in every_place(db, query) {
+    if query.output.has(place) { continue }
+    shapes.append(
+      every_shape(db, Query { ..query, output: query.output + [place] }, width, max_joins)
+    )
+  }
+
+  shapes
+}
+
+// Returns the query without each of its parts in turn.
+fn with_a_part_dropped(db: Database, query: Query) -> List<Query> {
+  var all = with_a_condition_dropped(query)
+  for node in 1..query.node_count() { all.push(query.without_node(node) else continue) }
+
+  count = query.count else return all
+  for node in 1..=count.joins.size {
+    inside = count.counted(db).without_node(node) else continue
+    all.push(Query {
+      ..query,
+      count: Count { ..count, joins: inside.joins, filters: inside.filters },
+    })
+  }
+
+  all
+}
+
+// The ticket's order for queries of one size.
+fn turn_of(query: Query) -> Int {
+  test: Test = query.count?.test else return 0
+  match test {
+    :not_exists => 1
+    :exactly => 2
+    :at_least | :at_most => 3
+  }
+}
+
+test "with counts, every candidate fits and needs its parts, and no simpler query fits" (
+  seed: u32,
+) {
+  var rng = random.new(seed)
+  db = random_database(edit rng)
+  goal = random_counting_goal(edit rng, db, max_size: 4)
+  examples = random_examples(edit rng, db, goal)
+
+  outcome = search(db, examples, Limits { ..with_counts, max_size: goal.size_in(db) })
+  expect outcome.ending is not :step_limit(_)
+  queries = outcome.pool.candidates.map(candidate => copy candidate.query)
+  expect queries.map(query => (query.size_in(db), turn_of(query))).is_sorted()
+  for query in queries {
+    expect model_fits(db, query, examples)
+    if query.count is none { continue }
+    expect not with_a_part_dropped(db, query).any(shorter => model_fits(db, shorter, examples))
+  }
+
+  (size, turn) = (queries[0].size_in(db), turn_of(queries[0]))
+  wanted = examples.filter(example => example.is_wanted)
+  for root in 0..db.tables.size {
+    expect not any_fits(db, Query { root }, examples, if turn == 0 { size - 1 } else { size })
+
+    for shape in every_shape(db, Query { root }, goal.output.size, max_joins: size - 1) {
+      if not model_fits(db, shape, wanted) { continue }
+      for other_size in 1..=if turn > 1 { size } else { size - 1 } {
+        for other in every_counting(db, shape, other_size) {
+          if (other_size, turn_of(other)) < (size, turn) {
+            expect not model_fits(db, other, examples)
+          }
+        }
+      }
+    }
+  }
+}
+
+test "counts never cost a search its simplest query, however few its steps" (seed: u32) {
+  var rng = random.new(seed)
+  db = random_database(edit rng)
+  goal = if rng.below(2) == 0 {
+    random_goal(edit rng, db)
+  } else {
+    random_counting_goal(edit rng, db, max_size: 5)
+  }
+
+  examples = random_examples(edit rng, db, goal)
+  full = search(db, examples, with_counts)
+
+  for power in 8..24 {
+    max_steps = (1 << power) + rng.below(1 << power)
+    plain = search(db, examples, Limits { max_steps })
+    counting = search(db, examples, Limits { ..with_counts, max_steps })
+    expect plain.pool.candidates.all(candidate => candidate.query.count is none)
+    if plain.pool.candidates.first() is some(first) {
+      expect counting.pool.candidates[0].rank.size <= first.rank.size
+    }
+
+    // A search that's cut short says so, or else finds what a full one does.
+    if counting.ending is :enough(_) | :size_limit {
+      expect counting.ending == full.ending
+      expect counting.pool.candidates.map(each => copy each.query)
+        == full.pool.candidates.map(each => copy each.query)
+    }
+  }
+}
+
+// Of the people a to e, just a has visits, each on a day of its own.
+fn with_many_visits() -> Database {
+  people = Table.from_csv("people", "name\na\nb\nc\nd\ne\n", Declarations { key: "name" }, [])
+  lines = List.filled_by(5000, day => "a,{day}\n").join("")
+  declared = Declarations { references: [("person", "people")] }
+  Database([Table.from_csv("visits", "person,day\n{lines}", declared, [people]), people])
+}
+
+test "if the counts' steps run out, the search goes on without them and says so" {
+  (db, examples) = (with_many_visits(), examples_of(["a", "e"], ["b", "c", "d"]))
+  limits = Limits { max_size: 3, max_steps: 2_000_000 }
+  plain = search(db, examples, limits)
+  expect plain.ending == :size_limit and plain.pool.candidates[0].rank.size == 3
+
+  // Listing the filters on the visits takes too many steps.
+  counting = search(db, examples, Limits { ..limits, allows_counts: true })
+  expect counting.ending == :step_limit(2)
+  expect counting.pool.candidates[0].query == plain.pool.candidates[0].query
+}
+
+test "a search with counts ends when both allowances are used up" {
+  limits = Limits { ..with_counts, max_size: 1 << 56, max_steps: 100_000 }
+  expect search(school(), examples_of(["Ann,History"], ["Bo,History"]), limits).ending
+    is :step_limit(_)
 }
