@@ -76,12 +76,16 @@ data Start {
   rejected: List<Text>,  // a row that you don't
   max_size: Size?,       // the most joins and filters in a query (default: 5)
   max_steps: Size?,      // the most work for one search (default: 200000000)
+  counts: YesOrNo?,      // also try queries that count the rows that refer to a row (default: yes)
 }
 
 data Search {
   max_size: Size?,   // the most joins and filters in a query
   max_steps: Size?,  // the most work for one search
+  counts: YesOrNo?,  // also try queries that count the rows that refer to a row
 }
+
+type YesOrNo = yes | no
 
 data Status {
   all: Bool,  // show every candidate
@@ -97,7 +101,13 @@ data Import {
 Options is cli.Cli { db as "--db FOLDER", command as "COMMAND" }
 Command is cli.Cli { import_csv as "import" }
 
-Start is cli.Cli { wanted as "-w --want ROW", rejected as "-r --reject ROW" }
+Start is cli.Cli {
+  wanted as "-w --want ROW"
+  rejected as "-r --reject ROW"
+  counts as "--counts yes|no"
+}
+
+Search is cli.Cli { counts as "--counts yes|no" }
 
 Import is cli.Cli {
   key as "--key COLUMN"
@@ -125,7 +135,7 @@ fn run(folder: Path, command: Command) -> Text {
 
   match command {
     :start(given) => {
-      limits = Limits {}.with_changes(given.max_size, given.max_steps)
+      limits = Limits {}.with_changes(given.max_size, given.max_steps, given.counts != :no)
       session_commands.start(folder, given.wanted, given.rejected, limits)
     }
     :yes(question) => session_commands.answer(folder, question, is_wanted: true)
@@ -137,7 +147,10 @@ fn run(folder: Path, command: Command) -> Text {
     :want(row) => session_commands.want(folder, row)
     :reject(row) => session_commands.reject(folder, row)
     :forget(row) => session_commands.forget(folder, row)
-    :search(given) => session_commands.search_with(folder, given.max_size, given.max_steps)
+    :search(given) => {
+      allows_counts = given.counts.map(choice => choice is :yes)
+      session_commands.search_with(folder, given.max_size, given.max_steps, allows_counts)
+    }
     :status(given) => session_commands.status(folder, given.all)
     :run(candidate) => session_commands.run_candidate(folder, candidate else 1)
     :import_csv(name, file, given) => {

@@ -20,8 +20,17 @@ pub data Limits {
   allows_counts: Bool = false,
 }
 
-pub fn Limits.with_changes(self, max_size: Size?, max_steps: Size?) -> Limits {
-  Limits { ..self, max_size: max_size else @max_size, max_steps: max_steps else @max_steps }
+pub fn Limits.with_changes(
+  self,
+  max_size: Size?,
+  max_steps: Size?,
+  allows_counts: Bool?,
+) -> Limits {
+  Limits {
+    max_size: max_size else @max_size,
+    max_steps: max_steps else @max_steps,
+    allows_counts: allows_counts else @allows_counts,
+  }
 }
 
 // Why a search stopped. None of these says that no query exists.

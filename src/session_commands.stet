@@ -126,9 +126,9 @@ pub fn forget(folder: Path, line: Str) -> Text {
   sitting.describe(standing)
 }
 
-pub fn search_with(folder: Path, max_size: Size?, max_steps: Size?) -> Text {
+pub fn search_with(folder: Path, max_size: Size?, max_steps: Size?, allows_counts: Bool?) -> Text {
   var sitting = Sitting.resume(folder)
-  limits = sitting.session.limits.with_changes(max_size, max_steps)
+  limits = sitting.session.limits.with_changes(max_size, max_steps, allows_counts)
   standing = sitting.change((edit session) => session.set_limits(limits))
   sitting.describe(standing)
 }
