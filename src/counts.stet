@@ -173,7 +173,8 @@ fn Deriver.derive(self, size: Int, edit budget: Budget, edit found: List<Query>)
     if @is_inside(number) or @keeps_wanted(@sieve(number).passed, edit budget) { open.push(number) }
   }
 
-  for test in Test.all {
+  // NOT EXISTS leaves the most size for filters, so it's the likeliest to use up the steps.
+  for test in [Test.exactly, Test.at_least, Test.at_most, Test.not_exists] {
     if test.size <= size {
       @extend(test, [], everything, open, size - test.size, edit budget, edit found)
     }
