@@ -141,6 +141,8 @@ pub fn Pool.admit(edit self, query: Query, rank: Rank, rows: Set<Row>) {
   }
 }
 
+pub fn Pool.keep_simplest(edit self, count: Size) { @candidates.truncate(count) }
+
 fn is_same_set(a: BitSet, b: BitSet) -> Bool { a.has_all(b) and b.has_all(a) }
 
 proof fn same_rows(known: Set<Row>, a: BitSet, b: BitSet) {

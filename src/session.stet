@@ -316,14 +316,23 @@ fn search_again(db: Database, survivors: Pool, limits: Limits) -> Outcome {
   claim if result.ending.implies_a_candidate() { not result.pool.candidates.is_empty() }
 
   var outcome = search(db, survivors.examples, limits)
-  if outcome.ending is :step_limit(_) {
-    for survivor in survivors.candidates {
-      if outcome.pool.candidates.size >= max_candidates { break }
-      outcome.pool.admit(survivor.query, survivor.rank, rows_of(db, survivor.query))
-    }
+  if outcome.ending is :step_limit(_) { add_survivors(db, survivors, edit outcome.pool) }
+  outcome
+}
+
+// Once one allowance has run out, the other can fill the pool with queries that are all larger than
+// a survivor, and then they make way for it.
+fn add_survivors(db: Database, survivors: Pool, edit pool: Pool) {
+  proved require identical(survivors.db, db) and identical(pool.db, db)
+  claim pool.examples == old pool.examples and identical(pool.db, db)
+
+  smallest = pool.candidates.first()?.rank.size else 0
+  for survivor in survivors.candidates {
+    if pool.candidates.size >= max_candidates and survivor.rank.size >= smallest { break }
+    pool.admit(survivor.query, survivor.rank, rows_of(db, survivor.query))
   }
 
-  outcome
+  pool.keep_simplest(max_candidates)
 }
 
 fn Session.ask(edit self, row: Row) -> Question {

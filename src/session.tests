@@ -1,5 +1,8 @@
 import random
-import ./model { model_fits, model_rows, random_database, random_examples, random_goal }
+import ./model {
+  model_fits, model_rows, random_database, random_examples, random_goal, random_counting_goal,
+}
+import ./query { Rank }
 import ./refusal { Refusal }
 import ./school { examples_of, school }
 
@@ -11,13 +14,23 @@ fn session_with(examples: [Example], limits: Limits = Limits {}) -> Session {
 
 fn Standing.queries(self) -> List<Query> { @pool.candidates.map(candidate => copy candidate.query) }
 
-// She answers truthfully, and adds an example if the last candidate isn't the query she means.
 test "a student is led to the rows that she has in mind" (seed: u32) {
   var rng = random.new(seed)
   db = random_database(edit rng)
   goal = random_goal(edit rng, db)
+  expect_to_reach(edit rng, db, goal, Limits { max_size: goal.size_in(db) })
+}
+
+test "a student is led to the rows of a query with a count" (seed: u32) {
+  var rng = random.new(seed)
+  db = random_database(edit rng)
+  goal = random_counting_goal(edit rng, db, max_size: 5)
+  expect_to_reach(edit rng, db, goal, Limits { max_size: goal.size_in(db), allows_counts: true })
+}
+
+// She answers truthfully, and adds an example if the last candidate isn't the query she means.
+fn expect_to_reach(edit rng: random.Rng, db: Database, goal: Query, limits: Limits) {
   meant = model_rows(db, goal)
-  limits = Limits { max_size: goal.size_in(db) }
   var session = session_with(random_examples(edit rng, db, goal).first_items(2), limits)
   var standing = session.advance(db, [])
 
@@ -111,4 +124,22 @@ test "a search that runs out of steps doesn't trade a survivor for a less simple
     outcome = search_again(db, survivors, Limits { max_steps: steps })
     expect outcome.pool.candidates[0].query == survivors.candidates[0].query
   }
+}
+
+test "a full pool of larger queries makes way for a count that survived" {
+  db = school()
+  examples = examples_of(["Ivy"], ["Ann", "Dee"])
+  counts = search(db, examples, Limits { allows_counts: true }).pool
+  query = counts.candidates.first_where(each => each.query.count is not none)?.query
+  survivors = narrow(db, [query else panic("Ivy mentors nobody")], examples)
+
+  // These stand in for queries of size 4.
+  var pool = Pool(db, examples)
+  for root in 0..max_candidates {
+    rows = Set.of(examples_of(["Ivy", "{root}"], []).map(example => copy example.row))
+    pool.admit(Query { root }, Rank { size: 4, id_filters: 0, unusualness: 0 }, rows)
+  }
+
+  add_survivors(db, survivors, edit pool)
+  expect pool.candidates.size == max_candidates and pool.candidates[0].query == query
 }
