@@ -20,6 +20,11 @@ grep -q "WHERE courses.title = 'Course7'" out
 [ "$("$PROGRAM" run | wc -l)" -eq 12000 ]
 "$PROGRAM" no 1 | grep -q 'That ruled out'
 
+# With Course49 gone, some students have only two enrollments.
+"$PROGRAM" start -w S16 -w S33 -w S199999 -r S0 -r S17 -r S34 -r S35 -r S199998 > out
+grep -q '^   ) = 2$' out
+[ "$("$PROGRAM" run | wc -l)" -eq 12000 ]
+
 # No join pairs this student with this course, so only the step limit ends the search.
 "$PROGRAM" start -w S0,Course7 --max-size 1000000000 > out
 grep -q 'The search reached its step limit' out

@@ -55,6 +55,8 @@ def play(base, condition):
             assert wanted <= result and not rejected & result, status
             assert len(result) == int(count.replace(",", "")), status
             results.append(result)
+            if sql.count("SELECT") > 1:
+                assert set(qfe("run", str(len(results))).splitlines()) == result, status
 
         question = re.search(r"^Question (\d+): .*\n   (.*)", status, re.M)
         if question:
@@ -97,3 +99,12 @@ for _ in range(3):
     play(f'{names} JOIN "group" g ON g.id = p."group"', "title <> 'two' || char(10) || 'lines'")
     play(f"{names} JOIN people b ON b.id = p.boss", "b.\"full name\" = 'P2' AND p.score < 3")
     play('SELECT "full name", item FROM people JOIN "order" ON "by" = id', "\"when\" > '2026-08-01'")
+
+# Counts: plain, with filters and joins inside, along a table's reference to itself, and on a join.
+own = 'FROM "order" o WHERE o."by" = p.id'
+play(names, f"NOT EXISTS (SELECT 1 {own})")
+play(names, f"NOT EXISTS (SELECT 1 {own} AND o.\"when\" < '2026-04-01')")
+play(names, f"(SELECT COUNT(*) {own} AND item = 'a') = 1")
+play(names, f"score >= 3 AND (SELECT COUNT(*) {own}) <= 1")
+play(names, "(SELECT COUNT(*) FROM people q WHERE q.boss = p.id) >= 2")
+play('SELECT "full name", item FROM people p JOIN "order" ON "by" = id', f"(SELECT COUNT(*) {own}) >= 3")
