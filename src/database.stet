@@ -170,6 +170,8 @@ pub fn Database.follow(self, link: Link, row: Size) -> [Size] {
 
 // Returns the code that this row's cell has at the link's other end, or null_code if it has none.
 pub fn Database.code_across(self, link: Link, row: Size) -> Code {
+  claim result == @code_at_far_end(link, row)
+
   link.matching_codes[@column(link.from).codes[row]]
 }
 
@@ -196,10 +198,14 @@ pub proof fn leads_to_equal_cells(db: Database, at: Size, row: Size, partner: Si
       and db.column_at(link.to.table, link.to.column)?.cell_at(partner) == cell)
 }
 
+pub spec fn Database.code_at_far_end(self, link: Link, row: Int) -> Code? {
+  from = try @column_at(link.from.table, link.from.column)
+  link.matching_codes.get(try from.codes.get(row))
+}
+
 // The row `other`, at the link's far end, has the code that this row's cell has there.
 pub spec fn Database.is_pointed_at(self, link: Link, row: Int, other: Int) -> Bool {
-  @column_at(link.from.table, link.from.column)?.codes.get(row) is some(from_code)
-    and link.matching_codes.get(from_code) is some(code)
+  @code_at_far_end(link, row) is some(code)
     and code != null_code
     and @column_at(link.to.table, link.to.column)?.codes.get(other) == code
 }

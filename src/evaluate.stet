@@ -1,9 +1,9 @@
 // Runs a query on the whole database.
 import ./columns { null_code }
-import ./database { Database }
+import ./database { Database, Link }
 import ./meaning {
   Choice, cell_at, count_holds, is_joined, is_kept, is_match, lets_through, passes_count, shows,
-  yields,
+  table_at, tally_of, inside, is_counted, is_combination, yields,
 }
 import ./query { Count, Query }
 import ./values { Row }
@@ -73,6 +73,10 @@ fn joins_form_a_tree(db: Database, query: Query) -> Bool {
 
 // For each node, marks the rows that pass its filters, and the count if that tests the node.
 fn allowed_rows<E>(db: Database, query: Query, spend: fn(Int) fails E) -> List<List<Bool>> {
+  proved require if query.count is some(count) {
+    db.links.get(count.link)?.from.table == table_at(db, query, count.node)
+  }
+
   claim if succeeds { are_allowed(db, query, result) }
 
   var allowed = filtered_rows(db, query, spend)
@@ -112,13 +116,8 @@ pub fn rows_passing<E>(db: Database, count: Count, spend: fn(Int) fails E) -> Li
 
   (link, counted) = (db.links[count.link], count.counted(db))
   usable = usable_rows(db, counted, filtered_rows(db, counted, spend))
-
-  pointers = db.column(link.to)
-  var tallies = List.filled(pointers.values.size, Size(0))
-  for row, is_counted in usable[0] {
-    code = pointers.codes[row]
-    if is_counted and code != null_code { tallies[code] += 1 }
-  }
+  tallies = tallies_by_code(db, link, usable[0])
+  proof tallies_are_holders(db, count, usable)
 
   row_count = db.tables[link.from.table].row_count()
   spend(row_count)
@@ -126,6 +125,27 @@ pub fn rows_passing<E>(db: Database, count: Count, spend: fn(Int) fails E) -> Li
     row_count,
     row => count.test.passes(count.number, tallies[db.code_across(link, row)]),
   )
+}
+
+// For each value at the link's far end, counts the marked rows that hold it. An empty cell counts
+// for nobody.
+fn tallies_by_code(db: Database, link: Link, is_marked: [Bool]) -> List<Size> {
+  claim every code, tally in result {
+    tally == holders_among(db, link, is_marked, code, db.rows_in(link.to.table))
+  }
+
+  pointers = db.column(link.to)
+  var tallies = List.filled(pointers.values.size, Size(0))
+  for row in 0..db.tables[link.to.table].row_count() {
+    invariant every code, tally in tallies {
+      tally == holders_among(db, link, is_marked, code, row)
+    }
+
+    code = pointers.codes[row]
+    if is_marked[row] and code != null_code { tallies[code] += 1 }
+  }
+
+  tallies
 }
 
 // Of each node's allowed rows, keeps those that have a usable partner in each of its children. So a

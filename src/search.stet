@@ -50,14 +50,12 @@ pub data Outcome { pool: Pool, ending: Ending }
 data Task { wanted: List<Row>, rejected: List<Row>, likely: List<List<ColumnId>> }
 
 // The steps for the queries with a count, or for those without. Neither can use up the other's.
-type Allowance { has_count: Bool, is_open: Bool, proposing: Budget, running: Budget }
+type Allowance { has_count: Bool, proposing: Budget, running: Budget, ran_out_at: Size? = none }
 
 // Half is kept for running what's proposed, so that a search that's cut short can still offer it.
-fn Allowance.new(steps: Size, has_count: Bool, is_open: Bool) -> Allowance {
-  Allowance { has_count, is_open, proposing: Budget(steps / 2), running: Budget(steps / 2) }
+fn Allowance.new(steps: Size, has_count: Bool) -> Allowance {
+  Allowance { has_count, proposing: Budget(steps / 2), running: Budget(steps / 2) }
 }
-
-type Progress = finished | pool_full | out_of_steps
 
 // The examples have to be equally wide, and one has to be wanted.
 pub fn search(db: Database, examples: [Example], limits: Limits) -> Outcome {
@@ -74,8 +72,11 @@ pub fn search(db: Database, examples: [Example], limits: Limits) -> Outcome {
   claim if result.ending is :size_limit { propose.calls.size == limits.max_size + 1 }
   claim if result.ending is :enough(size) { propose.calls.size == size + 1 }
 
-  // Counts are tried at each of those sizes too, or else not at all.
-  claim if result.ending is :size_limit | :enough(_) and tries_counts(db, examples, limits) {
+  // Counts are tried at each of those sizes too, if they're allowed and could be of use.
+  claim if result.ending is :size_limit | :enough(_)
+      and limits.allows_counts
+      and not db.links.is_empty()
+      and (any example in examples { not example.is_wanted }) {
     propose_counts.calls.size == propose.calls.size
   }
 
@@ -90,50 +91,64 @@ pub fn search(db: Database, examples: [Example], limits: Limits) -> Outcome {
   }
 
   task = Task { wanted, rejected, likely }
-  var plain = Allowance(limits.max_steps, has_count: false, is_open: true)
-  var counting =
-    Allowance(limits.max_steps, has_count: true, is_open: tries_counts(db, examples, limits))
-  var cut_short: Ending? = none
-  for size in 0..=limits.max_size {
-    has_simpler = not pool.candidates.is_empty()
-    for has_count in [false, true] {
-      edit allowance = if has_count { counting } else { plain }
-      if not allowance.is_open { continue }
+  var plain = Allowance(limits.max_steps, has_count: false)
+  var counting = Allowance(limits.max_steps, has_count: true)
 
-      match offer(db, task, size, edit allowance, edit pool) {
-        :finished => {}
-        :pool_full => return Outcome { pool, ending: cut_short else :pool_full }
-        :out_of_steps => {
-          allowance.is_open = false
-          if cut_short is none { cut_short = :step_limit(size) }
-        }
-      }
+  // A count needs a reference, and a row to reject.
+  tries_counts = limits.allows_counts and not db.links.is_empty() and not rejected.is_empty()
+  for size in 0..limits.max_size + 1 {
+    invariant not plain.has_count and counting.has_count
+
+    // Each allowance that's left has searched each smaller size to its end.
+    invariant if plain.ran_out_at is none { propose.calls.size == size and propose never failed }
+    invariant if counting.ran_out_at is none {
+      propose_counts.calls.size == (if tries_counts { size } else { 0 })
+        and propose_counts never failed
     }
 
-    if has_simpler or not (plain.is_open or counting.is_open) {
-      return Outcome { pool, ending: cut_short else :enough(size) }
+    invariant if plain.ran_out_at is none and counting.ran_out_at is none {
+      rows_if_concise never failed
+    }
+
+    has_simpler = not pool.candidates.is_empty()
+    has_room = offer(db, task, size, edit plain, edit pool)
+      and (not tries_counts or offer(db, task, size, edit counting, edit pool))
+    if not has_room {
+      return Outcome { pool, ending: step_limit_of(plain, counting) else :pool_full }
+    }
+
+    is_spent =
+      plain.ran_out_at is not none and (not tries_counts or counting.ran_out_at is not none)
+    if has_simpler or is_spent {
+      return Outcome { pool, ending: step_limit_of(plain, counting) else :enough(size) }
     }
   }
 
-  Outcome { pool, ending: cut_short else :size_limit }
+  Outcome { pool, ending: step_limit_of(plain, counting) else :size_limit }
 }
 
-// A count needs a reference, and a row to reject.
-fn tries_counts(db: Database, examples: [Example], limits: Limits) -> Bool {
-  limits.allows_counts
-    and not db.links.is_empty()
-    and examples.any(example => not example.is_wanted)
+fn step_limit_of(plain: Allowance, counting: Allowance) -> Ending? {
+  match (plain.ran_out_at, counting.ran_out_at) {
+    (none, none) => none
+    (some(size), none) | (none, some(size)) => :step_limit(size)
+    (some(size), some(other)) => :step_limit(min(size, other))
+  }
 }
 
-// Adds the allowance's kind of queries of this size to the pool, from the simplest.
-fn offer(
-  db: Database,
-  task: Task,
-  size: Size,
-  edit allowance: Allowance,
-  edit pool: Pool,
-) -> Progress {
-  var proposals = List<Query>(), progress = Progress.finished
+// Adds the allowance's kind of queries of this size to the pool, from the simplest, unless it has
+// run out. Returns false if the pool had no room for one.
+fn offer(db: Database, task: Task, size: Size, edit allowance: Allowance, edit pool: Pool) -> Bool {
+  proved require identical(pool.db, db)
+  claim pool.examples == old pool.examples and identical(pool.db, db)
+  claim if not result or not (old pool.candidates).is_empty() { not pool.candidates.is_empty() }
+
+  claim if propose failed _ or propose_counts failed _ or rows_if_concise failed _ {
+    not result or allowance.ran_out_at is not none
+  }
+
+  if allowance.ran_out_at is not none { return true }
+
+  var proposals = List<Query>(), is_cut_short = false
   {
     if allowance.has_count {
       propose_counts(db, task, size, edit allowance.proposing, edit proposals)
@@ -141,19 +156,21 @@ fn offer(
       propose(db, task, size, edit allowance.proposing, edit proposals)
     }
   } catch OutOfSteps(_) {
-    progress = :out_of_steps
+    is_cut_short = true
   }
 
   for query in proposals.sorted_by(each => each.rank(db)) {
-    if pool.candidates.size >= max_candidates { return :pool_full }
+    if pool.candidates.size >= max_candidates { return false }
     rows = rows_if_concise(db, query, task, edit allowance.running) catch OutOfSteps(_) {
-      return :out_of_steps
+      allowance.ran_out_at = size
+      return true
     }
 
     if rows is some(result_rows) { pool.admit(query, query.rank(db), result_rows) }
   }
 
-  progress
+  if is_cut_short { allowance.ran_out_at = size }
+  true
 }
 
 // Shares the size between joins and filters in every way.

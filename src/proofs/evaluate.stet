@@ -94,12 +94,15 @@ spec fn are_shortlists(
 }
 
 spec fn covers_output(query: Query, is_shown: [Bool]) -> Bool {
-  is_shown.size == query.joins.size + 1
-    and is_shown[0]
-    and (every place in query.output { place.node < is_shown.size and is_shown[place.node] })
-    and every at, join in query.joins {
-      if is_shown[at + 1] { join.parent < is_shown.size and is_shown[join.parent] }
-    }
+  is_rooted(query, is_shown)
+    and every place in query.output { place.node < is_shown.size and is_shown[place.node] }
+}
+
+// The root is shown, and so is the parent of each node that is.
+spec fn is_rooted(query: Query, is_shown: [Bool]) -> Bool {
+  is_shown.size == query.joins.size + 1 and is_shown[0] and every at, join in query.joins {
+    if is_shown[at + 1] { join.parent < is_shown.size and is_shown[join.parent] }
+  }
 }
 
 // Each shown node before `count` has a usable row, to which its join leads.
@@ -174,7 +177,7 @@ proof fn completes(
   chosen: [Size],
   count: Int,
 ) {
-  require is_tree(query), is_narrowed(db, query, usable, 0), covers_output(query, is_shown)
+  require is_tree(query), is_narrowed(db, query, usable, 0), is_rooted(query, is_shown)
   require is_begun(db, query, usable, is_shown, chosen, is_shown.size), 0 <= count <= is_shown.size
   decreases count
 
@@ -203,4 +206,52 @@ proof fn is_yielded(
   choice = Choice { rows: completed(db, query, usable, is_shown, chosen, is_shown.size) }
   prove is_match(db, query, choice.rows)
   prove shows(db, query, choice.rows, row)
+}
+
+// With no count of its own, a query's usable root rows are just those that begin a combination.
+proof fn roots_are_counted(db: Database, query: Query, usable: [List<Bool>]) {
+  require is_tree(query), query.count is none, is_narrowed(db, query, usable, 0)
+  claim every row: Int { marks(usable, 0, row) == is_counted(db, query, row) }
+
+  prove every row: Size {
+    if marks(usable, 0, row) { is_counted(db, query, row) }
+  } by {
+    if marks(usable, 0, row) { root_is_counted(db, query, usable, row) }
+  }
+}
+
+proof fn root_is_counted(db: Database, query: Query, usable: [List<Bool>], row: Size) {
+  require is_tree(query), is_narrowed(db, query, usable, 0), marks(usable, 0, row)
+  claim is_counted(db, query, row)
+
+  spec is_shown = range_list(0, usable.size).map(node => node == 0)
+  spec chosen = range_list(0, usable.size).map(_ => row)
+  completes(db, query, usable, is_shown, chosen, usable.size)
+  choice = Choice { rows: completed(db, query, usable, is_shown, chosen, usable.size) }
+  prove is_combination(db, query, choice.rows) and choice.rows[0] == row
+}
+
+// How many of the first `count` rows at the link's far end are marked, and hold this value.
+spec fn holders_among(db: Database, link: Link, is_marked: [Bool], code: Int, count: Int) -> Int {
+  range_list(0, count).count(row => {
+    code != null_code
+      and db.column_at(link.to.table, link.to.column)?.codes.get(row) == code
+      and is_marked.get(row) == true
+  })
+}
+
+// A row's tally is the number of usable rows that hold its key.
+proof fn tallies_are_holders(db: Database, count: Count, usable: [List<Bool>]) {
+  require count.link < db.links.size
+  require is_tree(inside(db, count)), is_narrowed(db, inside(db, count), usable, 0)
+
+  spec link = db.links[count.link]
+  claim every row: Int {
+    if db.code_at_far_end(link, row) is some(code) {
+      tally_of(db, count, row)
+        == holders_among(db, link, usable[0], code, db.rows_in(link.to.table))
+    }
+  }
+
+  roots_are_counted(db, inside(db, count), usable)
 }
