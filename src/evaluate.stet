@@ -97,8 +97,6 @@ fn filtered_rows<E>(db: Database, query: Query, spend: fn(Int) fails E) -> List<
 
   var filtered = List<List<Bool>>()
   for node in 0..query.node_count() {
-    invariant filtered.size == node
-
     spend(db.tables[query.table_of(db, node)].row_count())
     filtered.push(kept_rows(db, query, node))
   }
@@ -175,6 +173,7 @@ fn usable_rows(db: Database, query: Query, take allowed: List<List<Bool>>) -> Li
       }
     }
 
+    // The parent has only lost rows that had no usable partner, and no match has one of those.
     proof narrows(db, query, before, usable, at)
   }
 

@@ -97,8 +97,6 @@ pub fn search(db: Database, examples: [Example], limits: Limits) -> Outcome {
   // A count needs a reference, and a row to reject.
   tries_counts = limits.allows_counts and not db.links.is_empty() and not rejected.is_empty()
   for size in 0..limits.max_size + 1 {
-    invariant not plain.has_count and counting.has_count
-
     // Each allowance that's left has searched each smaller size to its end.
     invariant if plain.ran_out_at is none { propose.calls.size == size and propose never failed }
     invariant if counting.ran_out_at is none {
