@@ -268,6 +268,23 @@ test "if the counts' steps run out, the search goes on without them and says so"
   expect counting.pool.candidates[0].query == plain.pool.candidates[0].query
 }
 
+test "if the other queries' steps run out, the counts go on and the search says so" {
+  // Deriving filters on all these columns takes too many steps.
+  header = List.filled_by(100, at => "c{at}").join(",")
+  lines = "name,{header}\na{",x".repeat(100)}\nb{",x".repeat(100)}\n"
+  people = Table.from_csv("people", lines, Declarations { key: "name" }, [])
+  declared = Declarations { references: [("person", "people")] }
+  db = Database([Table.from_csv("visits", "person\nb\n", declared, [people]), people])
+  (examples, limits) = (examples_of(["a"], ["b"]), Limits { max_steps: 20_000 })
+
+  plain = search(db, examples, limits)
+  expect plain.ending == :step_limit(1) and plain.pool.candidates.is_empty()
+
+  counting = search(db, examples, Limits { ..limits, allows_counts: true })
+  expect counting.ending == :step_limit(1)
+  expect counting.pool.candidates[0].query.count?.test == :not_exists
+}
+
 test "a search with counts ends when both allowances are used up" {
   limits = Limits { ..with_counts, max_size: 1 << 56, max_steps: 100_000 }
   expect search(school(), examples_of(["Ann,History"], ["Bo,History"]), limits).ending
