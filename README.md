@@ -55,7 +55,7 @@ Questions and examples show what you couldn't otherwise see:
 | `yes N`, `no N`, `ask` | Answers question N, or one question after another |
 | `want ROW`, `reject ROW`, `forget ROW` | Adds an example, or takes one back |
 | `status [--all]`, `run [N]` | Shows the candidates and the question, or candidate N's rows |
-| `search --max-size N --max-steps N` | Searches again with other limits. `start` takes them too |
+| `search --max-size N --max-steps N --counts yes\|no` | Searches again with other limits. `start` takes them too |
 | `import TABLE FILE` | Stores a CSV file. It takes `--key COLUMN`, `--ref COLUMN=TABLE`, `--text COLUMN` and `--replace` |
 | `insert TABLE ROW...`, `delete TABLE COLUMN VALUE`, `drop TABLE` | Changes a table |
 | `tables`, `show TABLE`, `find VALUE` | Lists the tables, prints one, or says which columns hold a value |
@@ -76,10 +76,31 @@ The value index finds the columns that hold the wanted values. Declared referenc
 at most once in a query. Filters (`=`, `<>`, `<`, `<=`, `>`, `>=`, `IS NULL`, `IS NOT NULL`) come from
 the values in the stored rows behind the examples.
 
-A query's **size** counts 1 for each join and filter, but 2 for a comparison with an id number. Sizes
+A query may also have one **count**, which tests a row by how many rows refer to it: `NOT EXISTS`,
+`= N`, `<= N` or `>= N`. The counted rows may have filters, and be joined to the rows that they refer
+to. So it finds the students who take nothing, who take five or more courses, or who never failed:
+
+    SELECT DISTINCT students.name
+    FROM students
+    WHERE NOT EXISTS (
+      SELECT 1
+      FROM enrollments
+      WHERE enrollments.student = students.id
+      AND enrollments.mark <= 45
+    )
+
+If you haven't learned subqueries yet, give `start` or `search` the option `--counts no`. It's kept
+with the session. **`OR`, `IN`, sums and averages aren't searched for.**
+
+A query's **size** counts 1 for each join and filter, but 2 for a comparison with an id number.
+`NOT EXISTS` adds 1 and any other count 2, besides the joins and filters inside it. Sizes
 are tried from 0 up. The search stops one size past the first that fits, or at 20 candidates, or at
-its size limit (5), or at its step limit (200,000,000). It always says which. Long
+its size limit (5), or at its step limit (200,000,000). It always says which. Queries with a count get
+as many steps again, and if those run out the search goes on without them. Long
 cells in a result count as more steps, so the step limit bounds memory as well as time.
+
+If a small query happens to fit your examples, the questions can end before yours is reached. Correct
+one of its rows with `want` or `reject`, and they go on.
 
 Each command reads all the tables into memory, and a change rewrites its table. With 400,000 rows an
 answer usually takes a few tenths of a second. With 4 million it takes about 2 seconds and 600 MB.
@@ -90,9 +111,11 @@ The numbers are those of the rules in NOTES.md. A query's *result* is defined in
 apart from the code that runs queries.
 
 **Proved:**
-- **Results (1).** Running a query gives every row of its result and no other. Each query that's
-  written out has all the wanted rows in its result and none of the rejected ones, on the tables that
-  the command read. A new session keeps every row that it's given as such an example.
+- **Results (1, 9).** Running a query gives every row of its result and no other, with or without a
+  count. A count is of the stored rows that match the tested row across one reference, and pass what's
+  inside it. Each query that's written out has all the wanted rows in its result and none of the
+  rejected ones, on the tables that the command read. A new session keeps every row that it's given as
+  such an example.
 - **Spellings.** Given how a typed row is read and the spellings of each of its cells, the rows that
   are chosen to be rejected are that reading and every row that the spellings form, unless you want it.
   There are no others, and never more than 16. Finding the spellings is only tested, as is that 16 or
@@ -105,7 +128,9 @@ apart from the code that runs queries.
 - **Limits (3).** A session's ending is that of its last search, and is only reused while the tables
   and the limits are the same and no example has been taken back. With no candidates, it's one of the
   endings that name a limit. A search that runs out of steps never passes for one that finished its
-  sizes. A command that searches and succeeds describes how the search ended.
+  sizes, whichever allowance it was. One that did finish them has also looked for counts at each, if
+  they're allowed and there's a reference and a rejected row. It never looks for them if they aren't
+  allowed. A command that searches and succeeds describes how the search ended.
 - **Order (4).** No candidate is smaller than one before it, and no two have the same result.
 - **Saving (5).** An answer is saved, and synced, before the candidates are worked out from it. A
   change to the tables only removes a file once a catalog that doesn't list it has been saved.
@@ -134,18 +159,23 @@ apart from the code that runs queries.
 **Checked on every call:**
 - A query is run on the whole database before it's offered, and is left out unless it fits. So rule 1
   doesn't depend on how the search proposes queries.
-- A query's joins form a tree over the right tables, or else running it panics.
+- A query's joins form a tree over the right tables, as do those inside its count, and the count's
+  link starts at the table that it tests. Otherwise running it panics.
 - Keys and references are checked at each change, and references again when all the tables are read.
 - A file's checksum is checked each time that it's read.
 
 **Only tested:**
-- The SQL and the messages: that SQLite gets the same rows from the printed SQL, that no ending says
+- The SQL and the messages: that SQLite gets the same rows from the printed SQL (9), that no ending says
   that no query exists, that a reused ending is shown again, the count in "That ruled out", and that
   a suggested command reaches the same database.
 - That two different rows are never shown as the same text (8), and that `forget` takes an example as
   it's listed.
 - That the search finds a smallest fitting query when one is within its limits. It's compared with
-  trying every query on small databases. Also the order among candidates of one size.
+  trying every query on small databases. Also the order among candidates of one size, that a candidate
+  needs its count and all that's inside it, and the tightest and loosest forms.
+- That a search with counts finds a query that's no larger than one without them does (10).
+- That the default limits are enough for counts on 5,000 students with 15,000 enrollments.
+- That `--counts` is kept with the session, and that an older session opens with `no`.
 - That the step limit bounds a search's time and the size of its results.
 - That a question is the most even split, that its answer is accepted, and that the answers lead to
   the rows that a student means.
