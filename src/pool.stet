@@ -106,6 +106,12 @@ pub fn Pool.admit(edit self, query: Query, rank: Rank, rows: Set<Row>) {
   if not @examples.all(example => rows.has(example.row) == example.is_wanted) { return }
 
   positions = add_rows(edit @known, rows)
+
+  // Adding rows to `known` changes no candidate's result.
+  prove every other in @candidates {
+    every row: Row { returns(@known, other, row) == yields(@db, other.query, row) }
+  }
+
   twin = @candidates.find_where(other => is_same_set(other.rows, positions))
   prove every other in @candidates {
     is_same_set(other.rows, positions) == are_alike(@db, other.query, query)
