@@ -1,10 +1,11 @@
 # Notes
 
 ## Open questions about the spec
-- **May a count join along the reference that it counts by?** It may not: counting by a reference is
-  taken as following it once. Such a join would only lead back to the row that's being tested.
-- **Should counts go on once the other queries' steps have run out?** They do, as the others go on
-  without counts. The ending names the first size at which either ran out.
+- **Does `want` or `reject` of a skipped row end its skip?** It does, as an answer by number would. So
+  if that example is then forgotten, the row is asked about like any other.
+- **What if one row was asked about under two numbers?** It's the row that's skipped, so it has one
+  place in the line. It comes back under the number that it was last skipped by, and an answer to
+  either number ends the skip.
 
 ## Rules that must always hold
 1. Every query I'm offered returns all the rows I want, and none that's listed as rejected.
@@ -20,6 +21,8 @@
 9. A candidate with a count returns just the rows that its printed SQL does.
 10. Wherever a search without counts finds a query, a search with them, on the same examples and
     limits, finds one that's no larger.
+11. A skip isn't an answer. It never changes my examples or my candidates.
+12. I don't get a skipped question back while there's another row that I could be asked about.
 
 ## Other rules
 - A column holds numbers if all its cells are decimals, dates if all are YYYY-MM-DD, and otherwise
@@ -58,7 +61,8 @@
   also joins along. Namesakes are counted apart, identical rows each count, an empty reference counts
   for nobody, and a row that nothing points at has the count 0.
 - The counted rows may have filters, and may be joined to the rows that they refer to, and those
-  onward, with filters there too. Inside the count, each reference is followed at most once.
+  onward, with filters there too. Inside the count, each reference is followed at most once, and the
+  one that it counts by isn't joined along.
 - A count's tests are `NOT EXISTS`, of size 1, and `= N` and `<= N` from 1 and `>= N` from 2, of size 2.
   The joins and filters inside add their usual sizes.
 - Of queries of one size, those without a count come first, then `NOT EXISTS`, `=` and the bounds. Then
@@ -66,7 +70,8 @@
 - In a query with a count, the count is written last and every column has its table's name. A table
   that's used again gets a number, and the outer uses are named first.
 - Queries with a count have an allowance of their own, as large as the step limit. If either allowance
-  runs out, the search goes on with the other, and ends by saying that it reached a limit.
+  runs out, the search goes on with the other, and ends by saying that it reached a limit. The ending
+  names the first size at which either ran out.
 - `--counts` is `yes` unless `start` is told otherwise, and is kept with the session until `search`
   changes it. A session that was saved before there were counts opens with `no`.
 - When the answers have used up the simplest candidates, we search again and say so. A new search may
@@ -81,6 +86,15 @@
   the tightest forms needs all its filters.
 - Question numbers go on from one session to the next. An answer to an earlier session's question is
   refused. After a damaged or missing session, the numbers skip past the next multiple of 100.
+- The question is chosen among the rows that aren't skipped. Once none of those splits the candidates,
+  the skipped questions come back under their own numbers, the one skipped longest ago first. Skipping
+  one again sends it to the back.
+- A skipped question only comes back while its row splits the candidates (rule 2). Meanwhile it keeps
+  its place, and can still be answered by its number.
+- `skip N` is refused for any number that `yes N` is, in the same words, and if the question's row is
+  an example. Any other question of the session can be skipped, even if it isn't the one on show.
+- Skips are kept with the session, through `search` and changes to the tables. `start` begins with
+  none, and so does a session that was saved before there were skips.
 - A later answer or example about a row replaces an earlier one. The last wanted row can't be removed.
 - A command that the program suggests repeats `--db`, unless the folder is the default one.
 - A session with no candidates isn't an error, and exits with 0.
