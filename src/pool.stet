@@ -184,8 +184,8 @@ pub spec fn Pool.is_split_by(self, row: Row) -> Bool {
     and any candidate in @candidates { not yields(@db, candidate.query, row) }
 }
 
-// Returns a row that splits the candidates as evenly as any does.
-pub fn Pool.best_question(self) -> Row? {
+// Returns the row to ask about. The skipped rows come after all the others, in the order given.
+pub fn Pool.best_question(self, skipped: [Row] = []) -> Row? {
   // Either answer rules out a candidate, and keeps another.
   claim if result is some(row) { @is_split_by(row) }
 
@@ -199,21 +199,52 @@ pub fn Pool.best_question(self) -> Row? {
     every row: Row { not @is_split_by(row) }
   }
 
+  // A skipped row only comes back when there's no other to ask about.
+  claim if result is some(row) and skipped.has(row) {
+    every other: Row {
+      if @is_split_by(other) { skipped.has(other) }
+    }
+  }
+
+  @most_even_split(except: Set.of(skipped)) else skipped.first_where(row => @disagrees_on(row))
+}
+
+// Returns a row that splits the candidates as evenly as any does, apart from those left out.
+fn Pool.most_even_split(self, except: Set<Row>) -> Row? {
+  claim if result is some(row) { @is_split_by(row) and not except.has(row) }
+  claim if result is none {
+    every row: Row { except.has(row) or not @is_split_by(row) }
+  }
+
   var best = List<Size>(), best_minority = 1
   for position in 0..@known.size {
     invariant best_minority >= 1
-    invariant every chosen in best { chosen < @known.size and is_disputed(@candidates, chosen) }
+    invariant every chosen in best {
+      chosen < @known.size
+        and is_disputed(@candidates, chosen)
+        and not except.has(@known.key_at(chosen))
+    }
+
     invariant if best.is_empty() {
-      best_minority == 1 and every passed in 0..position { not is_disputed(@candidates, passed) }
+      best_minority == 1 and every passed in 0..position {
+        except.has(@known.key_at(passed)) or not is_disputed(@candidates, passed)
+      }
     }
 
     minority = count_minority(@candidates, position)
+    if minority < best_minority or except.has(@known.key_at(position)) { continue }
     if minority > best_minority { (best, best_minority) = ([], minority) }
-    if minority == best_minority { best.push(position) }
+    best.push(position)
   }
 
   // In a sorted table, the middle one halves the range that a threshold could be in.
   @known.key_at(try best.get(best.size / 2))
+}
+
+fn Pool.disagrees_on(self, row: Row) -> Bool {
+  claim result == @is_split_by(row)
+
+  @known.position(row) is some(position) and count_minority(@candidates, position) >= 1
 }
 
 spec fn is_disputed(candidates: [Candidate], position: Int) -> Bool {

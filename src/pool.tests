@@ -62,3 +62,35 @@ test "among equal splits, the question is the middle one" {
   pool.offer(11, size: 1, numbers: [1, 3, 4, 5, 6, 7])
   expect pool.best_question() == row_of(5)
 }
+
+fn Pool.question_without(self, skipped: [Int]) -> Row? {
+  @best_question(skipped.map(number => row_of(number)))
+}
+
+test "the question is the middle one of the rows that aren't skipped" {
+  var pool = wanting_1_and_not_2()
+  pool.offer(10, size: 1, numbers: [1])
+  pool.offer(11, size: 1, numbers: [1, 3, 4, 5, 6, 7])
+  expect pool.question_without([5]) == row_of(6)
+  expect pool.question_without([6, 7]) == row_of(4)
+}
+
+test "a less even split comes before a skipped row" {
+  var pool = wanting_1_and_not_2()
+  for root, numbers in [[1], [1, 4], [1, 3, 4], [1, 5]] {
+    pool.offer(root, size: 1, numbers: numbers)
+  }
+
+  expect pool.question_without([]) == row_of(4)
+  expect pool.question_without([4]) == row_of(5)
+  expect pool.question_without([4, 5]) == row_of(3)
+  expect pool.question_without([5, 4, 3]) == row_of(5)
+}
+
+test "a skipped row that every candidate returns, or none does, isn't asked about" {
+  var pool = wanting_1_and_not_2()
+  pool.offer(10, size: 1, numbers: [1, 3])
+  expect pool.question_without([9, 3, 4]) is none
+  pool.offer(11, size: 1, numbers: [1, 3, 4])
+  expect pool.question_without([9, 3, 4]) == row_of(4)
+}
