@@ -53,6 +53,7 @@ type Command =
   | start(Start)  // begin a new session from example rows
   | yes(question: Int)  // say that you want the row in this question
   | no(question: Int)  // say that you don't
+  | skip(question: Int)  // put this question off until after the others
   | ask  // answer one question after another
   | want(row: Text)  // add a row that you want
   | reject(row: Text)  // add a row that you don't
@@ -140,6 +141,7 @@ fn run(folder: Path, command: Command) -> Text {
     }
     :yes(question) => session_commands.answer(folder, question, is_wanted: true)
     :no(question) => session_commands.answer(folder, question, is_wanted: false)
+    :skip(question) => session_commands.skip(folder, question)
     :ask => {
       dialogue.ask(folder)
       ""

@@ -39,6 +39,8 @@ pub fn describe(
   out
 }
 
+pub const skip_notice = "Skipped.\n\n"
+
 // Says what a new example did to the candidates.
 pub fn describe_progress(standing: Standing) -> Text {
   var out = "Noted."

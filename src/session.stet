@@ -30,8 +30,14 @@ pub type Session {
 
   // The numbers up to this one belong to earlier sessions, and `questions` has those that follow.
   pub readonly numbers_before: Size = 0,
+
+  // The questions that she has put off, from the one that she skipped longest ago.
+  skipped: List<Question> = [],
 }
   claim every method { @continues(old self) }
+
+  // A skipped question has the number that it was asked under.
+  claim every question in @skipped { @asked(question.number) == question.row }
 
   claim if @findings is some(found) and found.ending.implies_a_candidate() {
     not found.queries.is_empty()
@@ -142,6 +148,7 @@ pub fn Session.label(edit self, row: Row, is_wanted: Bool) {
   }
 
   @examples.push_unique(Example { row, is_wanted })
+  @skipped.retain(question => question.row != row)
 }
 
 pub fn Session.answer(edit self, number: Int, is_wanted: Bool) {
@@ -161,13 +168,32 @@ pub fn Session.answer(edit self, number: Int, is_wanted: Bool) {
   claim if number <= @numbers_before { fails and @examples == old @examples }
   claim @questions == old @questions
 
+  @label(@question(number).row, is_wanted)
+}
+
+// Puts the question off until after all the others, including those that are already skipped.
+pub fn Session.skip(edit self, number: Int) {
+  question = @question(number)
+  if @examples.any(example => example.row == question.row) {
+    fail refusal("question {number} has been answered")
+  }
+
+  // The row may have been asked about under another number too.
+  @skipped.retain(earlier => earlier.row != question.row)
+  @skipped.push(question)
+}
+
+// Returns the question that she means by this number.
+fn Session.question(self, number: Int) -> Question {
   if 1 <= number <= @numbers_before {
     fail refusal("a new session has begun since question {number}, so the answer wasn't used")
   }
 
   row = @asked(number) else fail refusal("question {number} hasn't been asked")
-  @label(row, is_wanted)
+  Question { number, row }
 }
+
+fn Session.skipped_rows(self) -> List<Row> { @skipped.map(question => copy question.row) }
 
 pub fn Session.forget(edit self, row: Row) {
   claim keeps_others(old @examples, @examples, row)
@@ -234,9 +260,10 @@ pub fn Session.advance(edit self, db: Database, tables: Fingerprint) -> Standing
   }
 
   // The question is the pool's, and its number leads back to its row from now on.
-  claim (result.question is none) == (result.pool.best_question() is none)
+  claim (result.question is none) == (result.pool.best_question(@skipped_rows()) is none)
   claim if result.question is some(question) {
-    result.pool.best_question() == question.row and @asked(question.number) == question.row
+    result.pool.best_question(@skipped_rows()) == question.row
+      and @asked(question.number) == question.row
   }
 
   claim @questions[..(old @questions).size] == old @questions
@@ -278,7 +305,8 @@ pub fn Session.advance(edit self, db: Database, tables: Fingerprint) -> Standing
   queries = outcome.pool.candidates.map(candidate => copy candidate.query)
   @findings = Findings { tables, example_count: @examples.size, queries, ending: outcome.ending }
 
-  question: Question? = if outcome.pool.best_question() is some(row) { @ask(row) } else { none }
+  best = outcome.pool.best_question(@skipped_rows())
+  question: Question? = if best is some(row) { @ask(row) } else { none }
   Standing {
     pool: outcome.pool,
     ending: outcome.ending,
@@ -336,6 +364,8 @@ fn add_survivors(db: Database, survivors: Pool, edit pool: Pool) {
 }
 
 fn Session.ask(edit self, row: Row) -> Question {
+  if @skipped.first_where(question => question.row == row) is some(earlier) { return earlier }
+
   if @questions.last() != row { @questions.push(row) }
   Question { number: @last_number(), row }
 }

@@ -5,7 +5,7 @@ import ./database { Database, read_row }
 import ./evaluate { rows_of }
 import ./hints { invocation }
 import ./refusal { refusal }
-import ./report { describe, describe_ending, describe_progress, describe_question }
+import ./report { describe, describe_ending, describe_progress, describe_question, skip_notice }
 import ./search { Limits }
 import ./session { Question, Session, Standing }
 import ./spellings { rows_to_reject }
@@ -100,6 +100,12 @@ pub fn answer(folder: Path, number: Int, is_wanted: Bool) -> Text {
   var sitting = Sitting.resume(folder)
   standing = sitting.change((edit session) => session.answer(number, is_wanted))
   describe_progress(standing) + sitting.describe(standing)
+}
+
+pub fn skip(folder: Path, number: Int) -> Text {
+  var sitting = Sitting.resume(folder)
+  standing = sitting.change((edit session) => session.skip(number))
+  skip_notice + sitting.describe(standing)
 }
 
 pub fn want(folder: Path, line: Str) -> Text {
