@@ -4,9 +4,9 @@ import system
 import ./hints { invocation }
 import ./report { describe_ending }
 import ./session { Session }
-import ./session_commands
+import ./session_commands { Reply }
 
-// The database isn't locked while she thinks, and each answer is saved before the next question.
+// The database isn't locked while she thinks, and each reply is saved before the next question.
 pub fn ask(folder: Path) {
   // Each turn that runs a search also describes how it ended.
   claim if succeeds {
@@ -21,22 +21,23 @@ pub fn ask(folder: Path) {
   loop {
     io.write_stdout(turn.text)
     question = turn.question else return
-    is_wanted =
-      read_answer() else return io.write_stdout("\nSaved. To go on: {invocation(folder)} ask\n")
+    reply =
+      read_reply() else return io.write_stdout("\nSaved. To go on: {invocation(folder)} ask\n")
 
-    turn = session_commands.next_turn(folder, question, is_wanted)
+    turn = session_commands.next_turn(folder, question, reply)
   }
 }
 
 // Returns none if she quits, or the input ends.
-fn read_answer() -> Bool? {
+fn read_reply() -> Reply? {
   loop {
-    io.write_stdout("y, n or q to quit: ")
+    io.write_stdout("y, n, s to skip or q to quit: ")
     line = try io.read_stdin_line(system.no_limit)
 
     match line.utf8_lossy().trim().lower_ascii()[..] {
-      "y" | "yes" => return true
-      "n" | "no" => return false
+      "y" | "yes" => return :answer(is_wanted: true)
+      "n" | "no" => return :answer(is_wanted: false)
+      "s" | "skip" => return :skip
       "q" | "quit" => return none
       else => {}
     }

@@ -992,10 +992,12 @@ test "an answer and another command at once act as if one ran after the other" w
   with_session(() => check_concurrent(first, second, reads: ["status --all"]))
 }
 
+const prompt = "y, n, s to skip or q to quit: "
+
 test "a dialogue takes letters until nothing is left to ask, or she quits" with scenarios {
   with_session(() => {
     quit = run_command("ask", input: "maybe\nN\nq\ny\n")
-    expect quit.stdout.contains("   Jo\ny, n or q to quit: y, n or q to quit: \nNoted.")
+    expect quit.stdout.contains("   Jo\n{prompt}{prompt}\nNoted.")
     expect quit.stdout.ends_with("Saved. To go on: qfe ask\n") and quit.exit_code == 0
     expect output_of("status").starts_with("Wanted: Ann; Gus\nRejected: Cy; Eli; Jo\n")
 
@@ -1021,7 +1023,7 @@ test "a waiting dialogue holds nobody up, and doesn't answer for another session
     expect becomes_true(1m, () => process.stdout().ends_with("to quit: "))
     other = output_of("start -w ann,3 -r bo,1")
 
-    process.type_text("y\n")
+    process.type_text(each("y\n", "s\n"))
     expect process.wait_for_exit(1m) == 1
     expect output_of("status") == other
   })
@@ -1381,6 +1383,53 @@ test "skips last through a search and a change to the tables, but not a new sess
     expect question_in(output_of("skip 3")) == (1, "Dee")
 
     expect question_in(output_of("start -w Ann -w Bo -r Eli")) == (4, "Dee")
+  })
+}
+
+test "a dialogue gives her the only skipped question again" with scenarios {
+  with_question_on_dee(() => {
+    for command in ["skip 1", "skip 2", "yes 2"] { _ = output_of(command) }
+    turn = "{after_cy}Question 1: do you want this row?\n   Dee\n{prompt}\n"
+    ending = """
+      Noted. That ruled out 1 candidate. Searched again.
+
+      Wanted: Ann; Bo; Cy; Dee
+      Rejected: Eli
+
+      1 candidate fits:
+
+      1. size 1, 4 rows
+         SELECT DISTINCT name
+         FROM marks
+         WHERE mark >= 60
+
+      Searched up to size 2. Larger queries may fit too.
+
+      There's nothing left to ask. See its rows with `qfe run`,
+      and correct any with `qfe want ROW` or `qfe reject ROW`.
+
+      """
+    expect run_command("ask", input: "s\ny\n")
+      == CommandResult { stdout: "{turn}Skipped.\n\n{turn}{ending}" }
+  })
+}
+
+test "a skip in a dialogue is kept" with scenarios {
+  with_question_on_dee(() => {
+    expect run_command("ask", input: each("s\n", "skip\n", " Skip \nq\n")).exit_code == 0
+    expect output_of("status") == before_cy + asking(2, "Cy")
+  })
+}
+
+test "a waiting dialogue can't skip a question that has been answered meanwhile" with scenarios {
+  with_question_on_dee(() => {
+    process = start_command("ask")
+    expect becomes_true(1m, () => process.stdout().ends_with(prompt))
+    _ = output_of("no 1")
+
+    process.type_text("s\n")
+    expect process.wait_for_exit(1m) == 1
+    expect process.stderr() == "qfe: question 1 has been answered\n"
   })
 }
 

@@ -164,20 +164,30 @@ pub fn run_candidate(folder: Path, number: Int) -> Text {
 // What a dialogue shows, and the question that it then waits on.
 pub data Turn { text: Text, question: Question? }
 
+pub type Reply = answer(is_wanted: Bool) | skip
+
 pub fn first_turn(folder: Path) -> Turn {
   var sitting = Sitting.resume(folder)
   standing = sitting.advance()
   sitting.turn("", standing)
 }
 
-pub fn next_turn(folder: Path, asked: Question, is_wanted: Bool) -> Turn {
+pub fn next_turn(folder: Path, asked: Question, reply: Reply) -> Turn {
   var sitting = Sitting.resume(folder)
   if sitting.session.asked(asked.number) != asked.row {
     fail refusal("a new session has begun since that question, so the answer wasn't used")
   }
 
-  standing = sitting.change((edit session) => session.answer(asked.number, is_wanted))
-  sitting.turn("\n{describe_progress(standing)}", standing)
+  match reply {
+    :answer(is_wanted) => {
+      standing = sitting.change((edit session) => session.answer(asked.number, is_wanted))
+      sitting.turn("\n{describe_progress(standing)}", standing)
+    }
+    :skip => {
+      standing = sitting.change((edit session) => session.skip(asked.number))
+      sitting.turn("\n{skip_notice}", standing)
+    }
+  }
 }
 
 fn Sitting.turn(self, opening: Str, standing: Standing) -> Turn {
