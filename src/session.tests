@@ -143,3 +143,66 @@ test "a full pool of larger queries makes way for a count that survived" {
   add_survivors(db, survivors, edit pool)
   expect pool.candidates.size == max_candidates and pool.candidates[0].query == query
 }
+
+// Each row that the queries disagree on, with how many of them are on its smaller side.
+fn model_splits(db: Database, queries: [Query]) -> Map<Row, Int> {
+  var votes = Map<Row, Int>()
+  for query in queries {
+    for row in model_rows(db, query) { votes.increment(row) }
+  }
+
+  Map.of_pairs(
+    votes
+      .map((row, count) => (copy row, min(count, queries.size - count)))
+      .filter(((_, minority)) => minority > 0)
+  )
+}
+
+test "skips change which question is asked, as a plain model says, and nothing else" (seed: u32) {
+  var rng = random.new(seed)
+  db = random_database(edit rng)
+  goal = random_goal(edit rng, db)
+  var session =
+    session_with(random_examples(edit rng, db, goal).first_items(2), Limits { max_size: 2 })
+  var unskipping = copy session  // This one is told all the same things, apart from the skips.
+  var shown = List<Question>(), put_off = List<Question>(), tables: Fingerprint = [0]
+
+  for _ in 0..30 {
+    standing = session.advance(db, tables)
+    expect standing.queries() == unskipping.advance(db, tables).queries()
+    expect session.examples == unskipping.examples
+
+    splits = model_splits(db, standing.queries())
+    others = splits.keys().filter(row => not put_off.any(question => question.row == row))
+    if others.is_empty() {
+      expect standing.question == put_off.first_where(question => splits.has(question.row))
+    } else {
+      asked = standing.question else panic("the candidates disagree")
+      expect others.has(asked.row) and others.all(row => splits[row] <= splits[asked.row])
+      if shown.last()?.row != asked.row { shown.push(asked) }
+      expect asked == Question { number: shown.size, row: asked.row }
+    }
+
+    any_shown = rng.choice(shown) else return
+    chosen = if rng.below(3) == 0 { copy any_shown } else { standing.question else any_shown }
+    is_answered = session.examples.any(example => example.row == chosen.row)
+    match rng.below(8) {
+      0 => tables[0] += 1
+      1 | 2 if is_answered => {
+        session.forget(chosen.row)
+        unskipping.forget(chosen.row)
+      }
+      1 => {
+        is_wanted = rng.below(2) == 0
+        session.answer(chosen.number, is_wanted)
+        unskipping.label(chosen.row, is_wanted)
+        put_off.retain(question => question.row != chosen.row)
+      }
+      _ if is_answered => expect session.skip(chosen.number) fails Refusal { .. }
+      else => {
+        session.skip(chosen.number)
+        put_off = put_off.filter(question => question.row != chosen.row) + [chosen]
+      }
+    }
+  }
+}
