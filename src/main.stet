@@ -125,6 +125,9 @@ fn run(folder: Path, command: Command) -> Text {
     command is :ask or command == if is_wanted { :yes(number) } else { :no(number) }
   }
 
+  // Nor is any question skipped but the one that she names.
+  claim before Session.skip(_, number) { command is :ask or command == :skip(number) }
+
   // Whichever command runs a search also describes how it ended.
   claim if succeeds {
     after Session.advance returned standing {

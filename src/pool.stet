@@ -206,6 +206,11 @@ pub fn Pool.best_question(self, skipped: [Row] = []) -> Row? {
     }
   }
 
+  // It's then the first of them that splits the candidates.
+  claim if result is some(row) and skipped.has(row) {
+    result == skipped.first_where(other => @is_split_by(other))
+  }
+
   @most_even_split(except: Set.of(skipped)) else skipped.first_where(row => @disagrees_on(row))
 }
 

@@ -36,8 +36,18 @@ pub type Session {
 }
   claim every method { @continues(old self) }
 
-  // A skipped question has the number that it was asked under.
-  claim every question in @skipped { @asked(question.number) == question.row }
+  // A skipped question has the number that it was asked under. This is tested as a session is read,
+  // when `asked` can't be called yet.
+  claim every question in @skipped {
+    question.number > @numbers_before
+      and @questions.get(question.number - @numbers_before - 1) == question.row
+  }
+
+  // No row is both skipped and an example.
+  // allow(slow-guard): she skips one question at a time, so there are few.
+  claim every question in @skipped {
+    every example in @examples { example.row != question.row }
+  }
 
   claim if @findings is some(found) and found.ending.implies_a_candidate() {
     not found.queries.is_empty()
@@ -73,7 +83,9 @@ pub fn Session.new(
   numbers_before: Size,
 ) -> Session {
   claim if succeeds {
-    result.numbers_before == numbers_before and result.questions.is_empty()
+    result.numbers_before == numbers_before
+      and result.questions.is_empty()
+      and result.skipped.is_empty()
   }
 
   // Every row that she gave is an example, as she gave it.
@@ -125,6 +137,7 @@ pub fn Session.label(edit self, row: Row, is_wanted: Bool) {
   claim if succeeds { is_labeled(@examples, row, is_wanted) }
   claim keeps_others(old @examples, @examples, row)
   claim @questions == old @questions
+  claim if succeeds { @skipped == without_row(old @skipped, row) }
 
   claim if row.size == (old @examples)[0].row.size and is_labeled(old @examples, row, is_wanted) {
     succeeds and self == old self
@@ -156,6 +169,7 @@ pub fn Session.answer(edit self, number: Int, is_wanted: Bool) {
     @asked(number) is some(row)
       and is_labeled(@examples, row, is_wanted)
       and keeps_others(old @examples, @examples, row)
+      and @skipped == without_row(old @skipped, row)
   }
 
   // A first answer is taken, and sending it again changes nothing.
@@ -173,6 +187,17 @@ pub fn Session.answer(edit self, number: Int, is_wanted: Bool) {
 
 // Puts the question off until after all the others, including those that are already skipped.
 pub fn Session.skip(edit self, number: Int) {
+  claim succeeds
+    == (@asked(number) is some(row) and every example in @examples { example.row != row })
+  claim if succeeds {
+    @asked(number) is some(row)
+      and @skipped == without_row(old @skipped, row) + [Question { number, row }]
+  }
+
+  // A skip isn't an answer, so nothing else changes.
+  claim identical(self, Session { ..old self, skipped: @skipped })
+  claim if fails { @skipped == old @skipped }
+
   question = @question(number)
   if @examples.any(example => example.row == question.row) {
     fail refusal("question {number} has been answered")
@@ -191,6 +216,10 @@ fn Session.question(self, number: Int) -> Question {
 
   row = @asked(number) else fail refusal("question {number} hasn't been asked")
   Question { number, row }
+}
+
+spec fn Session.is_skipped(self, row: Row) -> Bool {
+  any question in @skipped { question.row == row }
 }
 
 fn Session.skipped_rows(self) -> List<Row> { @skipped.map(question => copy question.row) }
@@ -219,7 +248,7 @@ fn Session.remove(edit self, row: Row) {
 }
 
 pub fn Session.set_limits(edit self, limits: Limits) {
-  claim @limits == limits and @examples == old @examples
+  claim @limits == limits and @examples == old @examples and @skipped == old @skipped
 
   @limits = limits
   @findings = none
@@ -233,6 +262,10 @@ spec fn is_labeled(examples: [Example], row: Row, is_wanted: Bool) -> Bool {
 
 spec fn keeps_others(before: [Example], after: [Example], row: Row) -> Bool {
   every example in before { example.row == row or after.has(example) }
+}
+
+spec fn without_row(questions: [Question], row: Row) -> [Question] {
+  questions.filter(question => question.row != row)
 }
 
 // The candidates that were on offer after the last `advance`, if that was on these tables.
@@ -267,6 +300,14 @@ pub fn Session.advance(edit self, db: Database, tables: Fingerprint) -> Standing
   }
 
   claim @questions[..(old @questions).size] == old @questions
+
+  // A skipped row only comes back when there's no other to ask about, and under its own number.
+  claim @skipped == old @skipped
+  claim if result.question is some(question) and @is_skipped(question.row) {
+    @skipped.has(question) and every row: Row {
+      if result.pool.is_split_by(row) { @is_skipped(row) }
+    }
+  }
 
   // The ending is that of a search of these tables, and if nothing is on offer it names a limit.
   claim @findings is some(found) and found.tables == tables and found.ending == result.ending

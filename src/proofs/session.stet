@@ -1,4 +1,5 @@
-// What an answer does to the candidates, from one `advance` to the next. Nothing calls this.
+// What an answer or a skip does to the candidates, from one `advance` to the next. Nothing calls
+// this.
 part of session
 
 pub fn answer_and_advance(
@@ -55,4 +56,19 @@ pub fn answer_and_advance(
   }
 
   (before, after)
+}
+
+// Returns where the session stands without the skip, and with it.
+pub fn skip_and_advance(
+  session: Session,
+  db: Database,
+  tables: Fingerprint,
+  number: Int,
+) -> (Standing, Standing) {
+  // The examples and the candidates are just what they would have been.
+  claim if succeeds { identical(result.0.pool, result.1.pool) }
+
+  var unskipping = copy session, skipping = copy session
+  skipping.skip(number)
+  (unskipping.advance(db, tables), skipping.advance(db, tables))
 }
