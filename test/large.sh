@@ -18,6 +18,9 @@ awk 'BEGIN { print "student,course"; for (i = 0; i < 600000; i++) print int(i / 
 "$PROGRAM" start -w S2 -w S19 -w S199985 -r S0 -r S1 -r S3 -r S4 -r S5 -r S6 -r S20 > out
 grep -q "WHERE courses.title = 'Course7'" out
 [ "$("$PROGRAM" run | wc -l)" -eq 12000 ]
+"$PROGRAM" skip 1 > skipped
+grep -q '^Question 2: ' skipped
+[ "$(sed '1,2d; /^Question /,$d' skipped)" = "$(sed '/^Question /,$d' out)" ]
 "$PROGRAM" no 1 | grep -q 'That ruled out'
 
 # With Course49 gone, some students have only two enrollments.
