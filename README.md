@@ -30,6 +30,10 @@ Answer with `./qfe no 1`, or run `./qfe ask` and type `y` or `n` to each questio
 the first candidate's rows. You can stop as soon as they look right. Question numbers go on from one
 session to the next, so use the number that you were shown.
 
+If you don't know whether you want the row, put the question off with `./qfe skip 1`, or `s` in `ask`.
+It comes back under the same number once there's no other row to ask about, if the candidates still
+disagree on it. You can answer it by that number at any time.
+
 A row of several cells is a line of CSV, as in `./qfe start -w ann,databases -r ann,statistics`.
 
 A row that you reject by typing it is rejected in every spelling that could be offered. If your prices
@@ -53,6 +57,7 @@ Questions and examples show what you couldn't otherwise see:
 |-|-|
 | `start -w ROW -r ROW` | Begins a session in place of the last one. Repeat `-w` and `-r` for more rows |
 | `yes N`, `no N`, `ask` | Answers question N, or one question after another |
+| `skip N` | Puts question N off until after the others |
 | `want ROW`, `reject ROW`, `forget ROW` | Adds an example, or takes one back |
 | `status [--all]`, `run [N]` | Shows the candidates and the question, or candidate N's rows |
 | `search --max-size N --max-steps N --counts yes\|no` | Searches again with other limits. `start` takes them too |
@@ -125,6 +130,11 @@ apart from the code that runs queries.
 - **Answers (2).** An answer rules out every candidate that disagrees with it. Unless the search is run
   again, all the others stay and none is added. On unchanged tables, it isn't run again while the first
   candidate and one with a different result still fit.
+- **Skips (11, 12).** After a skip, the examples and the candidates are just what they would have been
+  without it. A skipped row is only asked about when every row that the candidates disagree on is
+  skipped, and then under the number that it was skipped by. A session takes a skip exactly if it asked
+  that question and the row isn't an example, and puts it last among the skipped. An answer or an
+  example ends the skip of its own row and no other. Searching ends none, and a new session has none.
 - **Limits (3).** A session's ending is that of its last search, and is only reused while the tables
   and the limits are the same and no example has been taken back. With no candidates, it's one of the
   endings that name a limit. A search that runs out of steps never passes for one that finished its
@@ -150,8 +160,8 @@ apart from the code that runs queries.
 - "The same tables" means tables with the same fingerprint. That it changes exactly when they do is
   only tested.
 - Apart from Spellings, they begin once a typed row has been matched with stored values and handed to
-  the session, and end at what's handed over to be printed. That `start`, `want`, `reject` and `ask`
-  hand over what you meant, and that `run N` prints candidate N, is only tested.
+  the session, and end at what's handed over to be printed. That `start`, `want`, `reject`, `skip`
+  and `ask` hand over what you meant, and that `run N` prints candidate N, is only tested.
 - They take the order of cells from the code, and prove only that it's a total order. They assume that
   a range filter's bound isn't NULL.
 - A new search may leave out a candidate that agreed with every answer.
@@ -177,8 +187,10 @@ apart from the code that runs queries.
 - That the default limits are enough for counts on 5,000 students with 15,000 enrollments.
 - That `--counts` is kept with the session, and that an older session opens with `no`.
 - That the step limit bounds a search's time and the size of its results.
-- That a question is the most even split, that its answer is accepted, and that the answers lead to
-  the rows that a student means.
+- That a question is the most even split of the rows that aren't skipped, that its answer is accepted,
+  and that the answers lead to the rows that a student means.
+- That the question skipped longest ago comes back first, that any other question gets a new number,
+  that skips are kept from one command to the next, and that an older session opens with none.
 - That tables and sessions survive kills, power cuts, failing or full disks and commands run at the
   same time, which is simulated at each file operation. The built program is also killed at random.
 - That the next command removes the files that a killed one left, and no others.
