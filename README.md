@@ -117,72 +117,74 @@ apart from the code that runs queries.
 
 **Proved:**
 - **Results (1, 9).** Running a query gives every row of its result and no other, with or without a
-  count. A count is of the stored rows that match the tested row across one reference, and pass what's
-  inside it. Each query that's written out has all the wanted rows in its result and none of the
-  rejected ones, on the tables that the command read. A new session keeps every row that it's given as
-  such an example.
-- **Spellings.** Given how a typed row is read and the spellings of each of its cells, the rows that
-  are chosen to be rejected are that reading and every row that the spellings form, unless you want it.
-  There are no others, and never more than 16. Finding the spellings is only tested, as is that 16 or
-  fewer aren't refused.
+  count. A count is of the stored rows that refer to the tested row and pass the joins and filters
+  inside it. Every query that's offered returns all the wanted rows and none of the rejected ones, on
+  the tables that the command read. A new session keeps every example that it's given.
+- **Spellings.** A row that you reject by typing it stands for the row that it's read as, and for every
+  other combination of its cells' spellings that you don't want. It stands for no others. Finding the
+  spellings is only tested.
 - **Questions (2).** Some candidate returns a question's row and another doesn't, and that row isn't
   already an example. There's a question whenever two candidates disagree.
 - **Answers (2).** An answer rules out every candidate that disagrees with it. Unless the search is run
-  again, all the others stay and none is added. On unchanged tables, it isn't run again while the first
-  candidate and one with a different result still fit.
-- **Skips (11, 12).** After a skip, the examples and the candidates are just what they would have been
-  without it. A skipped row is only asked about when every row that the candidates disagree on is
-  skipped, and then under the number that it was skipped by. A session takes a skip exactly if it asked
-  that question and the row isn't an example, and puts it last among the skipped. An answer or an
-  example ends the skip of its own row and no other. Searching ends none, and a new session has none.
-- **Limits (3).** A session's ending is that of its last search, and is only reused while the tables
-  and the limits are the same and no example has been taken back. With no candidates, it's one of the
-  endings that name a limit. A search that runs out of steps never passes for one that finished its
-  sizes, whichever allowance it was. One that did finish them has also looked for counts at each, if
-  they're allowed and there's a reference and a rejected row. It never looks for them if they aren't
-  allowed. A command that searches and succeeds describes how the search ended.
-- **Order (4).** No candidate is smaller than one before it, and no two have the same result.
-- **Saving (5).** An answer is saved, and synced, before the candidates are worked out from it. A
+  again, all the others stay and none is added. On unchanged tables, an answer doesn't cause a new
+  search while the first candidate and another still fit.
+- **Skips (11, 12).** A skip changes no example and no candidate. A skipped row only comes back when
+  you've skipped every row that the candidates disagree on, and then under the number that you skipped
+  it by. You can skip just those questions of this session whose rows aren't examples. A row stops being
+  skipped when it becomes an example, and not through a search or an example of another row. A new
+  session has no skips.
+- **Limits (3).** A session keeps the reason that its last search stopped. It searches again if the
+  tables or the limits change, or an example is taken back. With no candidates, the reason is always a
+  limit. A search that runs out of steps, for counts or for other queries, is never said to have
+  finished. One that does finish has looked for counts at each size too, if they're allowed and there's
+  a reference and a rejected row. With `--counts no`, it never looks for them.
+- **Order (4).** No candidate is smaller than one before it, and no two have the same result. That the
+  search misses no smaller query is only tested.
+- **Saving (5).** The session is saved, and synced, before the candidates are worked out from it. A
   change to the tables only removes a file once a catalog that doesn't list it has been saved.
-- **Numbers (6).** A question is in the saved session before it's put into words. It keeps its number,
-  and a new session's numbers follow the last one's. An answer is recorded for the row that was asked
-  under its number, and is refused if that was in an earlier session. Sending it twice changes nothing,
-  and it removes no example of another row. The commands `yes` and `no` are never mixed up, and a row
-  that's forgotten is no longer an example.
+- **Question numbers (6).** A question is saved before it's shown. It keeps its number, and a new
+  session's numbers follow the last one's. An answer counts for the row that was asked under its number,
+  and is refused if that was in an earlier session. Sending it twice changes nothing, and it removes no
+  example of another row. The command `yes` is never taken for `no`, or `no` for `yes`. A row that's
+  forgotten is no longer an example.
 - **Tables (7).** Each table that's saved has an index that finds just what a scan would, so that joins
-  and filters compare the stored cells. Nothing is written for a table until the references have been
-  checked. If they pass, each cell of a reference is empty or is the key of a row.
+  and filters compare the stored cells. A table isn't written until the references have been checked.
+  If they pass, each cell of a reference is empty or is the key of a row.
 
 **Where the proofs stop:**
-- They're about calls that return. None rules out a panic or a search that never ends.
-- They assume that a file still holds what was saved. A table's index isn't checked again when it's
+- They cover what a session does with what it's told, and little of the commands around it. It's only
+  tested that each command, even `yes` or `no`, passes on what you typed. So is the printing: that you
+  see the session's candidates in order, its question and why its search stopped, and that `run N`
+  prints candidate N.
+- They don't rule out a panic or a search that never ends.
+- They assume that a file is read back as it was saved. A table's index isn't checked again when it's
   loaded.
-- "The same tables" means tables with the same fingerprint. That it changes exactly when they do is
+- A change to the tables is noticed by a checksum of them. That this changes exactly when they do is
   only tested.
-- Apart from Spellings, they begin once a typed row has been matched with stored values and handed to
-  the session, and end at what's handed over to be printed. That `start`, `want`, `reject`, `skip`
-  and `ask` hand over what you meant, and that `run N` prints candidate N, is only tested.
-- They take the order of cells from the code, and prove only that it's a total order. They assume that
-  a range filter's bound isn't NULL.
+- They show that cells have a consistent order, but not that it's the right one for numbers and dates.
+  They assume that a range filter's bound isn't NULL.
 - A new search may leave out a candidate that agreed with every answer.
 
 **Checked on every call:**
 - A query is run on the whole database before it's offered, and is left out unless it fits. So rule 1
   doesn't depend on how the search proposes queries.
+- A typed row that would reject more than 16 rows is refused.
 - A query's joins form a tree over the right tables, as do those inside its count, and the count's
-  link starts at the table that it tests. Otherwise running it panics.
+  reference points at the table that it tests. Otherwise running it panics.
 - Keys and references are checked at each change, and references again when all the tables are read.
 - A file's checksum is checked each time that it's read.
 
 **Only tested:**
-- The SQL and the messages: that SQLite gets the same rows from the printed SQL (9), that no ending says
-  that no query exists, that a reused ending is shown again, the count in "That ruled out", and that
+- That SQLite gets the same rows from the printed SQL (9). It may not with very long numbers, and it
+  refuses a value that holds about 500 line breaks or other control characters.
+- That no message says that no query exists (3), that the number in "That ruled out" is right, and that
   a suggested command reaches the same database.
+- That a typed row which would reject 16 rows or fewer isn't refused as too many.
 - That two different rows are never shown as the same text (8), and that `forget` takes an example as
   it's listed.
 - That the search finds a smallest fitting query when one is within its limits. It's compared with
   trying every query on small databases. Also the order among candidates of one size, that a candidate
-  needs its count and all that's inside it, and the tightest and loosest forms.
+  needs its count and all that's inside it, and that a bound comes in its tightest and loosest forms.
 - That a search with counts finds a query that's no larger than one without them does (10).
 - That the default limits are enough for counts on 5,000 students with 15,000 enrollments.
 - That `--counts` is kept with the session, and that an older session opens with `no`.
@@ -196,6 +198,7 @@ apart from the code that runs queries.
 - That the next command removes the files that a killed one left, and no others.
 - That a change is kept when its message can't be printed.
 - That no question's number is used again after its session is lost.
+- That `insert` and `delete` change just the rows that you name.
 - That the catalog lists the tables whose references were checked, that keys are unique, and that each
   kind of damage to a file is reported.
 - Reading the command line and CSV, recognizing typed values, and the order of numbers and dates.
