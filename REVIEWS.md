@@ -57,3 +57,81 @@ None of these breaks a rule as it's written, but each could hurt a user.
   unique, `status` took 1.4 GB and `insert` 3.1 GB.
 - **SQLite can get a rejected row from the printed SQL** if two numbers differ only past 16 digits, as
   `0.10000000000000000001` and `0.10000000000000000002` do.
+
+## 2027-01-09, at 100c182
+
+The same code as above, tried where that review didn't look. Two bugs cost her much time, and a third is
+tiny. I found no wrong candidate, panic or lost data.
+
+### What I tried
+- About 4,000 random sessions in which the tables changed between answers, by `insert`, `delete` and
+  `import --replace`, among `want`, `reject`, `forget`, `skip` and `search`. They had text and date keys,
+  and rows of up to three cells. A model judged the tables, and SQLite judged each candidate and that it
+  needs every filter, join and count. A fresh search checked the first candidate's size.
+- How many questions it takes to reach a bound, with the same rows stored in different orders.
+- The same examples with their cells in another order, on a survey whose columns hold the same values.
+- 40,000 examples, 61 tables with 120 references, 3,000 columns, and cells of 96 KB.
+- Odd folder names in suggested commands, a table that starts empty, and Ctrl-C during a long search.
+
+### Bugs
+1. **She's asked 400 questions where 10 would do, if the table is two sorted lists,** as when two classes
+   are each ranked by mark.
+
+       python3 -c 'print("name,mark")
+       for first in 1, 2:
+           for m in range(first, 1001, 2): print(f"S{m},{m}")' > t.csv
+       qfe import t t.csv
+       qfe start -w S1000 -w S999 -r S1 -r S2
+
+   Then answer each question as for `mark >= 800`.
+   - Right: about 10 questions, as with the same rows in one sorted list, or 15, as when they're
+     shuffled. No rule gives a number, but the program is there to save her typing on a phone.
+   - Seen: it asks about S4, S6, S8, S10 and so on, and reaches the right query after 400 answers. With
+     random marks, two ranked classes of 30 took up to 29 questions and two of 200 up to 134. Unsorted,
+     they took at most 10 and 14.
+
+2. **A plain `SELECT` on 2,000 rows isn't found in over a minute, if the name is the last cell** and the
+   others are values that many columns hold.
+
+       python3 -c 'import random; random.seed(1)
+       print("name", *(f"q{i}" for i in range(30)), sep=",")
+       for i in range(2000):
+           print(f"P{i}", *(random.choice(["yes", "no"]) for _ in range(30)), sep=",")' > t.csv
+       qfe import t t.csv
+       qfe start -w no,yes,no,yes,yes,no,P0 -w no,yes,no,no,yes,no,P1
+
+   - Right: a query of size 0, such as `SELECT DISTINCT q24, q25, q26, q27, q28, q29, name FROM t`. With
+     `P0` and `P1` as the first cells, it offers 20 candidates of size 0 in 0.1 s.
+   - Seen: `No query has been found so far`, and the step limit at size 0. That's honest, but so it stays
+     through the three larger limits that it suggests, and the third takes 75 s. The default limit can
+     also be too small with just three answers before the name.
+
+3. **A suggested command can miss the database, if the folder's name isn't UTF-8 or has a direction
+   mark.** In bash, with any t.csv that holds `Ann`:
+
+       qfe --db=$'caf\xe9' import t t.csv
+       qfe --db=$'caf\xe9' start -w Ann
+
+   - Right: the suggested `qfe --db=… run` prints the rows. README.md says that a suggested command
+     reaches the same database.
+   - Seen: it names another folder, and fails with `there are no tables yet`. With U+200F in the name, only
+     the commands in refusals are wrong, as in `begin with: qfe --db='a\xe2\x80\x8fb' start`.
+
+### For the owner to decide
+- **A column that's imported with no values stays text, whatever is inserted.** Import just the header
+  `name,mark`, and insert marks. No bound is ever offered: where `mark >= 80` fits, the only candidate was
+  `name <> 'Cal' AND name <> 'Ed'`. Only `tables` shows why.
+- **A rejected row can come back when its table is imported again.** After `start -w 1.5 -r 1.10`, mend
+  the versions with `import --replace --text v`. The example stays `1.1`, which no table holds, and `run`
+  prints `1.10` without a warning.
+- **`import --replace` with another `--key` silently points references at other rows.** With majors
+  `id,rank,name` of `1,2,Computing` and `2,1,Biology`, `--key rank` moves Ann from Computing to Biology.
+- **Ctrl-C doesn't call off a long `search`.** Its limits are already saved, so even `status` begins it
+  again. A `search` with a lower limit gets her out, but nothing tells her so.
+- **With two damaged tables, neither can be dropped or replaced,** and `tables` fails too. So she can only
+  `show` the whole tables whose names she remembers.
+- **The printed SQL can give wrong rows after SQLite's own `.import`,** which makes every column text.
+  `mark >= 80` then returns the rejected 9, and not the wanted 100. README.md doesn't say that the columns
+  need types.
+- **After a search that reached its step limit, `status` can show another question** than the answer just
+  before it did, under a new number. I saw that twice, and either question can be answered.
