@@ -1,11 +1,7 @@
 # Notes
 
 ## Open questions about the spec
-- **Does `want` or `reject` of a skipped row end its skip?** It does, as an answer by number would. So
-  if that example is then forgotten, the row is asked about like any other.
-- **What if one row was asked about under two numbers?** It's the row that's skipped, so it has one
-  place in the line. It comes back under the number that it was last skipped by, and an answer to
-  either number ends the skip.
+None.
 
 ## Rules that must always hold
 1. Every query I'm offered returns all the rows I want, and none that's listed as rejected.
@@ -93,6 +89,10 @@
   its place, and can still be answered by its number.
 - `skip N` is refused for any number that `yes N` is, in the same words, and if the question's row is
   an example. Any other question of the session can be skipped, even if it isn't the one on show.
+- `want` or `reject` of a skipped row ends its skip, as an answer does. If that example is then
+  forgotten, the row is asked about like any other.
+- A row that was asked about under two numbers has one place in the line. It comes back under the
+  number that it was last skipped by, and an answer to either number ends the skip.
 - Skips are kept with the session, through `search` and changes to the tables. `start` begins with
   none, and so does a session that was saved before there were skips.
 - A later answer or example about a row replaces an earlier one. The last wanted row can't be removed.
