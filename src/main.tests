@@ -64,6 +64,20 @@ test "a table is only replaced on request, and never from under a reference" wit
   })
 }
 
+test "replacing the majors doesn't move a student to another one" with scenarios {
+  with_files(() => {
+    write_file("majors.csv", "id,rank,name\n1,2,Computing\n2,1,Biology\n")
+    write_file("students.csv", "name,major\nAnn,1\nBo,2\n")
+    expect output_of("import majors majors.csv --key id") == "Imported 2 rows into majors.\n"
+    expect output_of("import students students.csv --ref major=majors")
+      == "Imported 2 rows into students.\n"
+
+    expect run_command("import majors majors.csv --replace --key rank")
+      == refused("students.major refers to majors.id, so that has to stay the key")
+    expect output_of("start -w Ann,Computing").contains("ON majors.id = students.major")
+  })
+}
+
 test "inserts and deletes keep the index up to date" with scenarios {
   with_students(() => {
     expect output_of(`insert majors '4,"Art, Fine",Turing Hall' 5.0,Law,`)
