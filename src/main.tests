@@ -78,6 +78,45 @@ test "replacing the majors doesn't move a student to another one" with scenarios
   })
 }
 
+table Layout | header: Str | key: Str {
+  first      | "a,b,c"     | "a"
+  moved      | "b,c,a"     | "a"
+  capitals   | "A,B,C"     | "A"
+  second     | "a,b,c"     | "B"
+  swapped    | "b,a,c"     | "b"
+  renamed    | "d,b,c"     | "d"
+}
+
+type Referrer = nobody | itself | another
+
+test "a replacement is refused just if it would point another table at another column" (
+  earlier: Layout,
+  later: Layout,
+  referrer: Referrer,
+  is_damaged: Bool,
+) with scenarios {
+  with_files(() => {
+    // Every column holds 1 and 2, so the values can't show which of them a reference means.
+    write_file("earlier.csv", "{earlier.header}\n1,2,1\n2,1,2\n")
+    write_file("later.csv", "{later.header}\n2,2,1\n1,1,2\n")
+    write_file("u.csv", "x,y\n1,2\n")
+    own = if referrer is :itself { "--ref c=t" } else { "" }
+    _ = output_of("import t earlier.csv --key {earlier.key} {own}")
+    file = stored_paths().first_where(path => path.contains("table-")) else panic("it was saved")
+    _ = output_of("import u u.csv {if referrer is :another { "--ref y=t" } else { "" }}")
+    if is_damaged { write_file(file, "") }
+
+    before = stored_paths()
+    outcome = run_command("import T later.csv --replace --key {later.key} {own}")
+    if referrer is :another and not is_damaged and not later.key.equals_no_case_ascii(earlier.key) {
+      expect outcome.exit_code == 1 and outcome.stderr.contains("u.y")
+      expect stored_paths() == before
+    } else {
+      expect outcome == CommandResult { stdout: "Imported 2 rows into T.\n" }
+    }
+  })
+}
+
 test "inserts and deletes keep the index up to date" with scenarios {
   with_students(() => {
     expect output_of(`insert majors '4,"Art, Fine",Turing Hall' 5.0,Law,`)
