@@ -19,6 +19,7 @@ None.
     limits, finds one that's no larger.
 11. A skip isn't an answer. It never changes my examples or my candidates.
 12. I don't get a skipped question back while there's another row that I could be asked about.
+13. Replacing an undamaged table never changes which column my references point at.
 
 ## Other rules
 - A column holds numbers if all its cells are decimals, dates if all are YYYY-MM-DD, and otherwise

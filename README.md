@@ -69,6 +69,10 @@ The database is the folder `qfe-data`, unless each command is given `--db FOLDER
 for a refused request, 2 for a wrong command line, and 3 for a file that failed or is damaged. A change
 is kept even if its message can't be printed, so look before you repeat one that ended with that error.
 
+While another table refers to a table, `import --replace` has to give it a key of the same name, ignoring
+case. To change the key, first drop the tables that refer to it, or import them without that `--ref`. A
+damaged table can be replaced with any key, since its old one can't be read, so take care to give the same.
+
 **Back up and restore the folder as a whole.** A table's file that the catalog doesn't list is removed,
 so putting back just an old catalog can lose a table.
 
@@ -150,6 +154,8 @@ apart from the code that runs queries.
 - **Tables (7).** Each table that's saved has an index that finds just what a scan would, so that joins
   and filters compare the stored cells. A table isn't written until the references have been checked.
   If they pass, each cell of a reference is empty or is the key of a row.
+- **Replacing (13).** If another table refers to an undamaged table, `import` only replaces it with one
+  whose key has the same name. That other replacements are accepted is only tested.
 
 **Where the proofs stop:**
 - They cover what a session does with what it's told, and little of the commands around it. It's only

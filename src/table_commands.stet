@@ -4,8 +4,14 @@ import io
 import system
 import ./database { read_row }
 import ./refusal { refusal }
-import ./store { Store }
-import ./tables { Declarations, Table }
+import ./store { Damaged, Store }
+import ./tables { Declarations, Table, first_referrer, is_referred_to, is_same_name }
+
+spec fn have_same_key(a: Table, b: Table) -> Bool {
+  a.columns.get(a.key else -1) is some(first)
+    and b.columns.get(b.key else -1) is some(second)
+    and is_same_name(first.name, second.name)
+}
 
 pub fn import_table(
   folder: Path,
@@ -14,16 +20,42 @@ pub fn import_table(
   declared: Declarations,
   replaces: Bool,
 ) -> Text {
+  // An undamaged table that another refers to is only replaced by one whose key has the same name.
+  claim before Store.put_table(_, imported) {
+    last Store.read_other_tables(_, apart_from) returned others
+      and apart_from == name
+      and (not is_referred_to(others, name)
+        or Store.read_table(name: name) failed Damaged(_)
+        or (last Store.read_table(name: name) returned earlier
+          and have_same_key(earlier, imported)))
+  }
+
   text = io.read_text(file)
   var store = Store.open_or_create(folder)
   if store.has_table(name) and not replaces {
     fail refusal("there's already a table called {name}. To replace it, add --replace")
   }
 
-  imported = Table.from_csv(name, text, declared, store.read_other_tables(name))
+  imported = table_to_import(store, name, text, declared)
   report = "Imported {imported.row_count().with_noun("row")} into {name}.\n"
   store.put_table(imported)
   report
+}
+
+// A reference only names its table, so under another key it would point at other rows.
+fn table_to_import(store: Store, name: Str, text: Str, declared: Declarations) -> Table {
+  others = store.read_other_tables(name)
+  imported = Table.from_csv(name, text, declared, others)
+  referrer = first_referrer(others, name) else return imported
+
+  // What a damaged table's key was can't be known.
+  earlier = store.read_table(name) catch Damaged(_) { return imported }
+  key = earlier.referable_key_name()
+  if not is_same_name(key, imported.referable_key_name()) {
+    fail refusal("{referrer} refers to {earlier.name}.{key}, so that has to stay the key")
+  }
+
+  imported
 }
 
 pub fn insert_rows(folder: Path, name: Str, lines: [Text]) -> Text {

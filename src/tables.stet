@@ -83,6 +83,29 @@ pub fn Table.referable_key(self) -> Size {
   @key else fail refusal("{@name} has no key to refer to")
 }
 
+pub fn Table.referable_key_name(self) -> Str { @columns[@referable_key()].name }
+
+pub spec fn is_referred_to(tables: [Table], target: Str) -> Bool {
+  any each in tables {
+    any reference in each.references { is_same_name(reference.target, target) }
+  }
+}
+
+// Returns a column of these tables that refers to the one called `target`, as in students.major.
+pub fn first_referrer(tables: [Table], target: Str) -> Text? {
+  claim (result is not none) == is_referred_to(tables, target)
+
+  for each in tables {
+    for reference in each.references {
+      if is_same_name(reference.target, target) {
+        return "{each.name}.{each.columns[reference.column].name}"
+      }
+    }
+  }
+
+  none
+}
+
 pub fn Table.with_rows_added(self, added: [Row]) -> Table {
   if added.any(row => row.size != @columns.size) {
     fail refusal("a row of {@name} has {@columns.size.with_noun("cell")}")
