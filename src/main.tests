@@ -1510,3 +1510,17 @@ test "a session that was saved before there were skips opens with none" with sce
     expect output_of("skip 1") == "Skipped.\n\n{before_cy}{asking(2, "Cy")}"
   })
 }
+
+test "two sorted lists of marks take no more questions than one" with scenarios {
+  marks = List.filled_by(1000, at => if at < 500 { 2 * at + 1 } else { 2 * at - 998 })
+  with_table("marks", "name,mark\n" + marks.map(mark => "S{mark},{mark}\n").join(""), () => {
+    var output = output_of("start -w S1000 -w S999 -r S1 -r S2")
+    while question_in(output) is some((number, row)) {
+      expect number <= 12
+      mark = row[1..].to_int() else panic("a name has its mark")
+      output = output_of("{if mark >= 800 { "yes" } else { "no" }} {number}")
+    }
+
+    expect output.contains("1 candidate fits:") and output.contains("WHERE mark >= 800\n")
+  })
+}
