@@ -5,6 +5,7 @@ import ./model {
 import ./query { Rank }
 import ./refusal { Refusal }
 import ./school { examples_of, school }
+import ./tables { Declarations, Table }
 
 fn session_with(examples: [Example], limits: Limits = Limits {}) -> Session {
   wanted = examples.filter(example => example.is_wanted).map(example => copy example.row)
@@ -144,16 +145,16 @@ test "a full pool of larger queries makes way for a count that survived" {
   expect pool.candidates.size == max_candidates and pool.candidates[0].query == query
 }
 
-// Each row that the queries disagree on, with how many of them are on its smaller side.
-fn model_splits(db: Database, queries: [Query]) -> Map<Row, Int> {
+// Each row that the results disagree on, with how many of them are on its smaller side.
+fn model_splits(results: [Set<Row>]) -> Map<Row, Int> {
   var votes = Map<Row, Int>()
-  for query in queries {
-    for row in model_rows(db, query) { votes.increment(row) }
+  for rows in results {
+    for row in rows { votes.increment(row) }
   }
 
   Map.of_pairs(
     votes
-      .map((row, count) => (copy row, min(count, queries.size - count)))
+      .map((row, count) => (copy row, min(count, results.size - count)))
       .filter(((_, minority)) => minority > 0)
   )
 }
@@ -172,7 +173,7 @@ test "skips change which question is asked, as a plain model says, and nothing e
     expect standing.queries() == unskipping.advance(db, tables).queries()
     expect session.examples == unskipping.examples
 
-    splits = model_splits(db, standing.queries())
+    splits = model_splits(standing.queries().map(query => model_rows(db, query)))
     others = splits.keys().filter(row => not put_off.any(question => question.row == row))
     if others.is_empty() {
       expect standing.question == put_off.first_where(question => splits.has(question.row))
@@ -203,6 +204,98 @@ test "skips change which question is asked, as a plain model says, and nothing e
         session.skip(chosen.number)
         put_off = put_off.filter(question => question.row != chosen.row) + [chosen]
       }
+    }
+  }
+}
+
+// What a person's score is stored as, and the size of a query that bounds it.
+table Measure  | size: Size {
+  mark         | 1
+  date         | 1
+  best_result  | 2  // It takes a join to want the high ones, and NOT EXISTS to want the low.
+  worst_result | 2
+  visits       | 2
+}
+
+// Stores the people S0, S1 and so on, in that order. Those with the score `excused` are told apart
+// by another column too, so a form of the bound may have a simpler twin.
+fn scored_database(
+  edit rng: random.Rng,
+  measure: Measure,
+  scores: [Int],
+  excused: Int,
+) -> Database {
+  var people = "code,name,excused,score\n", results = List<Text>()
+  for at, score in scores {
+    own = match measure {
+      :mark => "{score - 10}.5"
+      :date => "{1990 + score}-01-31"
+      else => ""
+    }
+
+    people += "c{at},S{at},{score == excused},{own}\n"
+    match measure {
+      :best_result => results.extend(["c{at},{score}\n", "c{at},-1\n", "c{at},\n"])
+      :worst_result => results.extend(["c{at},{score}\n", "c{at},100\n", "c{at},\n"])
+      :visits => results.grow_by(score + 1, "c{at},\n")
+      :mark | :date => {}
+    }
+  }
+
+  rng.shuffle(edit results)
+  first = Table.from_csv("people", people, Declarations { key: "code" }, [])
+  declared = Declarations { references: [("person", "people")] }
+  Database([Table.from_csv("results", "person,mark\n{results.join("")}", declared, [first]), first])
+}
+
+fn score_of(scores: [Int], row: Row) -> Int {
+  scores[row[0][1..].to_int() else panic("a name has its number")]
+}
+
+test "a question halves the rows between a bound's forms, however they're stored" (seed: u32) {
+  var rng = random.new(seed)
+  (measure, wants_high) = (each(Measure.all), each(true, false))
+  var scores = List.filled_by(16, _ => 1 + rng.below(18)) + [0, 0, 19, 19]
+  rng.shuffle(edit scores)
+
+  // She wants those whose merit is at least her threshold.
+  merits = scores.map(score => if wants_high { score } else { 19 - score })
+  threshold = 1 + rng.below(19)
+  db = scored_database(edit rng, measure, scores, excused: [0, 19, -1][rng.below(3)])
+
+  var examples = List<Example>()
+  for at, merit in merits {
+    if merit is 0 | 19 {
+      examples.push(Example { row: ["S{at}"], is_wanted: merit == 19 })
+    }
+  }
+
+  var session = session_with(examples, Limits { max_size: measure.size, allows_counts: true })
+  loop {
+    standing = session.advance(db, [])
+    question = standing.question else return
+    splits = model_splits(standing.queries().map(query => rows_of(db, query)))
+    open = splits.keys().filter(row => not session.skipped_rows().has(row))
+    evenest = open.filter(row => open.all(other => splits[other] <= splits[row]))
+
+    between = evenest.map(row => score_of(merits, row)).filter(merit => {
+      session.examples.all(example => {
+        known = score_of(merits, example.row)
+        if example.is_wanted { merit < known } else { merit > known }
+      })
+    })
+
+    asked = score_of(merits, question.row)
+    expect evenest.is_empty() or evenest.has(question.row)
+    if between.size > 2 {
+      expect 2 * between.count(merit => merit < asked) <= between.size
+      expect 2 * between.count(merit => merit > asked) <= between.size
+    }
+
+    if rng.below(4) == 0 {
+      session.skip(question.number)
+    } else {
+      session.answer(question.number, is_wanted: asked >= threshold)
     }
   }
 }
