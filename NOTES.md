@@ -81,6 +81,13 @@ None.
 - A bound is offered in its tightest and its loosest form, and questions close the gap. So is a count's
   N, written both times with `>=` or `<=`. One bound is loosened at a time, and only if the query with
   the tightest forms needs all its filters.
+- Of the rows that split the candidates most evenly and aren't skipped, the question is a middle one of
+  those between a bound's two forms. That goes by the bounded number, date or count, and a row with
+  several values goes by the one that decides whether it's returned. The bound is the first, from the
+  simplest candidate's on, with three or more such rows. Its other form needn't be on offer. With no
+  such bound, the question is the middle row as the candidates list them.
+- With over 50,000 such rows, or rows that each have very many joined ones, the middle is that of a
+  sample, which is the same each time.
 - Question numbers go on from one session to the next. An answer to an earlier session's question is
   refused. After a damaged or missing session, the numbers skip past the next multiple of 100.
 - The question is chosen among the rows that aren't skipped. Once none of those splits the candidates,

@@ -108,6 +108,10 @@ its size limit (5), or at its step limit (200,000,000). It always says which. Qu
 as many steps again, and if those run out the search goes on without them. Long
 cells in a result count as more steps, so the step limit bounds memory as well as time.
 
+A bound comes in its tightest and loosest forms, such as `mark >= 999` and `mark > 2`. A question splits
+the candidates as evenly as it can, and then halves the rows between those forms by their marks. So 1,000
+rows take about 10 questions, in whatever order they're stored.
+
 If a small query happens to fit your examples, the questions can end before yours is reached. Correct
 one of its rows with `want` or `reject`, and they go on.
 
@@ -197,6 +201,7 @@ apart from the code that runs queries.
 - That the step limit bounds a search's time and the size of its results.
 - That a question is the most even split of the rows that aren't skipped, that its answer is accepted,
   and that the answers lead to the rows that a student means.
+- That a question halves the rows between a bound's forms.
 - That the question skipped longest ago comes back first, that any other question gets a new number,
   that skips are kept from one command to the next, and that an older session opens with none.
 - That tables and sessions survive kills, power cuts, failing or full disks and commands run at the

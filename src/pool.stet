@@ -1,6 +1,7 @@
 // The candidates that are on offer, and the question that best tells them apart. Whatever proposes
 // a query, it's only offered once its whole result has passed through `admit`.
 import bitset { BitSet }
+import ./bounds { middle_choice }
 import ./database { Database }
 import ./meaning { are_alike, size_of, yields }
 import ./query { Query, Rank }
@@ -185,7 +186,7 @@ pub spec fn Pool.is_split_by(self, row: Row) -> Bool {
 }
 
 // Returns the row to ask about. The skipped rows come after all the others, in the order given.
-pub fn Pool.best_question(self, skipped: [Row] = []) -> Row? {
+pub fn Pool.best_question(self, db: Database, skipped: [Row] = []) -> Row? {
   // Either answer rules out a candidate, and keeps another.
   claim if result is some(row) { @is_split_by(row) }
 
@@ -211,11 +212,11 @@ pub fn Pool.best_question(self, skipped: [Row] = []) -> Row? {
     result == skipped.first_where(other => @is_split_by(other))
   }
 
-  @most_even_split(except: Set.of(skipped)) else skipped.first_where(row => @disagrees_on(row))
+  @most_even_split(db, except: Set.of(skipped)) else skipped.first_where(row => @disagrees_on(row))
 }
 
 // Returns a row that splits the candidates as evenly as any does, apart from those left out.
-fn Pool.most_even_split(self, except: Set<Row>) -> Row? {
+fn Pool.most_even_split(self, db: Database, except: Set<Row>) -> Row? {
   claim if result is some(row) { @is_split_by(row) and not except.has(row) }
   claim if result is none {
     every row: Row { except.has(row) or not @is_split_by(row) }
@@ -242,8 +243,9 @@ fn Pool.most_even_split(self, except: Set<Row>) -> Row? {
     best.push(position)
   }
 
-  // In a sorted table, the middle one halves the range that a threshold could be in.
-  @known.key_at(try best.get(best.size / 2))
+  if best.is_empty() { return none }
+  queries = @candidates.map(candidate => copy candidate.query)
+  @known.key_at(best[middle_choice(db, queries, @examples, @known, best)])
 }
 
 fn Pool.disagrees_on(self, row: Row) -> Bool {

@@ -40,11 +40,11 @@ test "a simpler query takes the place of one with the same result" {
 
 test "there's no question until two candidates disagree" {
   var pool = wanting_1_and_not_2()
-  expect pool.best_question() is none
+  expect pool.best_question(school()) is none
   pool.offer(10, size: 1, numbers: [1, 3])
-  expect pool.best_question() is none
+  expect pool.best_question(school()) is none
   pool.offer(11, size: 1, numbers: [1])
-  expect pool.best_question() == row_of(3)
+  expect pool.best_question(school()) == row_of(3)
 }
 
 test "the question is the most even split" {
@@ -53,18 +53,18 @@ test "the question is the most even split" {
     pool.offer(root, size: 1, numbers: numbers)
   }
 
-  expect pool.best_question() == row_of(4)
+  expect pool.best_question(school()) == row_of(4)
 }
 
 test "among equal splits, the question is the middle one" {
   var pool = wanting_1_and_not_2()
   pool.offer(10, size: 1, numbers: [1])
   pool.offer(11, size: 1, numbers: [1, 3, 4, 5, 6, 7])
-  expect pool.best_question() == row_of(5)
+  expect pool.best_question(school()) == row_of(5)
 }
 
 fn Pool.question_without(self, skipped: [Int]) -> Row? {
-  @best_question(skipped.map(number => row_of(number)))
+  @best_question(school(), skipped.map(number => row_of(number)))
 }
 
 test "the question is the middle one of the rows that aren't skipped" {

@@ -7,7 +7,7 @@ import ./filters { derive_filters }
 import ./meaning { yields }
 import ./pool { Example, Pool }
 import ./query { Query }
-import ./shapes { each_shape, likely_columns, witnesses }
+import ./shapes { each_shape, likely_columns, passes_filters, witnesses }
 import ./values { Row }
 
 // Each candidate is run again after every answer, and more of them would mean more questions.
@@ -253,8 +253,6 @@ fn agrees_with(
 fn returns_row(db: Database, query: Query, passing: [Bool], row: Row, edit budget: Budget) -> Bool {
   witnesses(db, query, row, edit budget).any(witness => {
     if query.count is some(count) and not passing[witness[count.node]] { return false }
-    query.filters.all(filter => {
-      filter.passes(db.column(query.column_id(db, filter.place)).codes[witness[filter.place.node]])
-    })
+    passes_filters(db, query, witness)
   })
 }

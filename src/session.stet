@@ -293,9 +293,9 @@ pub fn Session.advance(edit self, db: Database, tables: Fingerprint) -> Standing
   }
 
   // The question is the pool's, and its number leads back to its row from now on.
-  claim (result.question is none) == (result.pool.best_question(@skipped_rows()) is none)
+  claim (result.question is none) == (result.pool.best_question(db, @skipped_rows()) is none)
   claim if result.question is some(question) {
-    result.pool.best_question(@skipped_rows()) == question.row
+    result.pool.best_question(db, @skipped_rows()) == question.row
       and @asked(question.number) == question.row
   }
 
@@ -346,7 +346,7 @@ pub fn Session.advance(edit self, db: Database, tables: Fingerprint) -> Standing
   queries = outcome.pool.candidates.map(candidate => copy candidate.query)
   @findings = Findings { tables, example_count: @examples.size, queries, ending: outcome.ending }
 
-  best = outcome.pool.best_question(@skipped_rows())
+  best = outcome.pool.best_question(db, @skipped_rows())
   question: Question? = if best is some(row) { @ask(row) } else { none }
   Standing {
     pool: outcome.pool,

@@ -248,6 +248,14 @@ fn scored_database(
   Database([Table.from_csv("results", "person,mark\n{results.join("")}", declared, [first]), first])
 }
 
+fn has_bound(query: Query) -> Bool {
+  is_bounded = query.filters.any(filter => filter.comparison is not :equals | :differs)
+  count = query.count else return is_bounded
+  is_bounded
+    or count.test is :at_least | :at_most
+    or count.filters.any(filter => filter.comparison is not :equals | :differs)
+}
+
 fn score_of(scores: [Int], row: Row) -> Int {
   scores[row[0][1..].to_int() else panic("a name has its number")]
 }
@@ -287,7 +295,7 @@ test "a question halves the rows between a bound's forms, however they're stored
 
     asked = score_of(merits, question.row)
     expect evenest.is_empty() or evenest.has(question.row)
-    if between.size > 2 {
+    if between.size > 2 and standing.queries().any(query => has_bound(query)) {
       expect 2 * between.count(merit => merit < asked) <= between.size
       expect 2 * between.count(merit => merit > asked) <= between.size
     }

@@ -1,6 +1,7 @@
 // Proposes shapes: queries with their joins and output columns, but no filters yet. It only visits
 // the rows that the value index and the references lead to from the examples.
 import ./budget { Budget, OutOfSteps }
+import ./columns { Code }
 import ./database { ColumnId, Database, Link }
 import ./query { Join, Place, Query }
 import ./values { Row }
@@ -152,4 +153,12 @@ fn shows_codes(db: Database, shape: Query, codes: [Size], node: Size, row: Size)
   }
 
   true
+}
+
+pub fn code_at(db: Database, shape: Query, place: Place, witness: Witness) -> Code {
+  db.column(shape.column_id(db, place)).codes[witness[place.node]]
+}
+
+pub fn passes_filters(db: Database, query: Query, witness: Witness) -> Bool {
+  query.filters.all(filter => filter.passes(code_at(db, query, filter.place, witness)))
 }

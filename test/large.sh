@@ -40,6 +40,18 @@ awk 'BEGIN { print "name,course,role"; for (i = 0; i < 300000; i++) print "T" i 
 timeout 20 "$PROGRAM" start -w M0,T0 -r M0,T1 -r M0,T2 --max-size 3 > out
 grep -q "size 3, 300,000 rows" out
 
+# 200,000 marks in two sorted lists take 18 questions, or 19 if a sample is a little off.
+awk 'BEGIN { print "name,mark"; for (j = 1; j <= 2; j++) for (i = j; i <= 200000; i += 2) print "S" i "," i }' > marks.csv
+"$PROGRAM" --db marks import marks marks.csv
+"$PROGRAM" --db marks start -w S200000 -w S199999 -r S1 -r S2 > out
+for question in $(seq 19); do
+  mark=$(sed -n 's/^   S\([0-9][0-9]*\)$/\1/p' out)
+  [ -n "$mark" ] || break
+  "$PROGRAM" --db marks "$([ "$mark" -ge 160000 ] && echo yes || echo no)" "$question" > out
+done
+grep -q '^1 candidate fits:' out
+grep -q 'WHERE mark >= 160000$' out
+
 # A row of 40,000 cells is rejected in 16 spellings, and 10,000 examples are read, in a second or so.
 printf 'name,login\nbo,bo\nCy,cy\n' > logins.csv
 "$PROGRAM" --db wide import logins logins.csv
