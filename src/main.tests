@@ -1524,3 +1524,42 @@ test "two sorted lists of marks take no more questions than one" with scenarios 
     expect output.contains("1 candidate fits:") and output.contains("WHERE mark >= 800\n")
   })
 }
+
+test "marks that are inserted into an empty table get a bound" with scenarios {
+  with_table("marks", "name,mark\n", () => {
+    _ = output_of("insert marks Ann,90 Bo,80 Cal,70 Di,100 Ed,9")
+    expect output_of("start -w Ann -w Bo -w Di -r Cal -r Ed")
+      .contains("1. size 1, 3 rows\n   SELECT DISTINCT name\n   FROM marks\n   WHERE mark >= 80\n")
+  })
+}
+
+test "inserted marks are halved by their numbers" with scenarios {
+  with_table("marks", "name,mark\n", () => {
+    marks = List.filled_by(19, at => if at < 10 { 2 * at + 1 } else { 2 * at - 18 })
+    expect output_of("insert marks " + marks.map(mark => "S{mark},{mark}").join(" "))
+      == "Inserted 19 rows into marks.\n"
+    expect output_of("start -w S19 -w S18 -r S1 -r S2") == """
+      Wanted: S19; S18
+      Rejected: S1; S2
+
+      2 candidates fit:
+
+      1. size 1, 2 rows
+         SELECT DISTINCT name
+         FROM marks
+         WHERE mark >= 18
+
+      2. size 1, 17 rows
+         SELECT DISTINCT name
+         FROM marks
+         WHERE mark > 2
+
+      Searched up to size 2. Larger queries may fit too.
+
+      Question 1: do you want this row?
+         S10
+      Answer with `qfe yes 1` or `qfe no 1`.
+
+      """
+  })
+}
