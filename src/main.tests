@@ -1563,3 +1563,70 @@ test "inserted marks are halved by their numbers" with scenarios {
       """
   })
 }
+
+// Keys, and the cells of other columns, by what they look like.
+table Cells | first: Str   | second: Str {
+  numbers   | "10"         | "9.50"
+  alike     | "1"          | "1.0"
+  dates     | "2027-01-09" | "2026-12-31"
+  codes     | "7"          | "007"
+  sparse    | ""           | "3"
+  blank     | ""           | ""
+}
+
+// `t` may refer to itself. `u` takes its key from `t`, and `v` refers to `u`.
+fn import_three(db: Str, file: Str, options: Str) -> Bool {
+  if run_command("--db {db} import t {file} --key id {options}").exit_code != 0 { return false }
+  write_file("just_ids.csv", "id\n")
+  _ = output_of("--db {db} import u just_ids.csv --key id --ref id=t")
+  _ = output_of("--db {db} import v just_ids.csv --ref id=u")
+  true
+}
+
+const import_options: List<Text> = [
+  "",
+  "--text id",
+  "--text a",
+  "--ref b=t",
+  "--ref b=t --text b",
+  "--ref id=t --ref b=t",
+]
+
+test "an empty table that's filled by one insert is as if those rows had been imported" (
+  id: Cells,
+  a: Cells,
+  has_boss: Bool,
+) with scenarios {
+  options = import_options[each(0..import_options.size)]
+  rows = ["{id.first},{a.first},{if has_boss { id.second } else { "" }}", "{id.second},{a.second},"]
+
+  with_files(() => {
+    write_file("header.csv", "id,a,b\n")
+    write_file("rows.csv", "id,a,b\n{rows.join("\n")}\n")
+    expect import_three("inserted", "header.csv", options)
+    before = output_of("--db inserted tables")
+    expect before.count(": text") == 5
+
+    outcome = run_command("--db inserted insert t {rows.join(" ")}")
+    if not import_three("imported", "rows.csv", options) {
+      expect outcome.exit_code == 1 and output_of("--db inserted tables") == before
+      return
+    }
+
+    for command in [
+      "tables",
+      "show t",
+      "start -w {id.first} -r {id.second}",
+      "insert u {id.second}",
+      "insert v {id.second}",
+      "insert t 5,5,",
+      "insert t 6,x,",
+      "tables",
+    ] {
+      (inserted, imported) =
+        (run_command("--db inserted {command}"), run_command("--db imported {command}"))
+      expect (inserted.exit_code, inserted.stderr) == (imported.exit_code, imported.stderr)
+      expect inserted.stdout == imported.stdout.replace("=imported", "=inserted")
+    }
+  })
+}
