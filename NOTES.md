@@ -20,14 +20,17 @@ None.
 11. A skip isn't an answer. It never changes my examples or my candidates.
 12. I don't get a skipped question back while there's another row that I could be asked about.
 13. Replacing an undamaged table never changes which column my references point at.
+14. An empty table that I fill by one `insert` gets the same candidates as if I'd imported those rows.
 
 ## Other rules
 - A column holds numbers if all its cells are decimals, dates if all are YYYY-MM-DD, and otherwise
-  text. `007` is text, and a column with no values is text. Only numbers and dates get range filters.
+  text. `007` is text. Only numbers and dates get range filters.
 - Numbers are exact, and lose their trailing zeros: `3.50` is stored as `3.5`. `--text` prevents that.
 - An empty cell is NULL. An empty cell in an example matches NULL. Blank lines in a CSV file are skipped.
 - Cells are UTF-8. A file or an inserted row in another encoding is refused.
-- A reference points at its table's one key column, takes that column's kind, and may be empty.
+- A reference points at its table's one key column, takes that column's kind, and may be empty. If an
+  `insert` decides a key's kind, the references to it change in the same moment, even in a table that
+  an earlier build saved.
 - The names of tables and columns ignore case.
 - A value in an example is looked for in the columns that hold the wanted values of its cell, and only
   then in the rest. It's taken as typed if one of them holds it so. Otherwise it may differ in case,

@@ -69,6 +69,11 @@ The database is the folder `qfe-data`, unless each command is given `--db FOLDER
 for a refused request, 2 for a wrong command line, and 3 for a file that failed or is damaged. A change
 is kept even if its message can't be printed, so look before you repeat one that ended with that error.
 
+A column holds numbers, dates or text, and only numbers and dates get bounds such as `mark >= 80`. One
+that has never held a value takes its kind from the first `insert` that gives it any, as `import` would
+from those rows, and then keeps it. Until then, `tables` calls it text. A column given `--text` stays
+text, and a reference always has its key's kind. Tables that earlier versions saved keep their kinds.
+
 While another table refers to a table, `import --replace` has to give it a key of the same name, ignoring
 case. To change the key, first drop the tables that refer to it, or import them without that `--ref`. A
 damaged table can be replaced with any key, since its old one can't be read, so take care to give the same.
@@ -209,6 +214,8 @@ apart from the code that runs queries.
 - That the next command removes the files that a killed one left, and no others.
 - That a change is kept when its message can't be printed.
 - That no question's number is used again after its session is lost.
+- That an empty table that's filled by one `insert` is as if those rows had been imported (14), and that
+  a column's kind is kept after that.
 - That `insert` and `delete` change just the rows that you name.
 - That the catalog lists the tables whose references were checked, that keys are unique, and that each
   kind of damage to a file is reported.

@@ -306,8 +306,9 @@ fn Database.checked_target(self, from: ColumnId, target_name: Str) -> ColumnId {
   target = ColumnId { table: at, column: @tables[at].referable_key() }
 
   key = @column(target)
-  if key.kind != column.kind {
-    fail refusal("{name} is {column.kind.name}, but the key of {target_name} is {key.kind.name}")
+  (kind, key_kind) = (column.kind.for_now(), key.kind.for_now())
+  if kind != key_kind {
+    fail refusal("{name} is {kind.name}, but the key of {target_name} is {key_kind.name}")
   }
 
   for value in column.values {

@@ -131,7 +131,7 @@ fn Deriver.suggestions(
         filters.push(Filter { place, comparison: :differs, code })
       }
 
-      if @db.column(@shape.column_id(@db, place)).kind is not :text {
+      if @db.column(@shape.column_id(@db, place)).kind.has_bounds() {
         filters.append(@bounds(place, :at_least, wanted, size_left))
         filters.append(@bounds(place, :at_most, wanted, size_left))
       }

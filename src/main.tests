@@ -1285,6 +1285,10 @@ test "--counts is yes or no, and is kept until it's changed or a new session beg
   })
 }
 
+fn from_hex_lines(text: Str) -> List<u8> {
+  codec.from_hex(text.words().list().join("")) else panic("it's hex")
+}
+
 // What `start -w Gus -w Jo -r Ann -r Bo -r Cy --max-size 4` saved before there were counts.
 const earlier_session = """
   716665312ecae0f166a6370b718dbc03c80c09ef863056c0e1aff1bbb5bd29b862d92c15855535244b415f9e89cec461
@@ -1300,8 +1304,7 @@ const earlier_session = """
 test "a session that was saved before there were counts opens without them" with scenarios {
   with_marks(() => {
     without = output_of("start -w Gus -w Jo -r Ann -r Bo -r Cy --max-size 4 --counts no")
-    saved = codec.from_hex(earlier_session.words().list().join("")) else panic("it's hex")
-    write_file("qfe-data/session", saved)
+    write_file("qfe-data/session", from_hex_lines(earlier_session))
 
     expect run_command("run").stderr == ""  // Its candidates are reused.
     expect output_of("status") == without
@@ -1504,8 +1507,7 @@ const session_before_skips = """
 
 test "a session that was saved before there were skips opens with none" with scenarios {
   with_question_on_dee(() => {
-    saved = codec.from_hex(session_before_skips.words().list().join("")) else panic("it's hex")
-    write_file("qfe-data/session", saved)
+    write_file("qfe-data/session", from_hex_lines(session_before_skips))
     expect output_of("status") == before_cy + asking(1, "Dee")
     expect output_of("skip 1") == "Skipped.\n\n{before_cy}{asking(2, "Cy")}"
   })
@@ -1628,5 +1630,65 @@ test "an empty table that's filled by one insert is as if those rows had been im
       expect (inserted.exit_code, inserted.stderr) == (imported.exit_code, imported.stderr)
       expect inserted.stdout == imported.stdout.replace("=imported", "=inserted")
     }
+  })
+}
+
+test "a column's kind is decided by its first values, and then kept" with scenarios {
+  with_table("t", "name,mark,day\nAnn,,\n", () => {
+    for command in ["insert t Bo,,", "delete t name Ann", "insert t Cy,3.50,"] {
+      expect output_of("tables").ends_with("  mark: text\n  day: text\n")
+      _ = output_of(command)
+    }
+
+    expect output_of("show t") == "name,mark,day\nBo,,\nCy,3.5,\n"
+    expect run_command("insert t Di,x,soon") == refused("mark holds numbers, and x isn't one")
+
+    for command in ["delete t name Bo", "delete t name Cy"] { _ = output_of(command) }
+    expect run_command("insert t Di,x,") == refused("mark holds numbers, and x isn't one")
+    _ = output_of("insert t 1,2,2027-01-09")
+    expect output_of("tables") == "t (1 row)\n  name: text\n  mark: number\n  day: date\n"
+  })
+}
+
+fn with_references_to_an_empty_table(scene: fn()) {
+  with_files(() => {
+    write_file("t.csv", "id\n")
+    write_file("u.csv", "name,t\nAnn,\n")
+    _ = output_of("import t t.csv --key id")
+    _ = output_of("import u u.csv --ref t=t")
+    scene()
+  })
+}
+
+test "a key and the references to it get their kind together or not at all" with scenarios {
+  with_references_to_an_empty_table(() => check_all_or_nothing("insert t 1", reads: ["tables"]))
+}
+
+test "two first inserts at once act as if one ran after the other" with scenarios {
+  other = each("insert t x", "insert u Bo,1.0")
+  with_references_to_an_empty_table(() => {
+    check_concurrent("insert t 1", other, reads: ["tables", "show u"])
+  })
+}
+
+// What importing the header `name,mark` as marks saved before an insert could decide a kind.
+const earlier_catalog = """
+  7166653192353a3093475305427ec1110005e528bd810cb9b6be0c87007a10e2c1633ff282729fabed00a102df30a9fd
+  456d61726b7358467461626c652d64323939383834313839343236316532373464633765666235613732386135616266
+  366638303866376336636264666135636634356232366333393962336537
+  """
+
+const earlier_table = """
+  71666531d2998841894261e274dc7efb5a728a5abf6f808f7c6cbdfa5cf45b26c399b3e784df308f90599479a0456d61
+  726b73a2064817df30503bc56b7c787cb440446e616d65c0d8f340614042000040446d61726bc0d8f340614042000060
+  e0
+  """
+
+test "an empty table that an earlier build saved keeps its kinds" with scenarios {
+  with_files(() => {
+    write_file("qfe-data/catalog", from_hex_lines(earlier_catalog))
+    write_file("qfe-data/table-{earlier_table[8..72]}", from_hex_lines(earlier_table))
+    _ = output_of("insert marks Ann,90")
+    expect output_of("tables") == "marks (1 row)\n  name: text\n  mark: text\n"
   })
 }

@@ -55,7 +55,7 @@ pub fn sieves_for(
         codes,
         holders,
         all.size,
-        column.kind is not :text,
+        column.kind.has_bounds(),
       ) {
         filter = Filter { place, comparison, code }
         sieves.push(Sieve { filter, size: shape.filter_size(db, filter), passed })

@@ -4,14 +4,14 @@
 //   table-DIGEST   holds one table with its index, and is never changed
 //   session        holds the examples, the questions and the candidates
 //
-// A change writes a new table file and then replaces the catalog, which is the moment that it takes
+// A change writes new table files and then replaces the catalog, which is the moment that it takes
 // effect. Each file starts with a tag and the SHA-256 digest of the rest.
 import bytes { Bytes }
 import codec
 import file_trees
 import io
 import sha256
-import ./database { Database }
+import ./database { Database, are_sound }
 import ./hints { invocation }
 import ./refusal { refusal }
 import ./session { Fingerprint, Session }
@@ -75,33 +75,40 @@ pub fn Store.has_table(self, name: Str) -> Bool {
 
 pub fn Store.read_table(self, name: Str) -> Table { @read_entry(@entry(name)) }
 
-// Doesn't read the named table, so that a damaged one can still be replaced.
-pub fn Store.read_other_tables(self, name: Str) -> List<Table> {
-  @other_entries(name).map(entry => @read_entry(entry))
+// Doesn't read the named tables, so that a damaged one can still be replaced.
+pub fn Store.read_other_tables(self, names: [Text]) -> List<Table> {
+  @other_entries(names).map(entry => @read_entry(entry))
 }
 
 pub fn Store.read_database(self) -> Database {
   Database(@catalog.entries.map(entry => @read_entry(entry)))
 }
 
-// Adds the table, or replaces the one with its name, unless that would break a reference.
-pub fn Store.put_table(edit self, take changed: Table) {
-  proved require changed.is_sound()
+// Adds each table, or replaces the one with its name, unless that would break a reference. They
+// all take effect at once.
+pub fn Store.put_tables(edit self, take changed: List<Table>) {
+  proved require are_sound(changed)
 
-  // Nothing is written until the references have been checked, with this table among the others.
+  // Nothing is written until the references have been checked, with these tables among the others.
   claim before Store.save_file(_, _, _) {
-    last Store.read_other_tables(_, name) returned others
-      and name == (old changed).name
+    last Store.read_other_tables(_, names) returned others
+      and names == (old changed).map(each => each.name)
       and last Database.new(checked) returned _
-      and checked == others + [old changed]
+      and checked == others + old changed
   }
 
-  payload = bytes.encode(changed)
-  entry = Entry { name: changed.name, file: table_file(payload) }
-  _ = Database(@read_other_tables(entry.name) + [changed])
+  names = changed.map(each => "{each.name}")
+  payloads = changed.map(each => bytes.encode(each))
+  _ = Database(@read_other_tables(names) + changed)
 
-  @save_file(entry.file, payload)
-  @commit(@other_entries(entry.name) + [entry])
+  var entries = @other_entries(names)
+  for at, payload in payloads {
+    entry = Entry { name: names[at], file: table_file(payload) }
+    @save_file(entry.file, payload)
+    entries.push(entry)
+  }
+
+  @commit(entries)
 }
 
 // Removes the table, unless another refers to it.
@@ -113,8 +120,8 @@ pub fn Store.drop_table(edit self, name: Str) {
   }
 
   dropped = @entry(name)
-  _ = Database(@read_other_tables(dropped.name))
-  @commit(@other_entries(dropped.name))
+  _ = Database(@read_other_tables([dropped.name]))
+  @commit(@other_entries([dropped.name]))
 }
 
 // The catalog names each table's file by its digest, so this changes exactly when a table does.
@@ -166,8 +173,8 @@ fn Store.entry(self, name: Str) -> Entry {
     else fail refusal("there's no table called {name}")
 }
 
-fn Store.other_entries(self, name: Str) -> List<Entry> {
-  @catalog.entries.filter(entry => not is_same_name(entry.name, name))
+fn Store.other_entries(self, names: [Text]) -> List<Entry> {
+  @catalog.entries.filter(entry => not names.any(name => is_same_name(entry.name, name)))
 }
 
 fn Store.read_entry(self, entry: Entry) -> Table {

@@ -5,7 +5,9 @@ import system
 import ./database { read_row }
 import ./refusal { refusal }
 import ./store { Damaged, Store }
-import ./tables { Declarations, Table, first_referrer, is_referred_to, is_same_name }
+import ./tables {
+  Declarations, Table, first_referrer, is_referred_to, is_same_name, with_references_as,
+}
 
 spec fn have_same_key(a: Table, b: Table) -> Bool {
   a.columns.get(a.key else -1) is some(first)
@@ -21,9 +23,10 @@ pub fn import_table(
   replaces: Bool,
 ) -> Text {
   // An undamaged table that another refers to is only replaced by one whose key has the same name.
-  claim before Store.put_table(_, imported) {
-    last Store.read_other_tables(_, apart_from) returned others
-      and apart_from == name
+  claim before Store.put_tables(_, changed) {
+    changed is [imported]
+      and last Store.read_other_tables(_, apart_from) returned others
+      and apart_from == [name]
       and (not is_referred_to(others, name)
         or Store.read_table(name: name) failed Damaged(_)
         or (last Store.read_table(name: name) returned earlier
@@ -38,13 +41,13 @@ pub fn import_table(
 
   imported = table_to_import(store, name, text, declared)
   report = "Imported {imported.row_count().with_noun("row")} into {name}.\n"
-  store.put_table(imported)
+  store.put_tables([imported])
   report
 }
 
 // A reference only names its table, so under another key it would point at other rows.
 fn table_to_import(store: Store, name: Str, text: Str, declared: Declarations) -> Table {
-  others = store.read_other_tables(name)
+  others = store.read_other_tables([name])
   imported = Table.from_csv(name, text, declared, others)
   referrer = first_referrer(others, name) else return imported
 
@@ -65,8 +68,19 @@ pub fn insert_rows(folder: Path, name: Str, lines: [Text]) -> Text {
   }
 
   var store = Store.open(folder)
-  store.put_table(store.read_table(name).with_rows_added(lines.map(line => read_row(line))))
+  store.put_tables(tables_after_insert(store, name, lines))
   "Inserted {lines.size.with_noun("row")} into {name}.\n"
+}
+
+// A table's first rows can decide its key's kind, which every reference to it has too.
+fn tables_after_insert(store: Store, name: Str, lines: [Text]) -> List<Table> {
+  before = store.read_table(name)
+  after = before.with_rows_added(lines.map(line => read_row(line)))
+  if after.key_kind() is some(kind) and before.key_kind() != kind {
+    return with_references_as(kind, after, store.read_other_tables([name]))
+  }
+
+  [after]
 }
 
 pub fn delete_rows(folder: Path, name: Str, column: Str, value: Str) -> Text {
@@ -74,7 +88,7 @@ pub fn delete_rows(folder: Path, name: Str, column: Str, value: Str) -> Text {
   before = store.read_table(name)
   after = before.without_rows_holding(column, value)
   deleted = before.row_count() - after.row_count()
-  store.put_table(after)
+  store.put_tables([after])
   "Deleted {deleted.with_noun("row")} from {name}.\n"
 }
 
@@ -104,7 +118,7 @@ pub fn list_tables(folder: Path) -> Text {
     out.add("{each.name} ({each.row_count().with_noun("row")})\n")
 
     for at, column in each.columns {
-      out.add("  {column.name}: {column.kind.name}")
+      out.add("  {column.name}: {column.kind.for_now().name}")
       if each.key == at { out.add(", key") }
       for reference in each.references {
         if reference.column == at { out.add(", refers to {reference.target}") }

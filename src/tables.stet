@@ -51,21 +51,23 @@ pub fn Table.from_csv(name: Str, text: Str, declared: Declarations, others: [Tab
       fail refusal("{names[column]} has two references")
     }
 
-    // A reference takes its key's kind, so that both spell each value the same way.
+    // A reference takes its key's kind, so that both spell each value the same way. It's never
+    // undecided itself, since its own values mustn't decide that.
     if is_same_name(target_name, name) {
       references.push(Reference { column, target: name })
     } else {
       target = others.first_where(other => is_same_name(other.name, target_name))
         else fail refusal("there's no table called {target_name}")
-      kinds[column] = target.columns[target.referable_key()].kind
+      kinds[column] = target.columns[target.referable_key()].kind.for_now()
       references.push(Reference { column, target: target.name })
     }
   }
 
   // Its own key's kind is only settled now, since the key may be a reference too.
   for reference in references {
-    if reference.target != name { continue }
-    kinds[reference.column] = kinds[key else fail refusal("{name} has no key to refer to")]
+    if reference.target != name or key == reference.column { continue }
+    kinds[reference.column] =
+      kinds[key else fail refusal("{name} has no key to refer to")].for_now()
   }
 
   var columns = List<Column>()
@@ -76,6 +78,12 @@ pub fn Table.from_csv(name: Str, text: Str, declared: Declarations, others: [Tab
 pub fn Table.row_count(self) -> Size { @columns[0].codes.size }
 
 pub fn Table.row(self, row: Size) -> Row { @columns.map(column => "{column.cell(row)}") }
+
+fn Table.rows(self) -> List<Row> { List.filled_by(@row_count(), row => @row(row)) }
+
+fn Table.kinds(self) -> List<Kind> { @columns.map(column => column.kind) }
+
+pub fn Table.key_kind(self) -> Kind? { @columns[try @key].kind.for_now() }
 
 pub fn Table.column_names(self) -> List<Text> { @columns.map(column => "{column.name}") }
 
@@ -106,12 +114,56 @@ pub fn first_referrer(tables: [Table], target: Str) -> Text? {
   none
 }
 
+// If this decides the key's kind, the references to it still have to be given that.
 pub fn Table.with_rows_added(self, added: [Row]) -> Table {
   if added.any(row => row.size != @columns.size) {
     fail refusal("a row of {@name} has {@columns.size.with_noun("cell")}")
   }
 
-  @with_rows(List.filled_by(@row_count(), row => @row(row)) + added)
+  var kinds = @kinds()
+  for at, edit kind in kinds {
+    if kind is :undecided { kind = infer_kind(added.map(row => "{row[at]}")) }
+  }
+
+  @with_rows(@rows() + added, kinds)
+}
+
+// Gives this kind to every reference to the changed table, and onward where one of those is a key.
+// Returns that table, and those of the others that have such a reference.
+pub fn with_references_as(kind: Kind, changed: Table, others: [Table]) -> List<Table> {
+  claim if succeeds {
+    every each in result { each.is_sound() }
+  }
+
+  var targets: List<Text> = [changed.name]
+  while others.first_where(other => not targets.has(other.name) and other.key_refers_to(targets))
+      is some(next) {
+    targets.push(next.name)
+  }
+
+  var remade: List<Table> = [changed.with_kind(changed.columns_referring_to(targets), kind)]
+  for other in others {
+    columns = other.columns_referring_to(targets)
+    if not columns.is_empty() { remade.push(other.with_kind(columns, kind)) }
+  }
+
+  remade
+}
+
+fn Table.columns_referring_to(self, targets: [Text]) -> List<Size> {
+  @references
+    .filter(reference => targets.any(target => is_same_name(reference.target, target)))
+    .map(reference => reference.column)
+}
+
+fn Table.key_refers_to(self, targets: [Text]) -> Bool {
+  @key is some(key) and @columns_referring_to(targets).has(key)
+}
+
+fn Table.with_kind(self, columns: [Size], kind: Kind) -> Table {
+  var kinds = @kinds()
+  for at in columns { kinds[at] = kind }
+  @with_rows(@rows(), kinds)
 }
 
 pub fn Table.without_rows_holding(self, column_name: Str, value: Str) -> Table {
@@ -123,15 +175,15 @@ pub fn Table.without_rows_holding(self, column_name: Str, value: Str) -> Table {
     if column.cell(row) != unwanted { kept.push(@row(row)) }
   }
 
-  @with_rows(kept)
+  @with_rows(kept, @kinds())
 }
 
-fn Table.with_rows(self, rows: [Row]) -> Table {
+fn Table.with_rows(self, rows: [Row], kinds: [Kind]) -> Table {
   claim if succeeds { result.is_sound() }
 
   var columns = List<Column>()
   for at, column in @columns {
-    columns.push(make_column(column.name, column.kind, rows.map(row => "{row[at]}")))
+    columns.push(make_column(column.name, kinds[at], rows.map(row => "{row[at]}")))
   }
 
   with_checked_key(Table { name: @name, columns, key: @key, references: @references })

@@ -9,8 +9,16 @@ const byte_order_mark = "\u{feff}"
 
 pub type Row = List<Text>
 
-// A column's kind decides how its cells are spelled and ordered.
-pub type Kind = number | date | text
+// A column's kind decides how its cells are spelled and ordered. It's undecided until the column
+// has held a value.
+pub type Kind = number | date | text | undecided
+
+// Until then, the column counts as text.
+pub fn Kind.for_now(self) -> Kind {
+  if self is :undecided { :text } else { self }
+}
+
+pub fn Kind.has_bounds(self) -> Bool { self is :number | :date }
 
 // Returns the standard spelling of the cell, or none if it isn't of this kind.
 pub fn Kind.spell(self, cell: Str) -> Str? {
@@ -19,7 +27,7 @@ pub fn Kind.spell(self, cell: Str) -> Str? {
   match self {
     :number => spell_number(cell)
     :date => if time.Date.read(cell) is some(date) and "{date}" == cell { cell } else { none }
-    :text => cell
+    :text | :undecided => cell
   }
 }
 
@@ -51,9 +59,9 @@ pub proof fn is_total_order(kind: Kind) {
   }
 }
 
-// Returns the narrowest kind that holds every cell. With no evidence, that's text.
+// Returns the narrowest kind that holds every cell.
 pub fn infer_kind(cells: [Text]) -> Kind {
-  if cells.all(cell => cell.is_empty()) { return :text }
+  if cells.all(cell => cell.is_empty()) { return :undecided }
 
   for kind in [Kind.number, Kind.date] {
     if cells.all(cell => kind.spell(cell) is not none) { return kind }

@@ -14,7 +14,7 @@ test "a column gets the narrowest kind that holds it" {
   expect infer_kind(["2026-02-28", ""]) == :date
   expect infer_kind(["2026-02-30"]) == :text
   expect infer_kind(["1", "01"]) == :text
-  expect infer_kind([""]) == :text
+  expect infer_kind([""]) == :undecided
 }
 
 fn hundredths(count: Int) -> Text {
