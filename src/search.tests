@@ -290,3 +290,49 @@ test "a search with counts ends when both allowances are used up" {
   expect search(school(), examples_of(["Ann,History"], ["Bo,History"]), limits).ending
     is :step_limit(_)
 }
+
+// Where the survey has its people's names.
+table Naming | size: Size {
+  in_survey  | 0
+  twice      | 0  // Another column has them too.
+  shared     | 0  // Each is in three rows.
+  joined     | 1
+  beside     | 1  // They're in the survey, and she also wants a cell from a joined table.
+}
+
+test "the steps that a query takes to find hardly depend on the order of the cells" (seed: u32) {
+  var rng = random.new(seed)
+  naming = each(Naming.all)
+  answers = List.filled_by(300, _ => List.filled_by(12, _ => "{["yes", "no"][rng.below(2)]}"))
+  name_of = List.filled_by(300, at => "P{if naming is :shared { at / 3 } else { at }}")
+
+  var people = "id,name,town\n"
+  var survey = "person,name,friend,{List.filled_by(12, at => "q{at}").join(",")}\n"
+  for at, row in answers {
+    people += "{at},{if naming is :joined { name_of[at] } else { "" }},T{at % 2}\n"
+    name = if naming is :joined { "" } else { name_of[at] }
+    friend = if naming is :twice { name_of[(at + 1) % 300] } else { "" }
+    survey += "{at},{name},{friend},{row.join(",")}\n"
+  }
+
+  first = Table.from_csv("people", people, Declarations { key: "id" }, [])
+  declared = Declarations { references: [("person", "people")] }
+  db = Database([Table.from_csv("survey", survey, declared, [first]), first])
+
+  // The other cells are shuffled, and the name is tried at each position among them.
+  var cells = List.filled_by(5, at => List.filled_by(10, row => "{answers[3 * row][at]}"))
+  if naming is :beside { cells.push(List.filled_by(10, row => "T{3 * row % 2}")) }
+  rng.shuffle(edit cells)
+
+  for position in 0..=cells.size {
+    var ordered = copy cells
+    ordered.insert(position, List.filled_by(10, row => "{name_of[3 * row]}"))
+    examples = List.filled_by(10, row => {
+      Example { row: ordered.map(column => "{column[row]}"), is_wanted: true }
+    })
+
+    outcome = search(db, examples, Limits { max_size: naming.size, max_steps: 1_000_000 })
+    expect outcome.ending is not :step_limit(_)
+    expect outcome.pool.candidates[0].rank.size == naming.size
+  }
+}
