@@ -202,6 +202,7 @@ apart from the code that runs queries.
   needs its count and all that's inside it, and that a bound comes in its tightest and loosest forms.
 - That a search with counts finds a query that's no larger than one without them does (10).
 - That the default limits are enough for counts on 5,000 students with 15,000 enrollments.
+- That a query is found about as quickly wherever a name is among cells that many columns could give.
 - That `--counts` is kept with the session, and that an older session opens with `no`.
 - That the step limit bounds a search's time and the size of its results.
 - That a question is the most even split of the rows that aren't skipped, that its answer is accepted,

@@ -160,6 +160,10 @@ pub fn Database.holds_ids(self, id: ColumnId) -> Bool {
     and (owner.key == id.column or owner.references.any(reference => reference.column == id.column))
 }
 
+pub fn Database.reverse_of(self, link: Link) -> read Link {
+  @links[2 * link.reference + if link.is_backward { 0 } else { 1 }]
+}
+
 // Returns the rows that the link leads to from this row. An empty cell leads nowhere.
 pub fn Database.follow(self, link: Link, row: Size) -> [Size] {
   claim result == @partners(link, row)

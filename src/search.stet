@@ -1,13 +1,13 @@
 // Searches for queries that fit the examples, from the smallest up.
 import ./budget { Budget, OutOfSteps }
 import ./counts { derive_counts }
-import ./database { ColumnId, Database }
+import ./database { Database }
 import ./evaluate { metered_rows_of, rows_passing }
 import ./filters { derive_filters }
 import ./meaning { yields }
 import ./pool { Example, Pool }
 import ./query { Query }
-import ./shapes { each_shape, likely_columns, passes_filters, witnesses }
+import ./shapes { Leads, each_shape, passes_filters, witnesses }
 import ./values { Row }
 
 // Each candidate is run again after every answer, and more of them would mean more questions.
@@ -47,7 +47,7 @@ pub fn Ending.implies_a_candidate(self) -> Bool { self is :enough(_) | :pool_ful
 pub data Outcome { pool: Pool, ending: Ending }
 
 // The examples' rows, and the columns that could give each of their cells.
-data Task { wanted: List<Row>, rejected: List<Row>, likely: List<List<ColumnId>> }
+data Task { wanted: List<Row>, rejected: List<Row>, leads: Leads }
 
 // The steps for the queries with a count, or for those without. Neither can use up the other's.
 type Allowance { has_count: Bool, proposing: Budget, running: Budget, ran_out_at: Size? = none }
@@ -84,13 +84,13 @@ pub fn search(db: Database, examples: [Example], limits: Limits) -> Outcome {
 
   wanted = examples.filter(example => example.is_wanted).map(example => copy example.row)
   rejected = examples.filter(example => not example.is_wanted).map(example => copy example.row)
-  likely = likely_columns(db, wanted)
+  leads = Leads(db, wanted)
   var pool = Pool(db, examples)
-  if likely.find_where(columns => columns.is_empty()) is some(position) {
+  if leads.likely.find_where(columns => columns.is_empty()) is some(position) {
     return Outcome { pool, ending: :no_column(position) }
   }
 
-  task = Task { wanted, rejected, likely }
+  task = Task { wanted, rejected, leads }
   var plain = Allowance(limits.max_steps, has_count: false)
   var counting = Allowance(limits.max_steps, has_count: true)
 
@@ -174,7 +174,7 @@ fn offer(db: Database, task: Task, size: Size, edit allowance: Allowance, edit p
 // Shares the size between joins and filters in every way.
 fn propose(db: Database, task: Task, size: Size, edit budget: Budget, edit proposals: List<Query>) {
   for join_count in 0..=size {
-    each_shape(db, task.wanted, task.likely, join_count, edit budget, (shape, edit left) => {
+    each_shape(db, task.wanted, task.leads, join_count, edit budget, (shape, edit left) => {
       derive_filters(
         db,
         shape,
@@ -197,7 +197,7 @@ fn propose_counts(
   edit proposals: List<Query>,
 ) {
   for join_count in 0..size {
-    each_shape(db, task.wanted, task.likely, join_count, edit budget, (shape, edit left) => {
+    each_shape(db, task.wanted, task.leads, join_count, edit budget, (shape, edit left) => {
       derive_counts(
         db,
         shape,

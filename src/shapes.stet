@@ -9,6 +9,9 @@ import ./values { Row }
 const steps_per_witness = 20
 const steps_per_lookup = 50
 
+// Following joins back to the root takes steps too, so it has to leave this many times fewer rows.
+const least_gain = 10
+
 // A stored row for each node of a shape, which together produce an example's row.
 pub type Witness = List<Size>
 
@@ -21,22 +24,47 @@ pub fn likely_columns(db: Database, wanted: [Row]) -> List<List<ColumnId>> {
   })
 }
 
+// Where to look for the wanted rows. Every choice of columns is tested together with the cell at
+// `rarest`, such as a name among yeses and nos, since that rules out the most.
+pub data Leads { likely: List<List<ColumnId>>, rarest: Size }
+
+pub fn Leads.new(db: Database, wanted: [Row]) -> Leads {
+  likely = likely_columns(db, wanted)
+  shares = List.filled_by(likely.size, position => {
+    likely[position].sum(id => {
+      holders = wanted.sum(row => db.column(id).rows_with(row[position]).size)
+      F64(holders) / F64(db.tables[id.table].row_count())
+    })
+  })
+
+  Leads { likely, rarest: shares.find_min_by(share => share) else panic("a row has a cell") }
+}
+
 // Visits each shape with exactly this many joins that can produce every wanted row. Its root gives
 // the first output column.
 pub fn each_shape(
   db: Database,
   wanted: [Row],
-  likely: [List<ColumnId>],
+  leads: Leads,
   join_count: Size,
   edit budget: Budget,
   visit: fn(Query, edit Budget) fails OutOfSteps,
 ) {
-  for first in likely[0] {
+  for first in leads.likely[0] {
     start = Query { root: first.table, output: [Place { node: 0, column: first.column }] }
     each_tree(db, start, join_count, _ => true, edit budget, (tree, edit left) => {
-      each_output(db, tree, wanted, likely, edit left, visit)
+      later = leads.likely[1..]
+      left.spend(later.size)
+      if not later.all(ids => ids.any(id => uses_table(db, tree, id.table))) { return }
+
+      open = if leads.rarest == 0 { [] } else { places_for(db, tree, leads.likely[leads.rarest]) }
+      each_output(db, tree, wanted, leads, open, edit left, visit)
     })
   }
+}
+
+fn uses_table(db: Database, tree: Query, table: Size) -> Bool {
+  tree.root == table or tree.joins.any(join => db.links[join.link].to.table == table)
 }
 
 // Adds `count` joins in every way that follows each reference at most once. They're added in order
@@ -66,33 +94,66 @@ pub fn each_tree(
 }
 
 // Chooses the remaining output columns, and gives up on a choice as soon as it loses a wanted row.
+// Until the rarest cell's turn, `open` has the places that may still give it.
 fn each_output(
   db: Database,
   shape: Query,
   wanted: [Row],
-  likely: [List<ColumnId>],
+  leads: Leads,
+  open: [Place],
   edit budget: Budget,
   visit: fn(Query, edit Budget) fails OutOfSteps,
 ) {
-  is_complete = shape.output.size == likely.size
+  position = shape.output.size
+  is_complete = position == leads.likely.size
 
   // One column by itself may match most of a table, so it isn't worth testing early.
-  if is_complete or shape.output.size > 1 {
+  if is_complete or position > max(1, leads.rarest) {
     if wanted.any(row => witnesses(db, shape, row, edit budget).is_empty()) { return }
   }
 
   if is_complete { return visit(shape, edit budget) }
 
-  for id in likely[shape.output.size] {
-    for node in 0..shape.node_count() {
-      place = Place { node, column: id.column }
-      if shape.table_of(db, node) != id.table or shape.output.has(place) { continue }
+  places = if position == leads.rarest {
+    copy open
+  } else {
+    places_for(db, shape, leads.likely[position])
+  }
 
-      var wider = copy shape
-      wider.output.push(place)
-      each_output(db, wider, wanted, likely, edit budget, visit)
+  var still_open: List<Place> = if position < leads.rarest { copy open } else { [] }
+
+  // With just one place to go on to, the test can wait.
+  if position < leads.rarest and places.size > 1 {
+    still_open.retain(place => {
+      ahead = with_output(shape, place)
+      wanted.all(row => {
+        not witnesses(db, ahead, row[..position] + [row[leads.rarest]], edit budget).is_empty()
+      })
+    })
+
+    if still_open.is_empty() { return }
+  }
+
+  for place in places {
+    if shape.output.has(place) { continue }
+    each_output(db, with_output(shape, place), wanted, leads, still_open, edit budget, visit)
+  }
+}
+
+// Returns each place where the tree has one of these columns.
+fn places_for(db: Database, tree: Query, ids: [ColumnId]) -> List<Place> {
+  var places = List<Place>()
+  for id in ids {
+    for node in 0..tree.node_count() {
+      if tree.table_of(db, node) == id.table { places.push(Place { node, column: id.column }) }
     }
   }
+
+  places
+}
+
+fn with_output(shape: Query, place: Place) -> Query {
+  Query { ..shape, output: shape.output + [place] }
 }
 
 // Returns every way that the shape produces `row`, or as many of its first cells as the shape has
@@ -111,7 +172,41 @@ pub fn witnesses(db: Database, shape: Query, row: [Text], edit budget: Budget) -
     if position == 0 or (place.node == 0 and holders.size < starts.size) { starts = holders }
   }
 
+  // A joined cell may lead back to far fewer.
+  for position, place in shape.output {
+    if place.node == 0 { continue }
+    holders = db.column(shape.column_id(db, place)).rows_with_code(codes[position])
+    limit = starts.size / least_gain
+    if roots_above(db, shape, place.node, holders, limit, edit budget) is some(fewer) {
+      return witnesses_from(db, shape, fewer, codes, edit budget)
+    }
+  }
+
   witnesses_from(db, shape, starts, codes, edit budget)
+}
+
+// Returns the root rows that lead to these rows of the node, in order. It gives up if that takes it
+// through more than `limit` rows of any node.
+fn roots_above(
+  db: Database,
+  shape: Query,
+  node: Size,
+  rows: [Size],
+  limit: Int,
+  edit budget: Budget,
+) -> List<Size>? {
+  if rows.size > limit { return none }
+  if node == 0 { return copy rows }
+
+  budget.spend(steps_per_witness * rows.size)
+  join = shape.joins[node - 1]
+  back = db.reverse_of(db.links[join.link])
+  if rows.sum(row => db.follow(back, row).size) > limit { return none }
+
+  var parents = rows.flat_map(row => copy db.follow(back, row))
+  parents.sort()
+  parents.dedup()
+  roots_above(db, shape, join.parent, parents, limit, edit budget)
 }
 
 // Returns every way to join from one of these root rows so that the output cells have these codes.

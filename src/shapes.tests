@@ -1,12 +1,12 @@
 import random
-import ./model { model_rows, random_database, random_query }
+import ./model { every_place, model_rows, random_database, random_query }
 import ./school { school }
 import ./sql { sql_lines }
 
 fn shapes_for(wanted: [Row], join_count: Size) -> List<Text> {
   db = school()
   var budget = Budget(1_000_000), found = List<Text>()
-  each_shape(db, wanted, likely_columns(db, wanted), join_count, edit budget, (shape, edit _) => {
+  each_shape(db, wanted, Leads(db, wanted), join_count, edit budget, (shape, edit _) => {
     found.push(sql_lines(db, shape).join(" "))
   })
 
@@ -40,4 +40,46 @@ test "a row has a witness exactly if the shape returns it" (seed: u32) {
   for row in model_rows(random_database(edit rng), shape).union(returned) {
     expect witnesses(db, shape, row, edit budget).is_empty() == not returned.has(row)
   }
+}
+
+test "a node's row leads back to the root of each witness that has it" (seed: u32) {
+  var rng = random.new(seed), budget = Budget(100_000_000)
+  db = random_database(edit rng)
+  shape = Query { ..random_query(edit rng, db, max_joins: 3, max_filters: 0), output: [] }
+  every_root = List.filled_by(db.tables[shape.root].row_count(), row => Size(row))
+
+  for witness in witnesses_from(db, shape, every_root, [], edit budget) {
+    for node, row in witness {
+      roots = roots_above(db, shape, node, [row], limit: 100, edit budget) else panic("it's small")
+      expect roots.count(root => root == witness[0]) == 1 and roots.is_sorted()
+    }
+  }
+}
+
+test "the same shapes come in the same order, whichever cell is taken for the rarest" (seed: u32) {
+  var rng = random.new(seed), budget = Budget(100_000_000)
+  db = random_database(edit rng)
+  var goal = random_query(edit rng, db, max_joins: 2, max_filters: 0)
+  for _ in 0..2 {
+    goal.output.push(rng.choice(every_place(db, goal)) else panic("it has a column"))
+  }
+
+  wanted = model_rows(db, goal).keys().first_items(2)
+  if wanted.is_empty() { return }
+
+  found = List.filled_by(goal.output.size, rarest => {
+    var shapes = List<Query>()
+    leads = Leads { likely: likely_columns(db, wanted), rarest }
+    each_shape(
+      db,
+      wanted,
+      leads,
+      goal.joins.size,
+      edit budget,
+      (shape, edit _) => shapes.push(shape),
+    )
+    shapes
+  })
+
+  expect found.all(shapes => shapes == found[0])
 }

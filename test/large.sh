@@ -52,6 +52,18 @@ done
 grep -q '^1 candidate fits:' out
 grep -q 'WHERE mark >= 160000$' out
 
+# Six answers of a survey and a name have their queries, wherever the name is.
+awk 'BEGIN { srand(1); printf "name"; for (j = 0; j < 30; j++) printf ",q" j; print ""
+  for (i = 0; i < 2000; i++) { printf "P" i; for (j = 0; j < 30; j++) printf (rand() < 0.5 ? ",yes" : ",no"); print "" } }' > survey.csv
+"$PROGRAM" --db survey import survey survey.csv
+for at in 0 1 2 3 4 5 6; do
+  examples=$(awk -F, -v at="$at" 'NR == 2 || NR == 3 { row = ""
+    for (j = 0; j <= 6; j++) row = row (j ? "," : "") (j == at ? $1 : $(26 + j - (j > at))); print "-w", row }' survey.csv)
+  "$PROGRAM" --db survey start $examples > out
+  grep -q '^20 candidates fit' out
+  grep -q '^1. size 0, 2,000 rows' out
+done
+
 # A row of 40,000 cells is rejected in 16 spellings, and 10,000 examples are read, in a second or so.
 printf 'name,login\nbo,bo\nCy,cy\n' > logins.csv
 "$PROGRAM" --db wide import logins logins.csv
