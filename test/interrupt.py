@@ -1,0 +1,37 @@
+#!/usr/bin/env python3
+"""Stops a search that would take hours, and checks that the session is as it was."""
+import os
+import signal
+import subprocess
+import time
+
+PROGRAM = os.environ["PROGRAM"]
+
+
+def qfe(*arguments):
+    return subprocess.run([PROGRAM, *arguments], check=True, stdout=subprocess.PIPE, timeout=30).stdout
+
+
+with open("people.csv", "w") as file:
+    file.write("name,town\nAnn,Ayr\nBo,Bath\n")
+qfe("import", "people", "people.csv")
+
+# Ann isn't in Bath, so only a limit ends the search.
+before = qfe("start", "-w", "Ann,Bath")
+
+for stop in [signal.SIGINT, signal.SIGKILL]:
+    process = subprocess.Popen(
+        [PROGRAM, "search", "--max-size", "1000000000", "--max-steps", "100000000000000", "--counts", "no"],
+        # A script that's run in the background may have been told to ignore Ctrl-C.
+        preexec_fn=lambda: signal.signal(signal.SIGINT, signal.SIG_DFL),
+    )
+    try:
+        time.sleep(1)
+        assert process.poll() is None, "the search ended by itself"
+        process.send_signal(stop)
+        process.wait(timeout=30)
+    finally:
+        process.kill()
+
+    assert qfe("status") == before
+    assert qfe("search") == before
