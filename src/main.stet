@@ -128,6 +128,11 @@ fn run(folder: Path, command: Command) -> Text {
   // Nor is any question skipped but the one that she names.
   claim before Session.skip(_, number) { command is :ask or command == :skip(number) }
 
+  // The command `search` saves no session until it has finished searching, so that stopping it
+  // changes nothing. Once it has succeeded, it has saved one.
+  claim before Store.save_session(_, _) { command is not :search(_) or Session.advance returned _ }
+  claim if succeeds and command is :search(_) { Store.save_session returned _ }
+
   // Whichever command runs a search also describes how it ended.
   claim if succeeds {
     after Session.advance returned standing {
