@@ -21,6 +21,7 @@ None.
 12. I don't get a skipped question back while there's another row that I could be asked about.
 13. Replacing an undamaged table never changes which column my references point at.
 14. An empty table that I fill by one `insert` gets the same candidates as if I'd imported those rows.
+15. Stopping a `search` while it's searching leaves my session as it was.
 
 ## Other rules
 - A column holds numbers if all its cells are decimals, dates if all are YYYY-MM-DD, and otherwise

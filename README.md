@@ -113,6 +113,9 @@ its size limit (5), or at its step limit (200,000,000). It always says which. Qu
 as many steps again, and if those run out the search goes on without them. Long
 cells in a result count as more steps, so the step limit bounds memory as well as time.
 
+You can call off a long `search` with Ctrl-C. The session keeps its old limits and `--counts` until the
+search has finished. Answers and examples, and the limits given to `start`, are saved before any search.
+
 A bound comes in its tightest and loosest forms, such as `mark >= 999` and `mark > 2`. A question splits
 the candidates as evenly as it can, and then halves the rows between those forms by their marks. So 1,000
 rows take about 10 questions, in whatever order they're stored.
@@ -153,8 +156,9 @@ apart from the code that runs queries.
   a reference and a rejected row. With `--counts no`, it never looks for them.
 - **Order (4).** No candidate is smaller than one before it, and no two have the same result. That the
   search misses no smaller query is only tested.
-- **Saving (5).** The session is saved, and synced, before the candidates are worked out from it. A
-  change to the tables only removes a file once a catalog that doesn't list it has been saved.
+- **Saving (5, 15).** The session is saved, and synced, before the candidates are worked out from it,
+  apart from the limits given to `search`. That command saves no session until it has finished searching.
+  A change to the tables only removes a file once a catalog that doesn't list it has been saved.
 - **Question numbers (6).** A question is saved before it's shown. It keeps its number, and a new
   session's numbers follow the last one's. An answer counts for the row that was asked under its number,
   and is refused if that was in an earlier session. Sending it twice changes nothing, and it removes no
@@ -212,6 +216,7 @@ apart from the code that runs queries.
   that skips are kept from one command to the next, and that an older session opens with none.
 - That tables and sessions survive kills, power cuts, failing or full disks and commands run at the
   same time, which is simulated at each file operation. The built program is also killed at random.
+- That Ctrl-C or a kill ends a `search`, and `status` then prints what it did before.
 - That the next command removes the files that a killed one left, and no others.
 - That a change is kept when its message can't be printed.
 - That no question's number is used again after its session is lost.

@@ -30,10 +30,12 @@ claim before Store.save_session(_, saved) {
     or (last Store.last_question_number returned number and saved.numbers_before == number)
 }
 
-// Whatever she has said is saved before the candidates are worked out from it.
+// Whatever she has said is saved before the candidates are worked out from it, apart from the
+// limits that she gives to `search`.
 claim before Session.advance(session, _, _) {
   (last Store.save_session(_, saved) returned _ and saved == session)
-    or (last Store.read_session returned some(saved) and saved == session)
+    or (last Store.read_session returned some(saved)
+      and (saved == session or (Session.set_limits called and session.has_just_new_limits(saved))))
 }
 
 // A question is only put into words once it's in the saved session, under its number.
@@ -129,9 +131,10 @@ fn run(folder: Path, command: Command) -> Text {
   claim before Session.skip(_, number) { command is :ask or command == :skip(number) }
 
   // The command `search` saves no session until it has finished searching, so that stopping it
-  // changes nothing. Once it has succeeded, it has saved one.
+  // changes nothing. Once it has succeeded, it has saved one. No other command changes the limits.
   claim before Store.save_session(_, _) { command is not :search(_) or Session.advance returned _ }
   claim if succeeds and command is :search(_) { Store.save_session returned _ }
+  claim if command is not :search(_) { Session.set_limits never called }
 
   // Whichever command runs a search also describes how it ended.
   claim if succeeds {

@@ -1747,3 +1747,15 @@ test "a plain SELECT is found when the name is the last cell" with scenarios {
       """
   })
 }
+
+test "a search that's cut short leaves none for the next command to do" with scenarios {
+  with_session(() => {
+    before = output_of("status")
+    outcome = simulate(() => run_command("search --max-size 1 --counts no"))
+    expect run_command("run").stderr == ""
+
+    after = output_of("status")
+    if outcome.stdout.is_empty() and after == before { return }
+    expect after.contains("its size limit of 1.") and after.starts_with(outcome.stdout)
+  })
+}

@@ -63,6 +63,13 @@ pub spec fn Session.continues(self, earlier: Session) -> Bool {
   @numbers_before == earlier.numbers_before and earlier.questions.is_prefix_of(@questions)
 }
 
+pub spec fn Session.has_just_new_limits(self, earlier: Session) -> Bool {
+  @examples == earlier.examples
+    and @questions == earlier.questions
+    and @numbers_before == earlier.numbers_before
+    and @skipped == earlier.skipped
+}
+
 pub Session is Bytes { is_saved = true }
 
 pub data Question { number: Int, row: Row }

@@ -132,10 +132,12 @@ pub fn forget(folder: Path, line: Str) -> Text {
   sitting.describe(standing)
 }
 
+// The new limits are only saved with what they found, so a search that's stopped changes nothing.
 pub fn search_with(folder: Path, max_size: Size?, max_steps: Size?, allows_counts: Bool?) -> Text {
   var sitting = Sitting.resume(folder)
   limits = sitting.session.limits.with_changes(max_size, max_steps, allows_counts)
-  standing = sitting.change((edit session) => session.set_limits(limits))
+  sitting.session.set_limits(limits)
+  standing = sitting.advance()
   sitting.describe(standing)
 }
 
