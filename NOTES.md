@@ -1,7 +1,9 @@
 # Notes
 
 ## Open questions about the spec
-None.
+- **Should `import --replace` decide an empty table's kind of key, as `insert` does?** It doesn't pass a
+  kind on. So while another table refers to the empty one, replacing it with rows whose keys are numbers
+  is refused, because the reference is text. Inserting those rows works.
 
 ## Rules that must always hold
 1. Every query I'm offered returns all the rows I want, and none that's listed as rejected.

@@ -76,7 +76,8 @@ text, and a reference always has its key's kind. Tables that earlier versions sa
 
 While another table refers to a table, `import --replace` has to give it a key of the same name, ignoring
 case. To change the key, first drop the tables that refer to it, or import them without that `--ref`. A
-damaged table can be replaced with any key, since its old one can't be read, so take care to give the same.
+damaged table's old key can't be read, so its replacement isn't held to this. Take care to give it the
+same key.
 
 **Back up and restore the folder as a whole.** A table's file that the catalog doesn't list is removed,
 so putting back just an old catalog can lose a table.
