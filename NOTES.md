@@ -1,10 +1,5 @@
 # Notes
 
-## Open questions about the spec
-- **Should `import --replace` decide an empty table's kind of key, as `insert` does?** It doesn't pass a
-  kind on. So while another table refers to the empty one, replacing it with rows whose keys are numbers
-  is refused, because the reference is text. Inserting those rows works.
-
 ## Rules that must always hold
 1. Every query I'm offered returns all the rows I want, and none that's listed as rejected.
 2. I'm only asked about a row that some remaining candidates return and others don't, so either
@@ -34,6 +29,8 @@
 - A reference points at its table's one key column, takes that column's kind, and may be empty. If an
   `insert` decides a key's kind, the references to it change in the same moment, even in a table that
   an earlier build saved.
+- While another table refers to an empty one, replacing that with rows whose keys are numbers is
+  refused, because the reference is text. Inserting those rows works.
 - The names of tables and columns ignore case.
 - A value in an example is looked for in the columns that hold the wanted values of its cell, and only
   then in the rest. It's taken as typed if one of them holds it so. Otherwise it may differ in case,
