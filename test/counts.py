@@ -1,30 +1,15 @@
 #!/usr/bin/env python3
 """Checks that with 5,000 students and 15,000 enrollments, the default limits are enough for a
 student's answers to lead to each of four everyday queries. SQLite judges the one that's left."""
-import csv
-import os
 import random
 import re
 import sqlite3
-import subprocess
 
-PROGRAM = os.environ["PROGRAM"]
+from helpers import add_table, qfe
+
 STUDENTS = 5000
 rng = random.Random(1)
 judge = sqlite3.connect(":memory:")
-
-
-def qfe(*arguments):
-    return subprocess.run([PROGRAM, *arguments], check=True, stdout=subprocess.PIPE, text=True).stdout
-
-
-def add_table(name, header, rows, *declarations):
-    with open("table.csv", "w", newline="") as file:
-        csv.writer(file).writerows([header.split(","), *rows])
-    qfe("import", name, "table.csv", *declarations)
-
-    judge.execute(f"CREATE TABLE {name} ({header})")
-    judge.executemany(f"INSERT INTO {name} VALUES ({', '.join('?' * len(rows[0]))})", rows)
 
 
 def rows_of(sql):
@@ -50,21 +35,24 @@ def play(condition, size):
 
 
 titles = ["Databases", *(f"Course{at}" for at in range(1, 20))]
-add_table("courses", "id,title", list(enumerate(titles)), "--key", "id")
-add_table("majors", "id,name", [(at, f"Major{at}") for at in range(8)], "--key", "id")
+add_table("courses", "id,title", list(enumerate(titles)), "--key", "id", judge=judge)
+add_table("majors", "id,name", [(at, f"Major{at}") for at in range(8)], "--key", "id", judge=judge)
 students = [
     (at, f"S{at}", rng.randint(1, 4), rng.randrange(8), rng.choice([None, rng.randrange(STUDENTS)]))
     for at in range(STUDENTS)
 ]
 add_table(
     "students", "id,name,year,major,mentor", students,
-    "--key", "id", "--ref", "major=majors", "--ref", "mentor=students",
+    "--key", "id", "--ref", "major=majors", "--ref", "mentor=students", judge=judge,
 )
 enrollments = [
     (rng.randrange(STUDENTS), rng.randrange(len(titles)), rng.choice([None, *range(30, 101)]))
     for _ in range(3 * STUDENTS)
 ]
-add_table("enrollments", "student,course,mark", enrollments, "--ref", "student=students", "--ref", "course=courses")
+add_table(
+    "enrollments", "student,course,mark", enrollments,
+    "--ref", "student=students", "--ref", "course=courses", judge=judge,
+)
 judge.execute("CREATE INDEX by_student ON enrollments (student)")
 
 own = "FROM enrollments JOIN courses c ON c.id = course WHERE student = s.id"

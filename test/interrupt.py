@@ -1,23 +1,15 @@
 #!/usr/bin/env python3
 """Stops a search that would take hours, and checks that the session is as it was."""
-import os
 import signal
 import subprocess
 import time
 
-PROGRAM = os.environ["PROGRAM"]
+from helpers import PROGRAM, add_table, qfe
 
-
-def qfe(*arguments):
-    return subprocess.run([PROGRAM, *arguments], check=True, stdout=subprocess.PIPE, timeout=30).stdout
-
-
-with open("people.csv", "w") as file:
-    file.write("name,town\nAnn,Ayr\nBo,Bath\n")
-qfe("import", "people", "people.csv")
+add_table("people", "name,town", [("Ann", "Ayr"), ("Bo", "Bath")])
 
 # Ann isn't in Bath, so only a limit ends the search.
-before = qfe("start", "-w", "Ann,Bath")
+before = qfe("start", "-w", "Ann,Bath", timeout=30)
 
 for stop in [signal.SIGINT, signal.SIGKILL]:
     process = subprocess.Popen(
@@ -33,5 +25,5 @@ for stop in [signal.SIGINT, signal.SIGKILL]:
     finally:
         process.kill()
 
-    assert qfe("status") == before
-    assert qfe("search") == before
+    assert qfe("status", timeout=30) == before
+    assert qfe("search", timeout=30) == before

@@ -5,13 +5,9 @@ import random
 import subprocess
 import time
 
-PROGRAM = os.environ["PROGRAM"]
+from helpers import PROGRAM, qfe
+
 rng = random.Random(1)
-
-
-def qfe(*arguments):
-    return subprocess.run([PROGRAM, *arguments], check=True, stdout=subprocess.PIPE, text=True).stdout
-
 
 rows = [str(number) for number in range(2000)]
 with open("numbers.csv", "w") as file:

@@ -3,31 +3,16 @@
 
 Each answer is first sent to a run that's killed at a random moment, and then sent again.
 """
-import csv
-import os
 import random
 import re
 import sqlite3
 import subprocess
 import time
 
-PROGRAM = os.environ["PROGRAM"]
+from helpers import PROGRAM, add_table, qfe
+
 rng = random.Random(1)
 judge = sqlite3.connect(":memory:")
-
-
-def qfe(*arguments):
-    return subprocess.run([PROGRAM, *arguments], check=True, stdout=subprocess.PIPE, text=True).stdout
-
-
-def add_table(name, header, rows, *declarations):
-    with open("table.csv", "w", newline="") as file:
-        csv.writer(file).writerows([header, *rows])
-    qfe("import", name, "table.csv", *declarations)
-
-    columns = ", ".join(f'"{column}"' for column in header)
-    judge.execute(f'CREATE TABLE "{name}" ({columns})')
-    judge.executemany(f'INSERT INTO "{name}" VALUES ({", ".join("?" * len(header))})', rows)
 
 
 def rows_of(sql):
@@ -79,17 +64,18 @@ def play(base, condition):
 
 
 # The names need quoting, and some values need escaping.
-add_table("group", ["id", "title"], [(1, "O'Neill's"), (2, "two\nlines"), (3, "Zoë"), (4, None)], "--key", "id")
+groups = [(1, "O'Neill's"), (2, "two\nlines"), (3, "Zoë"), (4, None)]
+add_table("group", "id,title", groups, "--key", "id", judge=judge)
 people = [
     (at, f"P{at}", rng.choice([None, -2, 0.5, 3, 10, 25]), rng.choice([None, 1, 2, 3, 4]), rng.choice([None, 1, 2, 3]))
     for at in range(1, 201)
 ]
 add_table(
-    "people", ["id", "full name", "score", "group", "boss"], people,
-    "--key", "id", "--ref", "group=group", "--ref", "boss=people",
+    "people", "id,full name,score,group,boss", people,
+    "--key", "id", "--ref", "group=group", "--ref", "boss=people", judge=judge,
 )
 orders = [(rng.randint(1, 200), f"2026-{rng.randint(1, 12):02}-01", rng.choice("abc")) for _ in range(300)]
-add_table("order", ["by", "when", "item"], orders, "--ref", "by=people")
+add_table("order", "by,when,item", orders, "--ref", "by=people", judge=judge)
 
 names = 'SELECT p."full name" FROM people p'
 for _ in range(3):
