@@ -135,6 +135,16 @@ fn with_references_to_an_empty_table(scene: fn()) {
   })
 }
 
+test "an empty table that another refers to gets numeric keys by insert, and not by --replace"
+    with scenarios {
+  with_references_to_an_empty_table(() => {
+    write_file("t.csv", "id\n1\n")
+    expect run_command("import t t.csv --key id --replace")
+      == refused("u.t is text, but the key of t is number")
+    expect output_of("insert t 1") == "Inserted 1 row into t.\n"
+  })
+}
+
 test "a key and the references to it get their kind together or not at all" with scenarios {
   with_references_to_an_empty_table(() => check_all_or_nothing("insert t 1", reads: ["tables"]))
 }

@@ -1,5 +1,5 @@
 // A session from its examples to its query: its limits, its hints, and tables that change under it.
-import server/scenarios { CommandResult, run_command }
+import server/scenarios { CommandResult, run_command, write_file }
 import ./setup {
   AnyCommand, output_of, question_in, refused, with_files, with_session, with_students,
 }
@@ -175,5 +175,74 @@ test "every command that's suggested names the database in use" (commands: List<
       expect other.stdout + other.stderr
         == (usual.stdout + usual.stderr).replace("qfe ", "qfe --db='my own' ")
     }
+  })
+}
+
+const trips_csv = """
+  place,day,code,guide
+  Ayr,2027-03-01,1.10,1
+  Bath,2027-04-01,1.1,2
+  Cork,2027-01-05,1.10,1
+  Derby,2027-01-20,1.1,2
+  Ely,2027-02-10,1.1,
+
+  """
+
+test "trips go from their import to a bound on their dates" with scenarios {
+  with_files(() => {
+    write_file("guides.csv", "id,name\n1,Ann\n2,Bo\n")
+    write_file("trips.csv", trips_csv)
+    expect output_of("import guides guides.csv --key id") == "Imported 2 rows into guides.\n"
+    expect output_of("import trips trips.csv --ref guide=guides --text code")
+      == "Imported 5 rows into trips.\n"
+    expect run_command("delete guides name Ann")
+      == refused("trips.guide refers to 1, which guides wouldn't have")
+    expect output_of("find 1.10") == "trips.code: 2 rows\n"
+    expect output_of("tables") == """
+      guides (2 rows)
+        id: number, key
+        name: text
+      trips (5 rows)
+        place: text
+        day: date
+        code: text
+        guide: number, refers to guides
+
+      """
+
+    expect output_of("start -w ayr -w bath -r cork -r derby") == """
+      Wanted: Ayr; Bath
+      Rejected: Cork; Derby
+
+      2 candidates fit:
+
+      1. size 1, 2 rows
+         SELECT DISTINCT place
+         FROM trips
+         WHERE day >= '2027-03-01'
+
+      2. size 1, 3 rows
+         SELECT DISTINCT place
+         FROM trips
+         WHERE day > '2027-01-20'
+
+      Searched up to size 2. Larger queries may fit too.
+
+      Question 1: do you want this row?
+         Ely
+      Answer with `qfe yes 1` or `qfe no 1`.
+
+      """
+    expect output_of("run 2") == "Ayr\nBath\nEly\n"
+    expect output_of("search --max-size 0") == """
+      Wanted: Ayr; Bath
+      Rejected: Cork; Derby
+
+      No query has been found so far.
+
+      The search reached its size limit of 0. A larger query may fit.
+      To go further: qfe search --max-size 1
+
+      """
   })
 }
