@@ -8,7 +8,7 @@ import random
 import ./budget { Budget, OutOfSteps }
 import ./columns { null_code }
 import ./database { Database }
-import ./pool { Example }
+import ./examples { Example }
 import ./query { Count, Filter, Query }
 import ./shapes { Witness, code_at, passes_filters, witnesses, witnesses_from }
 import ./values { Row }

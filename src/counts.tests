@@ -1,18 +1,17 @@
 import random
 import ./columns { null_code }
+import ./examples { Example, rejected_rows, wanted_rows }
 import ./model {
   every_counting, model_fits, random_counting_goal, random_database, random_examples,
   with_a_condition_dropped,
 }
-import ./pool { Example }
 import ./query { Place }
 import ./school { examples_of }
 import ./sql { sql_lines }
 import ./tables { Declarations, Table }
 
 fn derived(db: Database, shape: Query, examples: [Example], size: Int) -> List<Query> {
-  wanted = examples.filter(example => example.is_wanted).map(example => copy example.row)
-  rejected = examples.filter(example => not example.is_wanted).map(example => copy example.row)
+  (wanted, rejected) = (wanted_rows(examples), rejected_rows(examples))
   var budget = Budget(100_000_000), found = List<Query>()
   derive_counts(db, shape, wanted, rejected, size - shape.joins.size, edit budget, edit found)
   found

@@ -1,7 +1,7 @@
 // Small random databases and queries, and a slow, plain way to run a query, for other tests.
 import random
 import ./database { Database }
-import ./pool { Example }
+import ./examples { Example }
 import ./query { Comparison, Count, Filter, Join, Place, Query, Test }
 import ./tables { Declarations, Table }
 import ./values { Row }

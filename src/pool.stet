@@ -3,11 +3,10 @@
 import bitset { BitSet }
 import ./bounds { middle_choice }
 import ./database { Database }
+import ./examples { Example }
 import ./meaning { are_alike, size_of, yields }
 import ./query { Query, Rank }
 import ./values { Row }
-
-pub data Example { row: Row, is_wanted: Bool }
 
 pub type Candidate {
   pub readonly query: Query,

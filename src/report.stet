@@ -1,11 +1,11 @@
 // Describes where a session stands, in lines that suit a narrow screen. A command that's
 // suggested begins with `qfe`, which is its `hints.invocation`.
 import ./database { Database }
-import ./pool { Example }
+import ./examples { rejected_rows, wanted_rows }
 import ./search { Ending, Limits, max_candidates }
 import ./session { Question, Standing }
 import ./sql { sql_lines }
-import ./values { show_row }
+import ./values { Row, show_row }
 
 const simplest_count = 3
 
@@ -21,8 +21,8 @@ pub fn describe(
   candidates = standing.pool.candidates
   shown = if shows_all { candidates[..] } else { candidates.first_items(simplest_count) }
 
-  var out = list_examples("Wanted", standing.pool.examples, is_wanted: true)
-  out.add(list_examples("Rejected", standing.pool.examples, is_wanted: false))
+  var out = list_rows("Wanted", wanted_rows(standing.pool.examples))
+  out.add(list_rows("Rejected", rejected_rows(standing.pool.examples)))
   out.add("\n{heading(candidates.size, shown.size)}\n")
 
   for at, candidate in shown {
@@ -56,9 +56,8 @@ pub fn describe_question(question: Question) -> Text {
   "\nQuestion {question.number}: do you want this row?\n   {show_row(question.row)}\n"
 }
 
-fn list_examples(title: Str, examples: [Example], is_wanted: Bool) -> Text {
-  rows = examples.filter(each => each.is_wanted == is_wanted).map(each => show_row(each.row))
-  if rows.is_empty() { "" } else { "{title}: {rows.join("; ")}\n" }
+fn list_rows(title: Str, rows: [Row]) -> Text {
+  if rows.is_empty() { "" } else { "{title}: {rows.map(row => show_row(row)).join("; ")}\n" }
 }
 
 fn heading(count: Size, shown: Size) -> Text {

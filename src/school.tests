@@ -1,6 +1,6 @@
 // The demo's tables, for other tests to share.
 import ./database { Database, read_row }
-import ./pool { Example }
+import ./examples { Example }
 import ./tables { Declarations, Table }
 
 pub const majors_csv: Str = embed "../demo/majors.csv"

@@ -3,9 +3,10 @@ import ./budget { Budget, OutOfSteps }
 import ./counts { derive_counts }
 import ./database { Database }
 import ./evaluate { metered_rows_of, rows_passing }
+import ./examples { Example, rejected_rows, wanted_rows }
 import ./filters { derive_filters }
 import ./meaning { yields }
-import ./pool { Example, Pool }
+import ./pool { Pool }
 import ./query { Query }
 import ./shapes { Leads, each_shape, passes_filters, witnesses }
 import ./values { Row }
@@ -82,8 +83,7 @@ pub fn search(db: Database, examples: [Example], limits: Limits) -> Outcome {
 
   claim if not limits.allows_counts { propose_counts never called }
 
-  wanted = examples.filter(example => example.is_wanted).map(example => copy example.row)
-  rejected = examples.filter(example => not example.is_wanted).map(example => copy example.row)
+  (wanted, rejected) = (wanted_rows(examples), rejected_rows(examples))
   leads = Leads(db, wanted)
   var pool = Pool(db, examples)
   if leads.likely.find_where(columns => columns.is_empty()) is some(position) {

@@ -2,8 +2,9 @@
 import bytes { Bytes }
 import ./database { Database }
 import ./evaluate { rows_of }
+import ./examples { Example }
 import ./meaning { are_alike, size_of, yields }
-import ./pool { Example, Pool, fits }
+import ./pool { Pool, fits }
 import ./query { Query }
 import ./refusal { refusal }
 import ./search { Ending, Limits, Outcome, max_candidates, search }

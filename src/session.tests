@@ -1,4 +1,5 @@
 import random
+import ./examples { rejected_rows, wanted_rows }
 import ./model {
   model_fits, model_rows, random_database, random_examples, random_goal, random_counting_goal,
 }
@@ -8,9 +9,7 @@ import ./school { examples_of, school }
 import ./tables { Declarations, Table }
 
 fn session_with(examples: [Example], limits: Limits = Limits {}) -> Session {
-  wanted = examples.filter(example => example.is_wanted).map(example => copy example.row)
-  rejected = examples.filter(example => not example.is_wanted).map(example => copy example.row)
-  Session(wanted, rejected, limits, numbers_before: 0)
+  Session(wanted_rows(examples), rejected_rows(examples), limits, numbers_before: 0)
 }
 
 fn Standing.queries(self) -> List<Query> { @pool.candidates.map(candidate => copy candidate.query) }

@@ -3,6 +3,7 @@ import csv
 import io
 import ./database { Database, read_row }
 import ./evaluate { rows_of }
+import ./examples { wanted_rows }
 import ./hints { invocation }
 import ./refusal { refusal }
 import ./report { describe, describe_ending, describe_progress, describe_question, skip_notice }
@@ -47,11 +48,9 @@ fn Sitting.advance(edit self) -> Standing {
   standing
 }
 
-fn Sitting.wanted(self) -> List<Row> {
-  @session.examples.filter(example => example.is_wanted).map(example => copy example.row)
+fn Sitting.recognize(self, typed: Row) -> Row {
+  @db.recognize_rows([typed], wanted_rows(@session.examples))[0]
 }
-
-fn Sitting.recognize(self, typed: Row) -> Row { @db.recognize_rows([typed], @wanted())[0] }
 
 // An example's values may have left the tables since it was given, so those are tried last.
 fn Sitting.recognize_example(self, line: Str) -> Row {
@@ -72,14 +71,14 @@ fn Sitting.describe(self, standing: Standing, shows_all: Bool = false) -> Text {
   out
 }
 
-pub fn start(folder: Path, wanted: [Text], rejected: [Text], limits: Limits) -> Text {
+pub fn start(folder: Path, wanted_lines: [Text], rejected_lines: [Text], limits: Limits) -> Text {
   var store = Store.open(folder)
   db = store.read_database()
-  typed = wanted.map(line => read_row(line))
-  wanted_rows = db.recognize_rows(typed, wanted: typed)
+  typed = wanted_lines.map(line => read_row(line))
+  wanted = db.recognize_rows(typed, wanted: typed)
   session = Session(
-    wanted_rows,
-    rows_to_reject(db, rejected.map(line => read_row(line)), wanted_rows),
+    wanted,
+    rows_to_reject(db, rejected_lines.map(line => read_row(line)), wanted),
     limits,
     numbers_before: store.last_question_number(),
   )
@@ -117,7 +116,7 @@ pub fn want(folder: Path, line: Str) -> Text {
 
 pub fn reject(folder: Path, line: Str) -> Text {
   var sitting = Sitting.resume(folder)
-  rows = rows_to_reject(sitting.db, [read_row(line)], sitting.wanted())
+  rows = rows_to_reject(sitting.db, [read_row(line)], wanted_rows(sitting.session.examples))
   standing = sitting.change((edit session) => {
     for row in rows { session.label(row, is_wanted: false) }
   })
