@@ -3,7 +3,7 @@ import unicode
 import ./columns { Code, Column, null_code }
 import ./refusal { refusal }
 import ./tables { Table, is_same_name }
-import ./values { Kind, Row, parse_row }
+import ./values { Kind, Row }
 
 // A column of the database, by position.
 pub data ColumnId { table: Size, column: Size }
@@ -19,7 +19,13 @@ pub type Link {
   matching_codes: List<Code>,
 }
 
-pub type Database { pub readonly tables: List<Table>, pub readonly links: List<Link> }
+pub type Database {
+  pub readonly tables: List<Table>,
+
+  // Reference N has its forward link at 2N, and its backward one next. `reverse_of` relies on that,
+  // and a saved query names its links by these positions.
+  pub readonly links: List<Link>,
+}
   claim if are_sound(@tables) {
     every link in @links { matches_values(@tables, link) }
   }
@@ -160,6 +166,7 @@ pub fn Database.holds_ids(self, id: ColumnId) -> Bool {
     and (owner.key == id.column or owner.references.any(reference => reference.column == id.column))
 }
 
+// Returns the same reference's other direction, which is its neighbor in `links`.
 pub fn Database.reverse_of(self, link: Link) -> read Link {
   @links[2 * link.reference + if link.is_backward { 0 } else { 1 }]
 }
@@ -255,10 +262,6 @@ pub fn Database.recognize_rows(self, typed: [Row], wanted: [Row]) -> List<Row> {
 // Returns the values that someone may mean in each of these columns, taking one at a time.
 pub fn Database.spellings(self, typed: Str, ids: [ColumnId]) -> List<Text> {
   Set.of(ids.flat_map(id => @readings(typed, [id]))).into_list()
-}
-
-pub fn read_row(line: Str) -> Row {
-  parse_row(line) else fail refusal("a row has to be one line of CSV, and this isn't: {line}")
 }
 
 fn Database.column_ids(self) -> List<ColumnId> {

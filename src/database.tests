@@ -2,6 +2,7 @@ import random
 import ./refusal { Refusal }
 import ./school { school }
 import ./tables { Declarations }
+import ./values { read_row }
 
 fn Database.name_of(self, id: ColumnId) -> Text { "{@tables[id.table].name}.{@column(id).name}" }
 
@@ -26,6 +27,14 @@ test "a link leads to the rows with an equal value, and never from an empty cell
 
       expect db.follow(link, row) == scanned
     }
+  }
+}
+
+test "a link's reverse is the same reference, the other way" {
+  db = school()
+  for link in db.links {
+    back = db.reverse_of(link)
+    expect (back.reference, back.from, back.to) == (link.reference, link.to, link.from)
   }
 }
 

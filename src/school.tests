@@ -1,7 +1,8 @@
 // The demo's tables, for other tests to share.
-import ./database { Database, read_row }
+import ./database { Database }
 import ./examples { Example }
 import ./tables { Declarations, Table }
+import ./values { read_row }
 
 pub const majors_csv: Str = embed "../demo/majors.csv"
 pub const students_csv: Str = embed "../demo/students.csv"

@@ -172,7 +172,7 @@ fn with_a_part_dropped(db: Database, query: Query) -> List<Query> {
   all
 }
 
-// The ticket's order for queries of one size.
+// Of queries of one size, those with a lower turn have to be shown first.
 fn turn_of(query: Query) -> Int {
   test: Test = query.count?.test else return 0
   match test {

@@ -1,7 +1,7 @@
 // The commands that drive a session. Each saves it before it returns what it has to print.
 import csv
 import io
-import ./database { Database, read_row }
+import ./database { Database }
 import ./evaluate { rows_of }
 import ./examples { wanted_rows }
 import ./hints { invocation }
@@ -11,7 +11,7 @@ import ./search { Limits }
 import ./session { Question, Session, Standing }
 import ./spellings { rows_to_reject }
 import ./store { Store }
-import ./values { Row, show_row }
+import ./values { Row, read_row, show_row }
 
 // A session with the database that it's about, which stays locked for as long as this is kept.
 type Sitting { store: Store, db: Database, session: Session, qfe: Text }

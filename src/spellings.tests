@@ -1,6 +1,6 @@
-import ./database { read_row }
 import ./refusal { Refusal }
 import ./tables { Declarations, Table }
+import ./values { read_row }
 
 fn rejected_by(line: Str, wanted: [Text], contents: Str) -> List<Text> {
   db = Database([Table.from_csv("t", contents, Declarations {}, [])])

@@ -2,12 +2,12 @@
 import csv
 import io
 import system
-import ./database { read_row }
 import ./refusal { refusal }
 import ./store { Damaged, Store }
 import ./tables {
   Declarations, Table, first_referrer, is_referred_to, is_same_name, with_references_as,
 }
+import ./values { read_row }
 
 spec fn have_same_key(a: Table, b: Table) -> Bool {
   a.columns.get(a.key else -1) is some(first)

@@ -2,6 +2,7 @@
 // when their texts are, and numbers are exact at any size. The empty cell is SQL's NULL.
 import csv
 import time
+import ./refusal { refusal }
 
 const no_break_space: Char = '\u{a0}'
 const zero_width_space: Char = '\u{200b}'
@@ -101,6 +102,11 @@ pub fn parse_row(line: Str) -> Row? {
     [row] => row
     else => none
   }
+}
+
+// Does the same, but refuses a line that isn't a row.
+pub fn read_row(line: Str) -> Row {
+  parse_row(line) else fail refusal("a row has to be one line of CSV, and this isn't: {line}")
 }
 
 // Writes a row as a line of CSV for a person to read. No two rows have the same text, and what she
