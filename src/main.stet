@@ -150,9 +150,9 @@ fn run(folder: Path, command: Command) -> Text {
       limits = Limits {}.with_changes(given.max_size, given.max_steps, given.counts != :no)
       session_commands.start(folder, given.wanted, given.rejected, limits)
     }
-    :yes(question) => session_commands.answer(folder, question, is_wanted: true)
-    :no(question) => session_commands.answer(folder, question, is_wanted: false)
-    :skip(question) => session_commands.skip(folder, question)
+    :yes(question) => session_commands.reply_to(folder, question, :answer(is_wanted: true))
+    :no(question) => session_commands.reply_to(folder, question, :answer(is_wanted: false))
+    :skip(question) => session_commands.reply_to(folder, question, :skip)
     :ask => {
       dialogue.ask(folder)
       ""

@@ -13,6 +13,11 @@ import ./spellings { rows_to_reject }
 import ./store { Store }
 import ./values { Row, read_row, show_row }
 
+// What a command shows, and the question that it ends with.
+pub data Turn { text: Text, question: Question? }
+
+pub type Reply = answer(is_wanted: Bool) | skip
+
 // A session with the database that it's about, which stays locked for as long as this is kept.
 type Sitting { store: Store, db: Database, session: Session, qfe: Text }
 
@@ -61,14 +66,29 @@ fn Sitting.recognize_example(self, line: Str) -> Row {
   if @session.examples.any(example => example.row == typed) { typed } else { @recognize(typed) }
 }
 
-fn Sitting.describe(self, standing: Standing, shows_all: Bool = false) -> Text {
-  var out = describe(@db, standing, @session.limits, @qfe, shows_all)
-  if standing.question is some(question) {
-    out.add(describe_question(question))
-    out.add("Answer with `{@qfe} yes {question.number}` or `{@qfe} no {question.number}`.\n")
+fn Sitting.reply(edit self, number: Int, reply: Reply) -> Turn {
+  match reply {
+    :answer(is_wanted) => {
+      standing = @change((edit session) => session.answer(number, is_wanted))
+      @turn(standing, opening: describe_progress(standing))
+    }
+    :skip => {
+      standing = @change((edit session) => session.skip(number))
+      @turn(standing, opening: skip_notice)
+    }
   }
+}
 
-  out
+fn Sitting.turn(self, standing: Standing, opening: Str = "", shows_all: Bool = false) -> Turn {
+  var text = "{opening}{describe(@db, standing, @session.limits, @qfe, shows_all)}"
+  if standing.question is some(question) { text.add(describe_question(question)) }
+  Turn { text, question: standing.question }
+}
+
+// Outside a dialogue, a question is followed by the commands that answer it.
+fn Sitting.with_hint(self, take turn: Turn) -> Text {
+  number = turn.question?.number else return turn.text
+  turn.text + "Answer with `{@qfe} yes {number}` or `{@qfe} no {number}`.\n"
 }
 
 pub fn start(folder: Path, wanted_lines: [Text], rejected_lines: [Text], limits: Limits) -> Text {
@@ -86,32 +106,26 @@ pub fn start(folder: Path, wanted_lines: [Text], rejected_lines: [Text], limits:
   store.save_session(session)
   var sitting = Sitting { store, db, session, qfe: invocation(folder) }
   standing = sitting.advance()
-  sitting.describe(standing)
+  sitting.with_hint(sitting.turn(standing))
 }
 
 pub fn status(folder: Path, shows_all: Bool) -> Text {
   var sitting = Sitting.resume(folder)
   standing = sitting.advance()
-  sitting.describe(standing, shows_all)
+  sitting.with_hint(sitting.turn(standing, shows_all: shows_all))
 }
 
-pub fn answer(folder: Path, number: Int, is_wanted: Bool) -> Text {
+pub fn reply_to(folder: Path, number: Int, reply: Reply) -> Text {
   var sitting = Sitting.resume(folder)
-  standing = sitting.change((edit session) => session.answer(number, is_wanted))
-  describe_progress(standing) + sitting.describe(standing)
-}
-
-pub fn skip(folder: Path, number: Int) -> Text {
-  var sitting = Sitting.resume(folder)
-  standing = sitting.change((edit session) => session.skip(number))
-  skip_notice + sitting.describe(standing)
+  turn = sitting.reply(number, reply)
+  sitting.with_hint(turn)
 }
 
 pub fn want(folder: Path, line: Str) -> Text {
   var sitting = Sitting.resume(folder)
   row = sitting.recognize(read_row(line))
   standing = sitting.change((edit session) => session.label(row, is_wanted: true))
-  describe_progress(standing) + sitting.describe(standing)
+  sitting.with_hint(sitting.turn(standing, opening: describe_progress(standing)))
 }
 
 pub fn reject(folder: Path, line: Str) -> Text {
@@ -121,14 +135,14 @@ pub fn reject(folder: Path, line: Str) -> Text {
     for row in rows { session.label(row, is_wanted: false) }
   })
 
-  describe_progress(standing) + sitting.describe(standing)
+  sitting.with_hint(sitting.turn(standing, opening: describe_progress(standing)))
 }
 
 pub fn forget(folder: Path, line: Str) -> Text {
   var sitting = Sitting.resume(folder)
   row = sitting.recognize_example(line)
   standing = sitting.change((edit session) => session.forget(row))
-  sitting.describe(standing)
+  sitting.with_hint(sitting.turn(standing))
 }
 
 // The new limits are only saved with what they found, so a search that's stopped changes nothing.
@@ -137,7 +151,7 @@ pub fn search_with(folder: Path, max_size: Size?, max_steps: Size?, allows_count
   limits = sitting.session.limits.with_changes(max_size, max_steps, allows_counts)
   sitting.session.set_limits(limits)
   standing = sitting.advance()
-  sitting.describe(standing)
+  sitting.with_hint(sitting.turn(standing))
 }
 
 pub fn run_candidate(folder: Path, number: Int) -> Text {
@@ -162,15 +176,10 @@ pub fn run_candidate(folder: Path, number: Int) -> Text {
   out
 }
 
-// What a dialogue shows, and the question that it then waits on.
-pub data Turn { text: Text, question: Question? }
-
-pub type Reply = answer(is_wanted: Bool) | skip
-
 pub fn first_turn(folder: Path) -> Turn {
   var sitting = Sitting.resume(folder)
   standing = sitting.advance()
-  sitting.turn("", standing)
+  sitting.turn(standing)
 }
 
 pub fn next_turn(folder: Path, asked: Question, reply: Reply) -> Turn {
@@ -179,20 +188,6 @@ pub fn next_turn(folder: Path, asked: Question, reply: Reply) -> Turn {
     fail refusal("a new session has begun since that question, so the answer wasn't used")
   }
 
-  match reply {
-    :answer(is_wanted) => {
-      standing = sitting.change((edit session) => session.answer(asked.number, is_wanted))
-      sitting.turn("\n{describe_progress(standing)}", standing)
-    }
-    :skip => {
-      standing = sitting.change((edit session) => session.skip(asked.number))
-      sitting.turn("\n{skip_notice}", standing)
-    }
-  }
-}
-
-fn Sitting.turn(self, opening: Str, standing: Standing) -> Turn {
-  var text = "{opening}{describe(@db, standing, @session.limits, @qfe)}"
-  if standing.question is some(question) { text.add(describe_question(question)) }
-  Turn { text, question: standing.question }
+  turn = sitting.reply(asked.number, reply)
+  Turn { ..turn, text: "\n{turn.text}" }
 }
