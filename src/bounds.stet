@@ -10,8 +10,8 @@ import ./columns { null_code }
 import ./database { Database }
 import ./examples { Example }
 import ./query { Count, Filter, Query }
-import ./shapes { Witness, code_at, passes_filters, witnesses, witnesses_from }
 import ./values { Row }
+import ./witnesses { Witness, code_at, passes_filters, witnesses, witnesses_from }
 
 // The middle of a random sample halves the rows almost as well, and keeps a question quick. The
 // bounds share the steps, and one that runs out has a smaller sample.

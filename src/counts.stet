@@ -9,9 +9,10 @@ import ./budget { Budget }
 import ./database { Database }
 import ./filters { number_off }
 import ./query { Comparison, Count, Filter, Query, Test }
-import ./shapes { Witness, each_tree, witnesses, witnesses_from }
+import ./shapes { each_tree }
 import ./sieves { Sieve, sieves_for }
 import ./values { Row }
+import ./witnesses { Witness, witnesses, witnesses_from }
 
 const steps_per_try = 30
 const steps_per_tally = 2

@@ -4,8 +4,8 @@ import ./budget { Budget }
 import ./columns { Code, null_code }
 import ./database { Database }
 import ./query { Comparison, Filter, Place, Query }
-import ./shapes { Witness, witnesses }
 import ./values { Row }
+import ./witnesses { Witness, witnesses }
 
 const steps_per_choice = 200
 

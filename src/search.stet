@@ -8,8 +8,9 @@ import ./filters { derive_filters }
 import ./meaning { yields }
 import ./pool { Pool }
 import ./query { Query }
-import ./shapes { Leads, each_shape, passes_filters, witnesses }
+import ./shapes { Leads, each_shape }
 import ./values { Row }
+import ./witnesses { passes_filters, witnesses }
 
 // Each candidate is run again after every answer, and more of them would mean more questions.
 pub const max_candidates = 20

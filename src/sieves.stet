@@ -5,7 +5,7 @@ import ./budget { Budget }
 import ./columns { Code, null_code }
 import ./database { Database }
 import ./query { Comparison, Filter, Place, Query }
-import ./shapes { Witness }
+import ./witnesses { Witness }
 
 const steps_per_cell = 20
 const steps_per_sieve = 50
