@@ -49,8 +49,13 @@ pub fn each_shape(
       left.spend(later.size)
       if not later.all(ids => ids.any(id => uses_table(db, tree, id.table))) { return }
 
-      open = if leads.rarest == 0 { [] } else { places_for(db, tree, leads.likely[leads.rarest]) }
-      each_output(db, tree, wanted, leads, open, edit left, visit)
+      search = OutputSearch { db, wanted, leads }
+      if leads.rarest == 0 { return search.each_output(tree, edit left, visit) }
+
+      rarest_places = search.places_for(tree, leads.rarest)
+      search.each_opening(tree, rarest_places, edit left, (opening, edit rest) => {
+        search.each_output(opening, edit rest, visit)
+      })
     })
   }
 }
@@ -85,65 +90,78 @@ pub fn each_tree(
   }
 }
 
-// Chooses the remaining output columns, and gives up on a choice as soon as it loses a wanted row.
-// Until the rarest cell's turn, `open` has the places that may still give it.
-fn each_output(
-  db: Database,
+// Chooses a tree's output columns, one cell of the wanted rows after another.
+type OutputSearch { db: read Database, wanted: [Row], leads: read Leads }
+
+// Chooses the columns up to and including the rarest cell's. That one has to be among
+// `rarest_places`, and the choices before it are given up as soon as they've ruled those out.
+fn OutputSearch.each_opening(
+  self,
   shape: Query,
-  wanted: [Row],
-  leads: Leads,
-  open: [Place],
+  rarest_places: [Place],
   edit budget: Budget,
   visit: fn(Query, edit Budget) fails OutOfSteps,
 ) {
-  position = shape.output.size
-  is_complete = position == leads.likely.size
-
-  // One column by itself may match most of a table, so it isn't worth testing early.
-  if is_complete or position > max(1, leads.rarest) {
-    if wanted.any(row => witnesses(db, shape, row, edit budget).is_empty()) { return }
+  if shape.output.size == @leads.rarest {
+    for place in rarest_places { visit(with_output(shape, place) else continue, edit budget) }
+    return
   }
-
-  if is_complete { return visit(shape, edit budget) }
-
-  places = if position == leads.rarest {
-    copy open
-  } else {
-    places_for(db, shape, leads.likely[position])
-  }
-
-  var still_open: List<Place> = if position < leads.rarest { copy open } else { [] }
 
   // With just one place to go on to, the test can wait.
-  if position < leads.rarest and places.size > 1 {
-    still_open.retain(place => {
-      ahead = with_output(shape, place)
-      wanted.all(row => {
-        not witnesses(db, ahead, row[..position] + [row[leads.rarest]], edit budget).is_empty()
-      })
-    })
+  places = @places_for(shape, shape.output.size)
+  possible = rarest_places.filter(place => {
+    places.size == 1 or @gives_rarest_cells(shape, place, edit budget)
+  })
 
-    if still_open.is_empty() { return }
-  }
-
+  if possible.is_empty() { return }
   for place in places {
-    if shape.output.has(place) { continue }
-    each_output(db, with_output(shape, place), wanted, leads, still_open, edit budget, visit)
+    @each_opening(with_output(shape, place) else continue, possible, edit budget, visit)
   }
 }
 
-// Returns each place where the tree has one of these columns.
-fn places_for(db: Database, tree: Query, ids: [ColumnId]) -> List<Place> {
+// Says whether this place has each wanted row's rarest cell, along with the cells chosen so far.
+fn OutputSearch.gives_rarest_cells(self, shape: Query, place: Place, edit budget: Budget) -> Bool {
+  ahead = Query { ..shape, output: shape.output + [place] }
+  @wanted.all(row => {
+    cells = row[..shape.output.size] + [row[@leads.rarest]]
+    not witnesses(@db, ahead, cells, edit budget).is_empty()
+  })
+}
+
+// Chooses the remaining columns, and gives up on a choice as soon as it loses a wanted row.
+fn OutputSearch.each_output(
+  self,
+  shape: Query,
+  edit budget: Budget,
+  visit: fn(Query, edit Budget) fails OutOfSteps,
+) {
+  is_complete = shape.output.size == @leads.likely.size
+
+  // One column by itself may match most of a table, so it isn't worth testing early.
+  if is_complete or shape.output.size > 1 {
+    if @wanted.any(row => witnesses(@db, shape, row, edit budget).is_empty()) { return }
+  }
+
+  if is_complete { return visit(shape, edit budget) }
+  for place in @places_for(shape, shape.output.size) {
+    @each_output(with_output(shape, place) else continue, edit budget, visit)
+  }
+}
+
+// Returns each place where the tree has a likely column for the cell at this position.
+fn OutputSearch.places_for(self, tree: Query, position: Size) -> List<Place> {
   var places = List<Place>()
-  for id in ids {
+  for id in @leads.likely[position] {
     for node in 0..tree.node_count() {
-      if tree.table_of(db, node) == id.table { places.push(Place { node, column: id.column }) }
+      if tree.table_of(@db, node) == id.table { places.push(Place { node, column: id.column }) }
     }
   }
 
   places
 }
 
-fn with_output(shape: Query, place: Place) -> Query {
+// No query outputs a column twice.
+fn with_output(shape: Query, place: Place) -> Query? {
+  if shape.output.has(place) { return none }
   Query { ..shape, output: shape.output + [place] }
 }
