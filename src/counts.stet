@@ -7,12 +7,12 @@
 import bitset { BitSet }
 import ./budget { Budget }
 import ./database { Database }
-import ./filters { number_off }
+import ./evidence { Evidence, gather_evidence }
 import ./query { Comparison, Count, Filter, Query, Test }
 import ./shapes { each_tree }
 import ./sieves { Sieve, sieves_for }
 import ./values { Row }
-import ./witnesses { Witness, witnesses, witnesses_from }
+import ./witnesses { Witness, witnesses_from }
 
 const steps_per_try = 30
 const steps_per_tally = 2
@@ -22,28 +22,21 @@ const steps_per_proposal = 200
 // A set is gone through this many members at a time.
 const members_per_step = 64
 
-// A shape's witnesses, by number, and the filters that could stand beside a count.
-data Evidence {
-  all: List<Witness>,
-  wanted: List<List<Size>>,
-  rejected: List<Size>,
-  sieves: List<Sieve>,
-}
-
 // Some of the witnesses, and some of the rows that they count, by number.
 data Selection { witnesses: BitSet, rows: BitSet }
 
 // A test, with the filters that go with it by number.
 data Plan { chosen: List<Size>, test: Test, number: Size }
 
-type Deriver {
+type CountSearch {
   db: read Database,
   shape: read Query,
   evidence: read Evidence,
   count: Count,               // Its node, link and joins.
   spans: List<(Size, Size)>,  // For each witness, the range of the rows that it counts.
   row_count: Size,
-  inside: List<Sieve>,  // These are numbered after those of `evidence`.
+  beside: [Sieve],
+  inside: List<Sieve>,  // These are numbered after those in `beside`.
   inseparable: [Size],
 }
 
@@ -60,7 +53,8 @@ pub fn derive_counts(
 ) {
   bare_counts = counts_on(db, shape)
   if bare_counts.is_empty() { return }
-  evidence = gather(db, shape, wanted, rejected, size, edit budget) else return
+  evidence = gather_evidence(db, shape, wanted, rejected, size, edit budget) else return
+  beside = sieves_for(db, shape, evidence.all, size - Test.not_exists.size, edit budget)
 
   for bare in bare_counts {
     budget.spend(steps_per_witness * evidence.all.size)
@@ -78,8 +72,17 @@ pub fn derive_counts(
         edit budget,
         (tree, edit left) => {
           count = Count { ..bare, joins: tree.joins }
-          deriver = Deriver(db, shape, evidence, count, inseparable, room - join_count, edit left)
-          deriver.derive(size - join_count, edit left, edit found)
+          search = CountSearch(
+            db,
+            shape,
+            evidence,
+            beside,
+            count,
+            inseparable,
+            room - join_count,
+            edit left,
+          )
+          search.derive(size - join_count, edit left, edit found)
         },
       )
     }
@@ -100,29 +103,6 @@ fn counts_on(db: Database, shape: Query) -> List<Count> {
   counts
 }
 
-// Returns none if the shape fits by itself.
-fn gather(
-  db: Database,
-  shape: Query,
-  wanted_rows: [Row],
-  rejected_rows: [Row],
-  size: Int,
-  edit budget: Budget,
-) -> Evidence? {
-  var all = List<Witness>(), wanted = List<List<Size>>(), rejected = List<Size>()
-  for row in rejected_rows {
-    rejected.append(number_off(witnesses(db, shape, row, edit budget), edit all))
-  }
-
-  if rejected.is_empty() { return none }
-  for row in wanted_rows {
-    wanted.push(number_off(witnesses(db, shape, row, edit budget), edit all))
-  }
-
-  sieves = sieves_for(db, shape, all, size - Test.not_exists.size, edit budget)
-  Evidence { all, wanted, rejected, sieves }
-}
-
 // Returns the rejected witnesses that no count on this node can stop, since a wanted row can't do
 // without the stored row that they have there.
 fn inseparable_witnesses(evidence: Evidence, node: Size) -> List<Size> {
@@ -136,15 +116,16 @@ fn inseparable_witnesses(evidence: Evidence, node: Size) -> List<Size> {
 }
 
 // `room` is the most size that the filters inside the count can have.
-fn Deriver.new(
+fn CountSearch.new(
   db: Database,
   shape: Query,
   evidence: Evidence,
+  beside: [Sieve],
   count: Count,
   inseparable: [Size],
   room: Int,
   edit budget: Budget,
-) -> Deriver {
+) -> CountSearch {
   counted = count.counted(db)
   budget.spend(steps_per_witness * evidence.all.size)
 
@@ -163,14 +144,24 @@ fn Deriver.new(
   }
 
   inside = sieves_for(db, counted, rows, room, edit budget)
-  Deriver { db, shape, evidence, count, spans, row_count: rows.size, inside, inseparable }
+  CountSearch {
+    db,
+    shape,
+    evidence,
+    count,
+    spans,
+    row_count: rows.size,
+    beside,
+    inside,
+    inseparable,
+  }
 }
 
-fn Deriver.derive(self, size: Int, edit budget: Budget, edit found: List<Query>) {
+fn CountSearch.derive(self, size: Int, edit budget: Budget, edit found: List<Query>) {
   everything = @left_by([], edit budget)
 
   var open = List<Size>()
-  for number in 0..@evidence.sieves.size + @inside.size {
+  for number in 0..@beside.size + @inside.size {
     if @is_inside(number) or @keeps_wanted(@sieve(number).passed, edit budget) { open.push(number) }
   }
 
@@ -183,7 +174,7 @@ fn Deriver.derive(self, size: Int, edit budget: Budget, edit found: List<Query>)
 }
 
 // Adds filters from `open` to those that are chosen, which leave `left`.
-fn Deriver.extend(
+fn CountSearch.extend(
   self,
   test: Test,
   chosen: [Size],
@@ -228,7 +219,7 @@ fn Deriver.extend(
 
 // Returns witnesses and rows of which more filters would have to stop one, to be of use with this
 // test. It's none if they can't be.
-fn Deriver.blame(self, test: Test, left: Selection, edit budget: Budget) -> Selection? {
+fn CountSearch.blame(self, test: Test, left: Selection, edit budget: Budget) -> Selection? {
   reach = try @reach(left, edit budget)
   has_floor = test is :exactly | :at_least
   if has_floor and reach.most < test.lowest { return none }
@@ -278,7 +269,7 @@ fn Deriver.blame(self, test: Test, left: Selection, edit budget: Budget) -> Sele
 data Reach { least: Size, most: Size, heaviest: Size }
 
 // Returns none if a wanted row has no witness left.
-fn Deriver.reach(self, left: Selection, edit budget: Budget) -> Reach? {
+fn CountSearch.reach(self, left: Selection, edit budget: Budget) -> Reach? {
   var reach = Reach { least: 0, most: @row_count, heaviest: 0 }
   for at, numbers in @evidence.wanted {
     budget.spend(numbers.size)
@@ -299,7 +290,12 @@ fn Deriver.reach(self, left: Selection, edit budget: Budget) -> Reach? {
 }
 
 // Returns each N that could be the tightest with which the test keeps the wanted rows.
-fn Deriver.tightest_numbers(self, test: Test, left: Selection, edit budget: Budget) -> List<Size> {
+fn CountSearch.tightest_numbers(
+  self,
+  test: Test,
+  left: Selection,
+  edit budget: Budget,
+) -> List<Size> {
   var numbers: List<Size> = match test {
     :not_exists => [0]
     :exactly => @evidence.wanted[0].map(number => @tally(number, left, edit budget)).sorted()
@@ -312,14 +308,14 @@ fn Deriver.tightest_numbers(self, test: Test, left: Selection, edit budget: Budg
   numbers
 }
 
-fn Deriver.fits(self, test: Test, number: Size, left: Selection, edit budget: Budget) -> Bool {
+fn CountSearch.fits(self, test: Test, number: Size, left: Selection, edit budget: Budget) -> Bool {
   @first_passing(test, number, left, edit budget) is none and @evidence.wanted.all(numbers => {
     numbers.any(witness => @passes(witness, test, number, left, edit budget))
   })
 }
 
 // Returns the first rejected witness that gets through.
-fn Deriver.first_passing(
+fn CountSearch.first_passing(
   self,
   test: Test,
   number: Size,
@@ -329,7 +325,7 @@ fn Deriver.first_passing(
   @evidence.rejected.first_where(witness => @passes(witness, test, number, left, edit budget))
 }
 
-fn Deriver.passes(
+fn CountSearch.passes(
   self,
   witness: Size,
   test: Test,
@@ -341,7 +337,7 @@ fn Deriver.passes(
   left.witnesses.has(witness) and test.passes(number, @tally(witness, left, edit budget))
 }
 
-fn Deriver.tally(self, witness: Size, left: Selection, edit budget: Budget) -> Size {
+fn CountSearch.tally(self, witness: Size, left: Selection, edit budget: Budget) -> Size {
   (from, to) = @spans[witness]
   budget.spend(steps_per_tally + (to - from) / members_per_step)
   left.rows.count_in(from, to)
@@ -349,7 +345,7 @@ fn Deriver.tally(self, witness: Size, left: Selection, edit budget: Budget) -> S
 
 // Returns this many of the rows that each of these witnesses still counts, if it's left itself. Its
 // tally can't go below that many unless one of them is stopped.
-fn Deriver.first_rows(
+fn CountSearch.first_rows(
   self,
   numbers: [Size],
   many: Size,
@@ -372,7 +368,7 @@ fn Deriver.first_rows(
   rows
 }
 
-fn Deriver.keeps_wanted(self, passed: BitSet, edit budget: Budget) -> Bool {
+fn CountSearch.keeps_wanted(self, passed: BitSet, edit budget: Budget) -> Bool {
   @evidence.wanted.all(numbers => {
     budget.spend(numbers.size)
     numbers.any(number => passed.has(number))
@@ -381,7 +377,7 @@ fn Deriver.keeps_wanted(self, passed: BitSet, edit budget: Budget) -> Bool {
 
 // Adds the query for a plan that fits, if its bounds are the tightest that do. The examples don't
 // say where between two values a bound or N lies, so it also adds the other extreme of each.
-fn Deriver.finish(self, plan: Plan, edit budget: Budget, edit found: List<Query>) {
+fn CountSearch.finish(self, plan: Plan, edit budget: Budget, edit found: List<Query>) {
   for at in 0..plan.chosen.size {
     if @with_bound_moved(plan, at, -1) is some(tighter) and @plan_fits(tighter, edit budget) {
       return
@@ -408,7 +404,7 @@ fn Deriver.finish(self, plan: Plan, edit budget: Budget, edit found: List<Query>
   }
 }
 
-fn Deriver.needs_every_part(self, plan: Plan, edit budget: Budget) -> Bool {
+fn CountSearch.needs_every_part(self, plan: Plan, edit budget: Budget) -> Bool {
   left = @left_by(plan.chosen, edit budget)
   budget.spend(@evidence.rejected.size)
   needs_count = @evidence.rejected.any(number => left.witnesses.has(number))
@@ -419,7 +415,7 @@ fn Deriver.needs_every_part(self, plan: Plan, edit budget: Budget) -> Bool {
 }
 
 // If the test is a bound, returns the loosest N that still stops the rejected witnesses.
-fn Deriver.loosest_number(self, plan: Plan, edit budget: Budget) -> Size {
+fn CountSearch.loosest_number(self, plan: Plan, edit budget: Budget) -> Size {
   left = @left_by(plan.chosen, edit budget)
   stopped = @evidence.rejected.filter(number => left.witnesses.has(number))
   tallies = stopped.map(number => @tally(number, left, edit budget)).sorted()
@@ -433,7 +429,7 @@ fn Deriver.loosest_number(self, plan: Plan, edit budget: Budget) -> Size {
 
 // If the filter is a bound, returns the loosest plan that still fits, and the strict bound that
 // stops just short of the next value.
-fn Deriver.loosest_bound(self, plan: Plan, at: Size, edit budget: Budget) -> (Plan, Filter)? {
+fn CountSearch.loosest_bound(self, plan: Plan, at: Size, edit budget: Budget) -> (Plan, Filter)? {
   var loosest = copy plan
   loop {
     next = try @with_bound_moved(loosest, at, 1)
@@ -448,12 +444,10 @@ fn Deriver.loosest_bound(self, plan: Plan, at: Size, edit budget: Budget) -> (Pl
 }
 
 // If the filter is a bound, moves it to the next looser value, or with -1 to the next tighter one.
-fn Deriver.with_bound_moved(self, plan: Plan, at: Size, by: Int) -> Plan? {
+fn CountSearch.with_bound_moved(self, plan: Plan, at: Size, by: Int) -> Plan? {
   number = plan.chosen[at]
   next = try Size.of(number + by)
-  if next >= @evidence.sieves.size + @inside.size or @is_inside(next) != @is_inside(number) {
-    return none
-  }
+  if next >= @beside.size + @inside.size or @is_inside(next) != @is_inside(number) { return none }
 
   if not @sieve(next).is_bound_like(@sieve(number)) { return none }
 
@@ -462,33 +456,29 @@ fn Deriver.with_bound_moved(self, plan: Plan, at: Size, by: Int) -> Plan? {
   moved
 }
 
-fn Deriver.plan_fits(self, plan: Plan, edit budget: Budget) -> Bool {
+fn CountSearch.plan_fits(self, plan: Plan, edit budget: Budget) -> Bool {
   @fits(plan.test, plan.number, @left_by(plan.chosen, edit budget), edit budget)
 }
 
 // There's a filter for each that the plan has chosen, which goes where that one does.
-fn Deriver.query(self, plan: Plan, filters: [Filter]) -> Query {
+fn CountSearch.query(self, plan: Plan, filters: [Filter]) -> Query {
   beside = plan.chosen.count(number => not @is_inside(number))
   count = Count { ..@count, filters: copy filters[beside..], test: plan.test, number: plan.number }
   Query { ..@shape, filters: copy filters[..beside], count }
 }
 
-fn Deriver.is_inside(self, number: Size) -> Bool { number >= @evidence.sieves.size }
+fn CountSearch.is_inside(self, number: Size) -> Bool { number >= @beside.size }
 
-fn Deriver.sieve(self, number: Size) -> read Sieve {
-  if @is_inside(number) {
-    @inside[number - @evidence.sieves.size]
-  } else {
-    @evidence.sieves[number]
-  }
+fn CountSearch.sieve(self, number: Size) -> read Sieve {
+  if @is_inside(number) { @inside[number - @beside.size] } else { @beside[number] }
 }
 
-fn Deriver.stops_any(self, number: Size, some_of: Selection) -> Bool {
+fn CountSearch.stops_any(self, number: Size, some_of: Selection) -> Bool {
   not @sieve(number).passed
     .has_all(if @is_inside(number) { some_of.rows } else { some_of.witnesses })
 }
 
-fn Deriver.left_by(self, chosen: [Size], edit budget: Budget) -> Selection {
+fn CountSearch.left_by(self, chosen: [Size], edit budget: Budget) -> Selection {
   budget.spend(steps_per_try + @steps_per_set())
   var left = Selection {
     witnesses: BitSet().complement(@spans.size),
@@ -499,11 +489,16 @@ fn Deriver.left_by(self, chosen: [Size], edit budget: Budget) -> Selection {
   left
 }
 
-fn Deriver.narrowed(self, take left: Selection, number: Size, edit budget: Budget) -> Selection {
+fn CountSearch.narrowed(
+  self,
+  take left: Selection,
+  number: Size,
+  edit budget: Budget,
+) -> Selection {
   budget.spend(steps_per_try + @steps_per_set())
   edit members = if @is_inside(number) { left.rows } else { left.witnesses }
   members.retain_all(@sieve(number).passed)
   left
 }
 
-fn Deriver.steps_per_set(self) -> Int { (@spans.size + @row_count) / members_per_step }
+fn CountSearch.steps_per_set(self) -> Int { (@spans.size + @row_count) / members_per_step }

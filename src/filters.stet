@@ -1,22 +1,21 @@
-// Derives filters that separate the examples. A set of filters fits a shape if it passes some
-// witness of each wanted row, and no witness of any rejected row.
+// Derives filters that separate the examples.
 import ./budget { Budget }
 import ./columns { Code, null_code }
 import ./database { Database }
+import ./evidence { Evidence, WitnessId, gather_evidence }
 import ./query { Comparison, Filter, Place, Query }
 import ./values { Row }
-import ./witnesses { Witness, witnesses }
 
 const steps_per_choice = 200
 
-// The witnesses that pass the filters chosen so far, by number.
-data Survivors { wanted: List<List<Size>>, rejected: List<Size> }
+// The witnesses that pass the filters chosen so far.
+data Survivors { wanted: List<List<WitnessId>>, rejected: List<WitnessId> }
 
-type Deriver {
+type FilterSearch {
   db: read Database,
   shape: read Query,
-  cells: List<List<List<Code>>>,  // By node, column and witness number.
-  all_rejected: List<Size>,
+  evidence: read Evidence,
+  cells: List<List<List<Code>>>,  // By node, column and witness.
   tried: Set<List<Filter>> = Set(),
 }
 
@@ -31,37 +30,22 @@ pub fn derive_filters(
   edit budget: Budget,
   edit found: List<Query>,
 ) {
-  var all = List<Witness>()
-  var survivors = Survivors { wanted: [], rejected: [] }
-  for row in rejected {
-    survivors.rejected.append(number_off(witnesses(db, shape, row, edit budget), edit all))
-  }
-
-  if survivors.rejected.is_empty() != (size == 0) { return }
-  for row in wanted {
-    survivors.wanted.push(number_off(witnesses(db, shape, row, edit budget), edit all))
-  }
+  evidence = gather_evidence(db, shape, wanted, rejected, size, edit budget) else return
 
   var cells = List<List<List<Code>>>()
   for node in 0..shape.node_count() {
     columns = db.tables[shape.table_of(db, node)].columns
-    budget.spend(columns.size * all.size)
-    cells.push(columns.map(column => all.map(witness => column.codes[witness[node]])))
+    budget.spend(columns.size * evidence.all.size)
+    cells.push(columns.map(column => evidence.all.map(witness => column.codes[witness[node]])))
   }
 
-  var deriver = Deriver { db, shape, cells, all_rejected: survivors.rejected }
-  deriver.extend([], survivors, size, edit budget, edit found)
-}
-
-// Appends the witnesses to `all`, and returns their positions there.
-pub fn number_off(take more: List<Witness>, edit all: List<Witness>) -> List<Size> {
-  numbers = List.filled_by(more.size, at => Size(all.size + at))
-  all.append(more)
-  numbers
+  var search = FilterSearch { db, shape, evidence, cells }
+  survivors = Survivors { wanted: evidence.wanted, rejected: evidence.rejected }
+  search.extend([], survivors, size, edit budget, edit found)
 }
 
 // Some filter has to stop the first rejected witness, so trying those that do misses nothing.
-fn Deriver.extend(
+fn FilterSearch.extend(
   edit self,
   chosen: [Filter],
   survivors: Survivors,
@@ -74,24 +58,24 @@ fn Deriver.extend(
     return
   }
 
-  survivor_count = survivors.rejected.size + survivors.wanted.sum(numbers => numbers.size)
+  survivor_count = survivors.rejected.size + survivors.wanted.sum(witnesses => witnesses.size)
   for filter in @suggestions(survivors, target, size_left, survivor_count, edit budget) {
     still_left = size_left - @shape.filter_size(@db, filter)
 
     // A last filter has to stop every rejected witness, and most let one of the first few through.
     if still_left == 0
-        and survivors.rejected.find_where(number => @passes(filter, number)) is some(at) {
+        and survivors.rejected.find_where(witness => @passes(filter, witness)) is some(at) {
       budget.spend(steps_per_choice + at)
       continue
     }
 
     budget.spend(steps_per_choice + survivor_count)
     narrowed = Survivors {
-      wanted: survivors.wanted.map(numbers => @passing(filter, numbers)),
+      wanted: survivors.wanted.map(witnesses => @passing(filter, witnesses)),
       rejected: @passing(filter, survivors.rejected),
     }
 
-    if narrowed.wanted.any(numbers => numbers.is_empty()) { continue }
+    if narrowed.wanted.any(witnesses => witnesses.is_empty()) { continue }
 
     filters = (chosen + [filter]).sorted_by(each => {
       (each.place.node, each.place.column, Int(each.comparison), each.code)
@@ -104,10 +88,10 @@ fn Deriver.extend(
 }
 
 // Returns filters that stop `target`, fit in the size that's left, and may pass the wanted rows.
-fn Deriver.suggestions(
+fn FilterSearch.suggestions(
   self,
   survivors: Survivors,
-  target: Size,
+  target: WitnessId,
   size_left: Int,
   survivor_count: Int,
   edit budget: Budget,
@@ -117,7 +101,7 @@ fn Deriver.suggestions(
     for column, cells in columns {
       budget.spend(steps_per_choice + 10 * survivor_count)
       place = Place { node, column }
-      wanted = survivors.wanted.map(numbers => Set.of(numbers.map(number => cells[number])))
+      wanted = survivors.wanted.map(witnesses => Set.of(witnesses.map(witness => cells[witness])))
 
       for code in wanted[0] {
         if wanted.all(codes => codes.has(code)) {
@@ -127,7 +111,7 @@ fn Deriver.suggestions(
 
       // Any `<>` stops an empty cell, so then it may be aimed at another rejected witness too.
       aimed_at = if cells[target] == null_code { survivors.rejected[..] } else { [target][..] }
-      for code in Set.of(aimed_at.map(number => cells[number])) {
+      for code in Set.of(aimed_at.map(witness => cells[witness])) {
         filters.push(Filter { place, comparison: :differs, code })
       }
 
@@ -147,7 +131,7 @@ fn Deriver.suggestions(
 
 // Returns bounds at the wanted witnesses' own values that keep a witness of each wanted row, from
 // the tightest. A looser one only helps by leaving a later filter more witnesses to choose from.
-fn Deriver.bounds(
+fn FilterSearch.bounds(
   self,
   place: Place,
   comparison: Comparison,
@@ -175,14 +159,14 @@ fn tightness(comparison: Comparison, code: Code) -> Int {
 
 // Adds a query that fits, unless one of its filters is needless. The examples don't say where a
 // bound lies between a wanted value and a rejected one, so it also adds the other extreme of each.
-fn Deriver.finish(self, filters: [Filter], edit budget: Budget, edit found: List<Query>) {
-  budget.spend((steps_per_choice + @all_rejected.size * filters.size) * (filters.size + 1))
+fn FilterSearch.finish(self, filters: [Filter], edit budget: Budget, edit found: List<Query>) {
+  budget.spend((steps_per_choice + @evidence.rejected.size * filters.size) * (filters.size + 1))
   query = Query { ..@shape, filters: copy filters }
 
   var loosened = List<Query>()
   for at, filter in filters {
-    stopped_alone = @all_rejected.filter(number => {
-      filters.all(other => other == filter or @passes(other, number))
+    stopped_alone = @evidence.rejected.filter(witness => {
+      filters.all(other => other == filter or @passes(other, witness))
     })
 
     if stopped_alone.is_empty() { return }
@@ -199,8 +183,8 @@ fn Deriver.finish(self, filters: [Filter], edit budget: Budget, edit found: List
 }
 
 // If the filter is a bound, returns the loosest one that still stops these witnesses.
-fn Deriver.loosest(self, filter: Filter, stopped: [Size]) -> Filter? {
-  codes = stopped.map(number => @cell(filter.place, number)).filter(code => code != null_code)
+fn FilterSearch.loosest(self, filter: Filter, stopped: [WitnessId]) -> Filter? {
+  codes = stopped.map(witness => @cell(filter.place, witness)).filter(code => code != null_code)
 
   match filter.comparison {
     :at_least => Filter { ..filter, comparison: :above, code: try codes.max() }
@@ -209,14 +193,14 @@ fn Deriver.loosest(self, filter: Filter, stopped: [Size]) -> Filter? {
   }
 }
 
-fn Deriver.cell(self, place: Place, number: Size) -> Code {
-  @cells[place.node][place.column][number]
+fn FilterSearch.cell(self, place: Place, witness: WitnessId) -> Code {
+  @cells[place.node][place.column][witness]
 }
 
-fn Deriver.passes(self, filter: Filter, number: Size) -> Bool {
-  filter.passes(@cell(filter.place, number))
+fn FilterSearch.passes(self, filter: Filter, witness: WitnessId) -> Bool {
+  filter.passes(@cell(filter.place, witness))
 }
 
-fn Deriver.passing(self, filter: Filter, numbers: [Size]) -> List<Size> {
-  numbers.filter(number => @passes(filter, number))
+fn FilterSearch.passing(self, filter: Filter, witnesses: [WitnessId]) -> List<WitnessId> {
+  witnesses.filter(witness => @passes(filter, witness))
 }
