@@ -7,7 +7,7 @@
 import bitset { BitSet }
 import ./budget { Budget }
 import ./database { Database }
-import ./evidence { Evidence, gather_evidence }
+import ./evidence { Evidence, WitnessId, gather_evidence }
 import ./query { Comparison, Count, Filter, Query, Test }
 import ./shapes { each_tree }
 import ./sieves { Sieve, sieves_for }
@@ -22,11 +22,14 @@ const steps_per_proposal = 200
 // A set is gone through this many members at a time.
 const members_per_step = 64
 
-// Some of the witnesses, and some of the rows that they count, by number.
+// A filter's position among those that could go beside the count, followed by those inside it.
+type SieveId = Size
+
+// Some of the witnesses, and some of the rows that they count.
 data Selection { witnesses: BitSet, rows: BitSet }
 
-// A test, with the filters that go with it by number.
-data Plan { chosen: List<Size>, test: Test, number: Size }
+// A test and its N, which is always called `number`, with the filters that go with them.
+data Plan { chosen: List<SieveId>, test: Test, number: Size }
 
 type CountSearch {
   db: read Database,
@@ -36,8 +39,8 @@ type CountSearch {
   spans: List<(Size, Size)>,  // For each witness, the range of the rows that it counts.
   row_count: Size,
   beside: [Sieve],
-  inside: List<Sieve>,  // These are numbered after those in `beside`.
-  inseparable: [Size],
+  inside: List<Sieve>,
+  inseparable: [WitnessId],
 }
 
 // Adds to `found` the shape with each count and filters that have exactly this size, fit the
@@ -105,14 +108,14 @@ fn counts_on(db: Database, shape: Query) -> List<Count> {
 
 // Returns the rejected witnesses that no count on this node can stop, since a wanted row can't do
 // without the stored row that they have there.
-fn inseparable_witnesses(evidence: Evidence, node: Size) -> List<Size> {
+fn inseparable_witnesses(evidence: Evidence, node: Size) -> List<WitnessId> {
   var needed = Set<Size>()
-  for numbers in evidence.wanted {
-    row = evidence.all[numbers[0]][node]
-    if numbers.all(number => evidence.all[number][node] == row) { needed.add(row) }
+  for witnesses in evidence.wanted {
+    row = evidence.all[witnesses[0]][node]
+    if witnesses.all(witness => evidence.all[witness][node] == row) { needed.add(row) }
   }
 
-  evidence.rejected.filter(number => needed.has(evidence.all[number][node]))
+  evidence.rejected.filter(witness => needed.has(evidence.all[witness][node]))
 }
 
 // `room` is the most size that the filters inside the count can have.
@@ -122,7 +125,7 @@ fn CountSearch.new(
   evidence: Evidence,
   beside: [Sieve],
   count: Count,
-  inseparable: [Size],
+  inseparable: [WitnessId],
   room: Int,
   edit budget: Budget,
 ) -> CountSearch {
@@ -160,9 +163,9 @@ fn CountSearch.new(
 fn CountSearch.derive(self, size: Int, edit budget: Budget, edit found: List<Query>) {
   everything = @left_by([], edit budget)
 
-  var open = List<Size>()
-  for number in 0..@beside.size + @inside.size {
-    if @is_inside(number) or @keeps_wanted(@sieve(number).passed, edit budget) { open.push(number) }
+  var open = List<SieveId>()
+  for id in 0..@beside.size + @inside.size {
+    if @is_inside(id) or @keeps_wanted(@sieve(id).passed, edit budget) { open.push(id) }
   }
 
   // NOT EXISTS leaves the most size for filters, so it's the likeliest to use up the steps.
@@ -177,9 +180,9 @@ fn CountSearch.derive(self, size: Int, edit budget: Budget, edit found: List<Que
 fn CountSearch.extend(
   self,
   test: Test,
-  chosen: [Size],
+  chosen: [SieveId],
   left: Selection,
-  open: [Size],
+  open: [SieveId],
   size_left: Int,
   edit budget: Budget,
   edit found: List<Query>,
@@ -196,21 +199,21 @@ fn CountSearch.extend(
 
   blamed = @blame(test, left, edit budget) else return
   budget.spend(steps_per_try + open.size * (steps_per_tally + @steps_per_set()))
-  var helpful = List<Size>(), others = List<Size>()
-  for number in open {
-    if @sieve(number).size > size_left { continue }
-    if @stops_any(number, blamed) { helpful.push(number) } else { others.push(number) }
+  var helpful = List<SieveId>(), others = List<SieveId>()
+  for id in open {
+    if @sieve(id).size > size_left { continue }
+    if @stops_any(id, blamed) { helpful.push(id) } else { others.push(id) }
   }
 
   // Once a filter has had its turn, every set that has it has been tried.
   in_turn = helpful + others
-  for at, number in helpful {
+  for at, id in helpful {
     @extend(
       test,
-      chosen + [number],
-      @narrowed(copy left, number, edit budget),
+      chosen + [id],
+      @narrowed(copy left, id, edit budget),
       in_turn[at + 1..],
-      size_left - @sieve(number).size,
+      size_left - @sieve(id).size,
       edit budget,
       edit found,
     )
@@ -226,7 +229,7 @@ fn CountSearch.blame(self, test: Test, left: Selection, edit budget: Budget) -> 
 
   // No filter inside the count would stop these, as it can only lower their tallies.
   budget.spend(@inseparable.size)
-  stubborn = @inseparable.first_where(number => left.witnesses.has(number))
+  stubborn = @inseparable.first_where(witness => left.witnesses.has(witness))
     else if has_floor { none } else { @first_passing(test, test.lowest, left, edit budget) }
   if stubborn is some(witness) {
     return Selection { witnesses: BitSet.of([witness]), rows: BitSet() }
@@ -271,12 +274,12 @@ data Reach { least: Size, most: Size, heaviest: Size }
 // Returns none if a wanted row has no witness left.
 fn CountSearch.reach(self, left: Selection, edit budget: Budget) -> Reach? {
   var reach = Reach { least: 0, most: @row_count, heaviest: 0 }
-  for at, numbers in @evidence.wanted {
-    budget.spend(numbers.size)
+  for at, witnesses in @evidence.wanted {
+    budget.spend(witnesses.size)
     var range: (Size, Size)? = none
-    for number in numbers {
-      if not left.witnesses.has(number) { continue }
-      tally = @tally(number, left, edit budget)
+    for witness in witnesses {
+      if not left.witnesses.has(witness) { continue }
+      tally = @tally(witness, left, edit budget)
       (low, high) = range else (tally, tally)
       range = (min(low, tally), max(high, tally))
     }
@@ -298,7 +301,7 @@ fn CountSearch.tightest_numbers(
 ) -> List<Size> {
   var numbers: List<Size> = match test {
     :not_exists => [0]
-    :exactly => @evidence.wanted[0].map(number => @tally(number, left, edit budget)).sorted()
+    :exactly => @evidence.wanted[0].map(witness => @tally(witness, left, edit budget)).sorted()
     :at_least => [(@reach(left, edit budget) else return []).most]
     :at_most => [max((@reach(left, edit budget) else return []).least, test.lowest)]
   }
@@ -309,8 +312,8 @@ fn CountSearch.tightest_numbers(
 }
 
 fn CountSearch.fits(self, test: Test, number: Size, left: Selection, edit budget: Budget) -> Bool {
-  @first_passing(test, number, left, edit budget) is none and @evidence.wanted.all(numbers => {
-    numbers.any(witness => @passes(witness, test, number, left, edit budget))
+  @first_passing(test, number, left, edit budget) is none and @evidence.wanted.all(witnesses => {
+    witnesses.any(witness => @passes(witness, test, number, left, edit budget))
   })
 }
 
@@ -321,13 +324,13 @@ fn CountSearch.first_passing(
   number: Size,
   left: Selection,
   edit budget: Budget,
-) -> Size? {
+) -> WitnessId? {
   @evidence.rejected.first_where(witness => @passes(witness, test, number, left, edit budget))
 }
 
 fn CountSearch.passes(
   self,
-  witness: Size,
+  witness: WitnessId,
   test: Test,
   number: Size,
   left: Selection,
@@ -337,7 +340,7 @@ fn CountSearch.passes(
   left.witnesses.has(witness) and test.passes(number, @tally(witness, left, edit budget))
 }
 
-fn CountSearch.tally(self, witness: Size, left: Selection, edit budget: Budget) -> Size {
+fn CountSearch.tally(self, witness: WitnessId, left: Selection, edit budget: Budget) -> Size {
   (from, to) = @spans[witness]
   budget.spend(steps_per_tally + (to - from) / members_per_step)
   left.rows.count_in(from, to)
@@ -347,13 +350,13 @@ fn CountSearch.tally(self, witness: Size, left: Selection, edit budget: Budget) 
 // tally can't go below that many unless one of them is stopped.
 fn CountSearch.first_rows(
   self,
-  numbers: [Size],
+  witnesses: [WitnessId],
   many: Size,
   left: Selection,
   edit budget: Budget,
 ) -> BitSet {
   var rows = BitSet()
-  for witness in numbers {
+  for witness in witnesses {
     budget.spend(1 + many)
     if not left.witnesses.has(witness) { continue }
 
@@ -369,9 +372,9 @@ fn CountSearch.first_rows(
 }
 
 fn CountSearch.keeps_wanted(self, passed: BitSet, edit budget: Budget) -> Bool {
-  @evidence.wanted.all(numbers => {
-    budget.spend(numbers.size)
-    numbers.any(number => passed.has(number))
+  @evidence.wanted.all(witnesses => {
+    budget.spend(witnesses.size)
+    witnesses.any(witness => passed.has(witness))
   })
 }
 
@@ -386,7 +389,7 @@ fn CountSearch.finish(self, plan: Plan, edit budget: Budget, edit found: List<Qu
 
   if not @needs_every_part(plan, edit budget) { return }
   budget.spend(steps_per_proposal * (plan.chosen.size + 2))
-  filters = plan.chosen.map(number => @sieve(number).filter)
+  filters = plan.chosen.map(id => @sieve(id).filter)
   found.push(@query(plan, filters))
 
   other_end = Plan { ..plan, number: @loosest_number(plan, edit budget) }
@@ -407,7 +410,7 @@ fn CountSearch.finish(self, plan: Plan, edit budget: Budget, edit found: List<Qu
 fn CountSearch.needs_every_part(self, plan: Plan, edit budget: Budget) -> Bool {
   left = @left_by(plan.chosen, edit budget)
   budget.spend(@evidence.rejected.size)
-  needs_count = @evidence.rejected.any(number => left.witnesses.has(number))
+  needs_count = @evidence.rejected.any(witness => left.witnesses.has(witness))
 
   needs_count and not plan.chosen.any(dropped => {
     @plan_fits(Plan { ..plan, chosen: plan.chosen.filter(other => other != dropped) }, edit budget)
@@ -417,8 +420,8 @@ fn CountSearch.needs_every_part(self, plan: Plan, edit budget: Budget) -> Bool {
 // If the test is a bound, returns the loosest N that still stops the rejected witnesses.
 fn CountSearch.loosest_number(self, plan: Plan, edit budget: Budget) -> Size {
   left = @left_by(plan.chosen, edit budget)
-  stopped = @evidence.rejected.filter(number => left.witnesses.has(number))
-  tallies = stopped.map(number => @tally(number, left, edit budget)).sorted()
+  stopped = @evidence.rejected.filter(witness => left.witnesses.has(witness))
+  tallies = stopped.map(witness => @tally(witness, left, edit budget)).sorted()
 
   match plan.test {
     :not_exists | :exactly => plan.number
@@ -445,11 +448,11 @@ fn CountSearch.loosest_bound(self, plan: Plan, at: Size, edit budget: Budget) ->
 
 // If the filter is a bound, moves it to the next looser value, or with -1 to the next tighter one.
 fn CountSearch.with_bound_moved(self, plan: Plan, at: Size, by: Int) -> Plan? {
-  number = plan.chosen[at]
-  next = try Size.of(number + by)
-  if next >= @beside.size + @inside.size or @is_inside(next) != @is_inside(number) { return none }
+  id = plan.chosen[at]
+  next = try Size.of(id + by)
+  if next >= @beside.size + @inside.size or @is_inside(next) != @is_inside(id) { return none }
 
-  if not @sieve(next).is_bound_like(@sieve(number)) { return none }
+  if not @sieve(next).is_bound_like(@sieve(id)) { return none }
 
   var moved = copy plan
   moved.chosen[at] = next
@@ -462,42 +465,36 @@ fn CountSearch.plan_fits(self, plan: Plan, edit budget: Budget) -> Bool {
 
 // There's a filter for each that the plan has chosen, which goes where that one does.
 fn CountSearch.query(self, plan: Plan, filters: [Filter]) -> Query {
-  beside = plan.chosen.count(number => not @is_inside(number))
+  beside = plan.chosen.count(id => not @is_inside(id))
   count = Count { ..@count, filters: copy filters[beside..], test: plan.test, number: plan.number }
   Query { ..@shape, filters: copy filters[..beside], count }
 }
 
-fn CountSearch.is_inside(self, number: Size) -> Bool { number >= @beside.size }
+fn CountSearch.is_inside(self, id: SieveId) -> Bool { id >= @beside.size }
 
-fn CountSearch.sieve(self, number: Size) -> read Sieve {
-  if @is_inside(number) { @inside[number - @beside.size] } else { @beside[number] }
+fn CountSearch.sieve(self, id: SieveId) -> read Sieve {
+  if @is_inside(id) { @inside[id - @beside.size] } else { @beside[id] }
 }
 
-fn CountSearch.stops_any(self, number: Size, some_of: Selection) -> Bool {
-  not @sieve(number).passed
-    .has_all(if @is_inside(number) { some_of.rows } else { some_of.witnesses })
+fn CountSearch.stops_any(self, id: SieveId, some_of: Selection) -> Bool {
+  not @sieve(id).passed.has_all(if @is_inside(id) { some_of.rows } else { some_of.witnesses })
 }
 
-fn CountSearch.left_by(self, chosen: [Size], edit budget: Budget) -> Selection {
+fn CountSearch.left_by(self, chosen: [SieveId], edit budget: Budget) -> Selection {
   budget.spend(steps_per_try + @steps_per_set())
   var left = Selection {
     witnesses: BitSet().complement(@spans.size),
     rows: BitSet().complement(@row_count),
   }
 
-  for number in chosen { left = @narrowed(left, number, edit budget) }
+  for id in chosen { left = @narrowed(left, id, edit budget) }
   left
 }
 
-fn CountSearch.narrowed(
-  self,
-  take left: Selection,
-  number: Size,
-  edit budget: Budget,
-) -> Selection {
+fn CountSearch.narrowed(self, take left: Selection, id: SieveId, edit budget: Budget) -> Selection {
   budget.spend(steps_per_try + @steps_per_set())
-  edit members = if @is_inside(number) { left.rows } else { left.witnesses }
-  members.retain_all(@sieve(number).passed)
+  edit members = if @is_inside(id) { left.rows } else { left.witnesses }
+  members.retain_all(@sieve(id).passed)
   left
 }
 
