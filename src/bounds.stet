@@ -1,14 +1,14 @@
 // Finds the row that halves those between a bound's tightest and loosest forms.
 //
-// A bound has a setting, which is higher the looser it is, and a query returns each row over some
-// span of settings. The two forms are as far as the setting can go either way before an example
-// comes or goes. So they're known even if one isn't on offer, as when a simpler query has its
-// result.
+// A query returns each row over some span of a bound's settings, which looseness.stet defines. The
+// two forms are as far as the setting can go either way before an example comes or goes. So they're
+// known even if one isn't on offer, as when a simpler query has its result.
 import random
 import ./budget { Budget, OutOfSteps }
-import ./columns { null_code }
+import ./columns { Code, null_code }
 import ./database { Database }
 import ./examples { Example }
+import ./looseness { Side, side_of_filter, side_of_test }
 import ./query { Count, Filter, Query }
 import ./values { Row }
 import ./witnesses { Witness, code_at, passes_filters, witnesses, witnesses_from }
@@ -19,7 +19,7 @@ const max_sample = 50_000
 const steps_per_question = 100_000_000
 
 // `rest` is the query without the bound's filter.
-data Bound { rest: Query, part: Part, setting: Int }
+data Bound { rest: Query, part: Part, side: Side, setting: Int }
 
 type Part = filter(Filter) | counted_filter(Count, Filter) | number(Count)
 
@@ -76,45 +76,25 @@ fn middle_of(take crossings: List<Crossing>, preferred: Size) -> Size {
 fn bounds_of(query: Query) -> List<Bound> {
   var bounds = List<Bound>()
   for filter in query.filters {
-    setting = setting_of(filter) else continue
+    side = side_of_filter(filter) else continue
     rest = Query { ..query, filters: query.filters.filter(other => other != filter) }
-    bounds.push(Bound { rest, part: :filter(filter), setting })
+    bounds.push(Bound { rest, part: :filter(filter), side, setting: side.setting_of(filter) })
   }
 
   count = query.count else return bounds
-  if count.test is :at_least | :at_most {
-    setting = setting_for_tally(count, count.number)
-    bounds.push(Bound { rest: query, part: :number(count), setting })
+  if side_of_test(count.test) is some(side) {
+    setting = side.setting_for(count.number)
+    bounds.push(Bound { rest: query, part: :number(count), side, setting })
   }
 
   for filter in count.filters {
-    setting = setting_of(filter) else continue
+    side = side_of_filter(filter) else continue
     others = Count { ..count, filters: count.filters.filter(other => other != filter) }
-    bounds.push(Bound { rest: query, part: :counted_filter(others, filter), setting })
+    part: Part = :counted_filter(others, filter)
+    bounds.push(Bound { rest: query, part, side, setting: side.setting_of(filter) })
   }
 
   bounds
-}
-
-fn setting_of(filter: Filter) -> Int? {
-  match filter.comparison {
-    :at_most => filter.code
-    :below => filter.code - 1
-    :at_least => -filter.code
-    :above => -filter.code - 1
-    :equals | :differs => none
-  }
-}
-
-// Returns the lowest setting at which the filter passes the witness.
-fn setting_for_witness(db: Database, shape: Query, filter: Filter, witness: Witness) -> Int? {
-  code = code_at(db, shape, filter.place, witness)
-  if code == null_code { return none }
-  if filter.comparison is :at_most | :below { code } else { -code }
-}
-
-fn setting_for_tally(count: Count, tally: Int) -> Int {
-  if count.test is :at_most { tally } else { -tally }
 }
 
 // Returns the nearest edges of the examples on each side of the bound's own setting.
@@ -154,16 +134,16 @@ fn Bound.span(self, db: Database, witness: Witness, edit budget: Budget) -> Span
         return none
       }
 
-      Span { from: try setting_for_witness(db, @rest, filter, witness) }
+      Span { from: try @setting_for_cell(code_at(db, @rest, filter.place, witness)) }
     }
     :number(count) => Span {
-      from: setting_for_tally(count, counted_by(db, count, witness, edit budget).size),
+      from: @side.setting_for(counted_by(db, count, witness, edit budget).size),
     }
     :counted_filter(count, filter) => {
       // The tally goes up by one at each of these settings.
       inside = count.counted(db)
       rises = counted_by(db, count, witness, edit budget)
-        .filter_map(counted => setting_for_witness(db, inside, filter, counted))
+        .filter_map(counted => @setting_for_cell(code_at(db, inside, filter.place, counted)))
         .sorted()
 
       var span = Span {}
@@ -172,6 +152,11 @@ fn Bound.span(self, db: Database, witness: Witness, edit budget: Budget) -> Span
       if span.from < span.to { span } else { none }
     }
   }
+}
+
+// No setting passes an empty cell.
+fn Bound.setting_for_cell(self, code: Code) -> Int? {
+  if code == null_code { none } else { @side.setting_for(code) }
 }
 
 // Returns the rows that the count counts for this witness, with those that they're joined to.

@@ -8,7 +8,8 @@ import bitset { BitSet }
 import ./budget { Budget }
 import ./database { Database }
 import ./evidence { Evidence, WitnessId, gather_evidence }
-import ./query { Comparison, Count, Filter, Query, Test }
+import ./looseness { side_of_filter, side_of_test }
+import ./query { Count, Filter, Query, Test }
 import ./shapes { each_tree }
 import ./sieves { Sieve, sieves_for }
 import ./values { Row }
@@ -421,25 +422,22 @@ fn CountSearch.needs_every_part(self, plan: Plan, edit budget: Budget) -> Bool {
 fn CountSearch.loosest_number(self, plan: Plan, edit budget: Budget) -> Size {
   left = @left_by(plan.chosen, edit budget)
   stopped = @evidence.rejected.filter(witness => left.witnesses.has(witness))
-  tallies = stopped.map(witness => @tally(witness, left, edit budget)).sorted()
+  tallies = stopped.map(witness => @tally(witness, left, edit budget))
 
-  match plan.test {
-    :not_exists | :exactly => plan.number
-    :at_least => max(tallies[tallies.size - 1] + 1, plan.test.lowest)
-    :at_most => tallies[0] - 1
-  }
+  side = side_of_test(plan.test) else return plan.number
+  nearest = tallies.map(tally => side.setting_for(tally)).min() else panic("the count is needed")
+  max(side.value_at(nearest - 1), plan.test.lowest)
 }
 
 // If the filter is a bound, returns the loosest plan that still fits, and the strict bound that
 // stops just short of the next value.
 fn CountSearch.loosest_bound(self, plan: Plan, at: Size, edit budget: Budget) -> (Plan, Filter)? {
+  side = try side_of_filter(@sieve(plan.chosen[at]).filter)
   var loosest = copy plan
   loop {
     next = try @with_bound_moved(loosest, at, 1)
     if not @plan_fits(next, edit budget) {
-      too_loose = @sieve(next.chosen[at]).filter
-      comparison: Comparison = if too_loose.comparison is :at_least { :above } else { :below }
-      return (loosest, Filter { ..too_loose, comparison })
+      return (loosest, Filter { ..@sieve(next.chosen[at]).filter, comparison: side.strict })
     }
 
     loosest = next

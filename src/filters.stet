@@ -3,7 +3,8 @@ import ./budget { Budget }
 import ./columns { Code, null_code }
 import ./database { Database }
 import ./evidence { Evidence, WitnessId, gather_evidence }
-import ./query { Comparison, Filter, Place, Query }
+import ./looseness { Side, side_of_filter }
+import ./query { Filter, Place, Query }
 import ./values { Row }
 
 const steps_per_choice = 200
@@ -116,8 +117,7 @@ fn FilterSearch.suggestions(
       }
 
       if @db.column(@shape.column_id(@db, place)).kind.has_bounds() {
-        filters.append(@bounds(place, :at_least, wanted, size_left))
-        filters.append(@bounds(place, :at_most, wanted, size_left))
+        for side in Side.all { filters.append(@bounds(place, side, wanted, size_left)) }
       }
     }
   }
@@ -134,27 +134,22 @@ fn FilterSearch.suggestions(
 fn FilterSearch.bounds(
   self,
   place: Place,
-  comparison: Comparison,
+  side: Side,
   wanted: [Set<Code>],
   size_left: Int,
 ) -> List<Filter> {
-  var all = Set<Code>(), reaches = List<Int>()
+  var all = Set<Code>(), needed = List<Int>()
   for codes in wanted {
     present = codes.filter(code => code != null_code)
-    reaches.push(present.map(code => tightness(comparison, code)).max() else return [])
+    needed.push(present.map(code => side.setting_for(code)).min() else return [])
     all.add_all(present)
   }
 
-  limit = reaches.min() else panic("there's a wanted row")
-  var codes = all.into_list().filter(code => tightness(comparison, code) <= limit)
-  codes.sort_by_int(code => -tightness(comparison, code))
+  tightest = needed.max() else panic("there's a wanted row")
+  codes = side.from_tightest(all.into_list().filter(code => side.setting_for(code) >= tightest))
 
-  filters = codes.map(code => Filter { place, comparison, code })
+  filters = codes.map(code => Filter { place, comparison: side.inclusive, code })
   if @shape.filter_size(@db, filters[0]) < size_left { filters } else { [filters[0]] }
-}
-
-fn tightness(comparison: Comparison, code: Code) -> Int {
-  if comparison is :at_least { code } else { -code }
 }
 
 // Adds a query that fits, unless one of its filters is needless. The examples don't say where a
@@ -184,13 +179,10 @@ fn FilterSearch.finish(self, filters: [Filter], edit budget: Budget, edit found:
 
 // If the filter is a bound, returns the loosest one that still stops these witnesses.
 fn FilterSearch.loosest(self, filter: Filter, stopped: [WitnessId]) -> Filter? {
+  side = try side_of_filter(filter)
   codes = stopped.map(witness => @cell(filter.place, witness)).filter(code => code != null_code)
-
-  match filter.comparison {
-    :at_least => Filter { ..filter, comparison: :above, code: try codes.max() }
-    :at_most => Filter { ..filter, comparison: :below, code: try codes.min() }
-    :equals | :differs | :above | :below => none
-  }
+  nearest = try codes.min_by(code => side.setting_for(code))
+  Filter { ..filter, comparison: side.strict, code: nearest }
 }
 
 fn FilterSearch.cell(self, place: Place, witness: WitnessId) -> Code {

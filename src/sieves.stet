@@ -4,6 +4,7 @@ import bitset { BitSet }
 import ./budget { Budget }
 import ./columns { Code, null_code }
 import ./database { Database }
+import ./looseness { Side, side_of_filter }
 import ./query { Comparison, Filter, Place, Query }
 import ./witnesses { Witness }
 
@@ -21,7 +22,7 @@ pub data Sieve {
 
 // Says whether this is the same bound as `other`, but for its value.
 pub fn Sieve.is_bound_like(self, other: Sieve) -> Bool {
-  @filter.comparison is :at_least | :at_most
+  side_of_filter(@filter) is not none
     and other.filter.comparison == @filter.comparison
     and other.filter.place == @filter.place
 }
@@ -78,12 +79,11 @@ fn tests_of(
 
   if is_ordered {
     values = codes.filter(code => code != null_code)
-    for comparison in [Comparison.at_least, Comparison.at_most] {
-      from_tightest = if comparison is :at_least { values.reversed() } else { copy values }
+    for side in Side.all {
       var passed = BitSet()
-      for code in from_tightest {
+      for code in side.from_tightest(copy values) {
         for number in holders[code] { passed.add(number) }
-        tests.push((comparison, code, passed))
+        tests.push((side.inclusive, code, passed))
       }
     }
   }
