@@ -7,7 +7,7 @@ import ./examples { Example, rejected_rows, wanted_rows }
 import ./filters { derive_filters }
 import ./meaning { yields }
 import ./pool { Pool }
-import ./query { Query }
+import ./query { Query, Test }
 import ./shapes { Leads, each_shape }
 import ./values { Row }
 import ./witnesses { passes_filters, witnesses }
@@ -67,22 +67,25 @@ pub fn search(db: Database, examples: [Example], limits: Limits) -> Outcome {
   claim if result.ending.implies_a_candidate() { not result.pool.candidates.is_empty() }
 
   // One that ran out of steps never passes for one that finished its sizes.
-  claim if propose failed _ or propose_counts failed _ or rows_if_concise failed _ {
+  claim if propose failed _ or rows_if_concise failed _ {
     result.ending is :step_limit(_) | :pool_full
   }
 
-  claim if result.ending is :size_limit { propose.calls.size == limits.max_size + 1 }
-  claim if result.ending is :enough(size) { propose.calls.size == size + 1 }
+  claim if result.ending is :size_limit {
+    propose(has_count: false).calls.size == limits.max_size + 1
+  }
+
+  claim if result.ending is :enough(size) { propose(has_count: false).calls.size == size + 1 }
 
   // Counts are tried at each of those sizes too, if they're allowed and could be of use.
   claim if result.ending is :size_limit | :enough(_)
       and limits.allows_counts
       and not db.links.is_empty()
       and (any example in examples { not example.is_wanted }) {
-    propose_counts.calls.size == propose.calls.size
+    propose(has_count: true).calls.size == propose(has_count: false).calls.size
   }
 
-  claim if not limits.allows_counts { propose_counts never called }
+  claim if not limits.allows_counts { propose(has_count: true) never called }
 
   (wanted, rejected) = (wanted_rows(examples), rejected_rows(examples))
   leads = Leads(db, wanted)
@@ -99,10 +102,13 @@ pub fn search(db: Database, examples: [Example], limits: Limits) -> Outcome {
   tries_counts = limits.allows_counts and not db.links.is_empty() and not rejected.is_empty()
   for size in 0..limits.max_size + 1 {
     // Each allowance that's left has searched each smaller size to its end.
-    invariant if plain.ran_out_at is none { propose.calls.size == size and propose never failed }
+    invariant if plain.ran_out_at is none {
+      propose(has_count: false).calls.size == size and propose(has_count: false) never failed
+    }
+
     invariant if counting.ran_out_at is none {
-      propose_counts.calls.size == (if tries_counts { size } else { 0 })
-        and propose_counts never failed
+      propose(has_count: true).calls.size == (if tries_counts { size } else { 0 })
+        and propose(has_count: true) never failed
     }
 
     invariant if plain.ran_out_at is none and counting.ran_out_at is none {
@@ -141,20 +147,21 @@ fn offer(db: Database, task: Task, size: Size, edit allowance: Allowance, edit p
   claim pool.examples == old pool.examples and identical(pool.db, db)
   claim if not result or not (old pool.candidates).is_empty() { not pool.candidates.is_empty() }
 
-  claim if propose failed _ or propose_counts failed _ or rows_if_concise failed _ {
+  claim if propose failed _ or rows_if_concise failed _ {
     not result or allowance.ran_out_at is not none
   }
 
   if allowance.ran_out_at is not none { return true }
 
   var proposals = List<Query>(), is_cut_short = false
-  {
-    if allowance.has_count {
-      propose_counts(db, task, size, edit allowance.proposing, edit proposals)
-    } else {
-      propose(db, task, size, edit allowance.proposing, edit proposals)
-    }
-  } catch OutOfSteps(_) {
+  propose(
+    db,
+    task,
+    size,
+    allowance.has_count,
+    edit allowance.proposing,
+    edit proposals,
+  ) catch OutOfSteps(_) {
     is_cut_short = true
   }
 
@@ -172,42 +179,26 @@ fn offer(db: Database, task: Task, size: Size, edit allowance: Allowance, edit p
   true
 }
 
-// Shares the size between joins and filters in every way.
-fn propose(db: Database, task: Task, size: Size, edit budget: Budget, edit proposals: List<Query>) {
-  for join_count in 0..=size {
-    each_shape(db, task.wanted, task.leads, join_count, edit budget, (shape, edit left) => {
-      derive_filters(
-        db,
-        shape,
-        task.wanted,
-        task.rejected,
-        size - join_count,
-        edit left,
-        edit proposals,
-      )
-    })
-  }
-}
-
-// Does the same, but leaves some of the size for a count.
-fn propose_counts(
+// Shares the size in every way between joins and conditions, which are filters and any count.
+fn propose(
   db: Database,
   task: Task,
   size: Size,
+  has_count: Bool,
   edit budget: Budget,
   edit proposals: List<Query>,
 ) {
-  for join_count in 0..size {
+  most_joins = if has_count { size - Test.not_exists.size } else { size }
+  for join_count in 0..=most_joins {
     each_shape(db, task.wanted, task.leads, join_count, edit budget, (shape, edit left) => {
-      derive_counts(
-        db,
-        shape,
-        task.wanted,
-        task.rejected,
-        size - join_count,
-        edit left,
-        edit proposals,
-      )
+      claim if has_count { derive_filters never called } else { derive_counts never called }
+
+      rest = size - join_count
+      if has_count {
+        derive_counts(db, shape, task.wanted, task.rejected, rest, edit left, edit proposals)
+      } else {
+        derive_filters(db, shape, task.wanted, task.rejected, rest, edit left, edit proposals)
+      }
     })
   }
 }
