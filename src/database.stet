@@ -313,9 +313,9 @@ fn Database.checked_target(self, from: ColumnId, target_name: Str) -> ColumnId {
   target = ColumnId { table: at, column: @tables[at].referable_key() }
 
   key = @column(target)
-  (kind, key_kind) = (column.kind.for_now(), key.kind.for_now())
-  if kind != key_kind {
-    fail refusal("{name} is {kind.name}, but the key of {target_name} is {key_kind.name}")
+  if not column.kind.is_like(key.kind) {
+    (kind, key_kind) = (column.kind.label(), key.kind.label())
+    fail refusal("{name} is {kind}, but the key of {target_name} is {key_kind}")
   }
 
   for value in column.values {

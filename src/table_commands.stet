@@ -118,7 +118,7 @@ pub fn list_tables(folder: Path) -> Text {
     out.add("{each.name} ({each.row_count().with_noun("row")})\n")
 
     for at, column in each.columns {
-      out.add("  {column.name}: {column.kind.for_now().name}")
+      out.add("  {column.name}: {column.kind.label()}")
       if each.key == at { out.add(", key") }
       for reference in each.references {
         if reference.column == at { out.add(", refers to {reference.target}") }

@@ -51,14 +51,13 @@ pub fn Table.from_csv(name: Str, text: Str, declared: Declarations, others: [Tab
       fail refusal("{names[column]} has two references")
     }
 
-    // A reference takes its key's kind, so that both spell each value the same way. It's never
-    // undecided itself, since its own values mustn't decide that.
+    // A reference takes its key's kind.
     if is_same_name(target_name, name) {
       references.push(Reference { column, target: name })
     } else {
       target = others.first_where(other => is_same_name(other.name, target_name))
         else fail refusal("there's no table called {target_name}")
-      kinds[column] = target.columns[target.referable_key()].kind.for_now()
+      kinds[column] = target.columns[target.referable_key()].kind.for_references()
       references.push(Reference { column, target: target.name })
     }
   }
@@ -67,7 +66,7 @@ pub fn Table.from_csv(name: Str, text: Str, declared: Declarations, others: [Tab
   for reference in references {
     if reference.target != name or key == reference.column { continue }
     kinds[reference.column] =
-      kinds[key else fail refusal("{name} has no key to refer to")].for_now()
+      kinds[key else fail refusal("{name} has no key to refer to")].for_references()
   }
 
   var columns = List<Column>()
@@ -83,7 +82,7 @@ fn Table.rows(self) -> List<Row> { List.filled_by(@row_count(), row => @row(row)
 
 fn Table.kinds(self) -> List<Kind> { @columns.map(column => column.kind) }
 
-pub fn Table.key_kind(self) -> Kind? { @columns[try @key].kind.for_now() }
+pub fn Table.key_kind(self) -> Kind? { @columns[try @key].kind.for_references() }
 
 pub fn Table.column_names(self) -> List<Text> { @columns.map(column => "{column.name}") }
 
@@ -225,7 +224,7 @@ fn make_column(name: Str, kind: Kind, cells: [Text]) -> Column {
 }
 
 fn spell_cell(column_name: Str, kind: Kind, cell: Str) -> Text {
-  kind.spell(cell) else fail refusal("{column_name} holds {kind.name}s, and {cell} isn't one")
+  kind.spell(cell) else fail refusal("{column_name} holds {kind.label()}s, and {cell} isn't one")
 }
 
 fn with_checked_key(take made: Table) -> Table {

@@ -11,11 +11,20 @@ const byte_order_mark = "\u{feff}"
 pub type Row = List<Text>
 
 // A column's kind decides how its cells are spelled and ordered. It's undecided until the column
-// has held a value.
+// has held a value, and meanwhile each of these methods treats it as text.
 pub type Kind = number | date | text | undecided
 
-// Until then, the column counts as text.
-pub fn Kind.for_now(self) -> Kind {
+// Returns what a person is told that the column holds.
+pub fn Kind.label(self) -> Str { @undecided_as_text().name }
+
+// Returns the kind that a reference to a key of this kind has, so that both spell each value the
+// same way. It's never undecided, since the reference's own values mustn't decide it.
+pub fn Kind.for_references(self) -> Kind { @undecided_as_text() }
+
+// Says whether the two spell and order their cells in the same way.
+pub fn Kind.is_like(self, other: Kind) -> Bool { @undecided_as_text() == other.undecided_as_text() }
+
+fn Kind.undecided_as_text(self) -> Kind {
   if self is :undecided { :text } else { self }
 }
 
