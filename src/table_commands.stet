@@ -5,7 +5,7 @@ import system
 import ./refusal { refusal }
 import ./store { Damaged, Store }
 import ./tables {
-  Declarations, Table, first_referrer, is_referred_to, is_same_name, with_references_as,
+  Declarations, Table, first_referrer, is_referred_to, is_same_name, tables_after_insert,
 }
 import ./values { read_row }
 
@@ -68,19 +68,14 @@ pub fn insert_rows(folder: Path, name: Str, lines: [Text]) -> Text {
   }
 
   var store = Store.open(folder)
-  store.put_tables(tables_after_insert(store, name, lines))
+  changed = tables_after_insert(
+    store.read_table(name),
+    lines.map(line => read_row(line)),
+    () => store.read_other_tables([name]),
+  )
+
+  store.put_tables(changed)
   "Inserted {lines.size.with_noun("row")} into {name}.\n"
-}
-
-// A table's first rows can decide its key's kind, which every reference to it has too.
-fn tables_after_insert(store: Store, name: Str, lines: [Text]) -> List<Table> {
-  before = store.read_table(name)
-  after = before.with_rows_added(lines.map(line => read_row(line)))
-  if after.key_kind() is some(kind) and before.key_kind() != kind {
-    return with_references_as(kind, after, store.read_other_tables([name]))
-  }
-
-  [after]
 }
 
 pub fn delete_rows(folder: Path, name: Str, column: Str, value: Str) -> Text {

@@ -22,6 +22,9 @@ pub spec fn Table.is_sound(self) -> Bool {
   every column in @columns { column.is_sound() }
 }
 
+// A table without its cells.
+data Schema { name: Text, kinds: List<Kind>, key: Size?, references: List<Reference> }
+
 // What a CSV file can't say about its table. Columns are given by name.
 pub data Declarations {
   key: Text? = none,
@@ -43,35 +46,79 @@ pub fn Table.from_csv(name: Str, text: Str, declared: Declarations, others: [Tab
   var kinds = cells.map(column => infer_kind(column))
   for column in declared.text_columns { kinds[find_name(names, column)] = :text }
   key: Size? = if declared.key is some(column) { find_name(names, column) } else { none }
+  references = declared_references(name, names, declared, others)
 
+  schemas = with_references_settled(
+    [Schema { name, kinds, key, references }],
+    fixed: others.map(other => other.schema()),
+  )
+
+  var columns = List<Column>()
+  for at, column in cells {
+    columns.push(make_column(names[at], schemas[0].kinds[at], column))
+  }
+
+  with_checked_key(Table { name, columns, key, references })
+}
+
+fn declared_references(
+  name: Str,
+  column_names: [Text],
+  declared: Declarations,
+  others: [Table],
+) -> List<Reference> {
   var references = List<Reference>()
   for (column_name, target_name) in declared.references {
-    column = find_name(names, column_name)
+    column = find_name(column_names, column_name)
     if references.any(reference => reference.column == column) {
-      fail refusal("{names[column]} has two references")
+      fail refusal("{column_names[column]} has two references")
     }
 
-    // A reference takes its key's kind.
     if is_same_name(target_name, name) {
       references.push(Reference { column, target: name })
     } else {
       target = others.first_where(other => is_same_name(other.name, target_name))
         else fail refusal("there's no table called {target_name}")
-      kinds[column] = target.columns[target.referable_key()].kind.for_references()
+      _ = target.referable_key()  // It's refused if it has none.
       references.push(Reference { column, target: target.name })
     }
   }
 
-  // Its own key's kind is only settled now, since the key may be a reference too.
-  for reference in references {
-    if reference.target != name or key == reference.column { continue }
-    kinds[reference.column] =
-      kinds[key else fail refusal("{name} has no key to refer to")].for_references()
+  references
+}
+
+// Gives each of these schemas' references the kind of its key, which is in one of them or in
+// `fixed`. A key may be a reference too, so this goes on until no kind changes.
+fn with_references_settled(take schemas: List<Schema>, fixed: [Schema]) -> List<Schema> {
+  loop {
+    next = schemas.map(schema => schema.with_kinds_of_keys(schemas, fixed))
+    if next == schemas { return next }
+    schemas = next
+  }
+}
+
+fn Schema.with_kinds_of_keys(self, schemas: [Schema], fixed: [Schema]) -> Schema {
+  var next = copy self
+  for reference in @references {
+    target = schema_called(reference.target, schemas)
+      else schema_called(reference.target, fixed)
+      else panic("a table that's referred to can't be missing")
+    key = key_to_refer_to(target.name, target.key)
+
+    // A key that refers to itself has no other column to take its kind from.
+    if target.name == @name and key == reference.column { continue }
+    next.kinds[reference.column] = target.kinds[key].for_references()
   }
 
-  var columns = List<Column>()
-  for at, column in cells { columns.push(make_column(names[at], kinds[at], column)) }
-  with_checked_key(Table { name, columns, key, references })
+  next
+}
+
+fn schema_called(name: Str, schemas: [Schema]) -> read Schema? {
+  schemas.first_where(schema => is_same_name(schema.name, name))
+}
+
+fn Table.schema(self) -> Schema {
+  Schema { name: @name, kinds: @kinds(), key: @key, references: @references }
 }
 
 pub fn Table.row_count(self) -> Size { @columns[0].codes.size }
@@ -82,12 +129,12 @@ fn Table.rows(self) -> List<Row> { List.filled_by(@row_count(), row => @row(row)
 
 fn Table.kinds(self) -> List<Kind> { @columns.map(column => column.kind) }
 
-pub fn Table.key_kind(self) -> Kind? { @columns[try @key].kind.for_references() }
-
 pub fn Table.column_names(self) -> List<Text> { @columns.map(column => "{column.name}") }
 
-pub fn Table.referable_key(self) -> Size {
-  @key else fail refusal("{@name} has no key to refer to")
+pub fn Table.referable_key(self) -> Size { key_to_refer_to(@name, @key) }
+
+fn key_to_refer_to(table_name: Str, key: Size?) -> Size {
+  key else fail refusal("{table_name} has no key to refer to")
 }
 
 pub fn Table.referable_key_name(self) -> Str { @columns[@referable_key()].name }
@@ -113,8 +160,34 @@ pub fn first_referrer(tables: [Table], target: Str) -> Text? {
   none
 }
 
-// If this decides the key's kind, the references to it still have to be given that.
-pub fn Table.with_rows_added(self, added: [Row]) -> Table {
+// Returns each table that changes when these rows are added. A table's first rows can decide its
+// key's kind, which every reference to it has too. Only then are the other tables read.
+pub fn tables_after_insert<E>(
+  before: Table,
+  added: [Row],
+  read_others: fn() -> List<Table> fails E,
+) -> List<Table> {
+  claim if succeeds {
+    every each in result { each.is_sound() }
+  }
+
+  after = before.with_rows_added(added)
+  key = before.key else return [after]
+  if after.columns[key].kind.is_like(before.columns[key].kind) { return [after] }
+
+  others = read_others()
+  schemas =
+    with_references_settled([after.schema()] + others.map(other => other.schema()), fixed: [])
+  var changed: List<Table> = [after.with_rows(after.rows(), schemas[0].kinds)]
+  for at, other in others {
+    kinds = schemas[at + 1].kinds
+    if kinds != other.kinds() { changed.push(other.with_rows(other.rows(), kinds)) }
+  }
+
+  changed
+}
+
+fn Table.with_rows_added(self, added: [Row]) -> Table {
   if added.any(row => row.size != @columns.size) {
     fail refusal("a row of {@name} has {@columns.size.with_noun("cell")}")
   }
@@ -125,44 +198,6 @@ pub fn Table.with_rows_added(self, added: [Row]) -> Table {
   }
 
   @with_rows(@rows() + added, kinds)
-}
-
-// Gives this kind to every reference to the changed table, and onward where one of those is a key.
-// Returns that table, and those of the others that have such a reference.
-pub fn with_references_as(kind: Kind, changed: Table, others: [Table]) -> List<Table> {
-  claim if succeeds {
-    every each in result { each.is_sound() }
-  }
-
-  var targets: List<Text> = [changed.name]
-  while others.first_where(other => not targets.has(other.name) and other.key_refers_to(targets))
-      is some(next) {
-    targets.push(next.name)
-  }
-
-  var remade: List<Table> = [changed.with_kind(changed.columns_referring_to(targets), kind)]
-  for other in others {
-    columns = other.columns_referring_to(targets)
-    if not columns.is_empty() { remade.push(other.with_kind(columns, kind)) }
-  }
-
-  remade
-}
-
-fn Table.columns_referring_to(self, targets: [Text]) -> List<Size> {
-  @references
-    .filter(reference => targets.any(target => is_same_name(reference.target, target)))
-    .map(reference => reference.column)
-}
-
-fn Table.key_refers_to(self, targets: [Text]) -> Bool {
-  @key is some(key) and @columns_referring_to(targets).has(key)
-}
-
-fn Table.with_kind(self, columns: [Size], kind: Kind) -> Table {
-  var kinds = @kinds()
-  for at in columns { kinds[at] = kind }
-  @with_rows(@rows(), kinds)
 }
 
 pub fn Table.without_rows_holding(self, column_name: Str, value: Str) -> Table {
