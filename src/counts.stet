@@ -33,7 +33,6 @@ data Selection { witnesses: BitSet, rows: BitSet }
 data Plan { chosen: List<SieveId>, test: Test, number: Size }
 
 type CountSearch {
-  db: read Database,
   shape: read Query,
   evidence: read Evidence,
   count: Count,               // Its node, link and joins.
@@ -148,17 +147,7 @@ fn CountSearch.new(
   }
 
   inside = sieves_for(db, counted, rows, room, edit budget)
-  CountSearch {
-    db,
-    shape,
-    evidence,
-    count,
-    spans,
-    row_count: rows.size,
-    beside,
-    inside,
-    inseparable,
-  }
+  CountSearch { shape, evidence, count, spans, row_count: rows.size, beside, inside, inseparable }
 }
 
 fn CountSearch.derive(self, size: Int, edit budget: Budget, edit found: List<Query>) {
