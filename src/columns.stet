@@ -98,13 +98,10 @@ fn group_starts(codes: [Code], code_count: Size) -> List<Size> {
   claim result.size == code_count + 1 and are_starts(codes, result)
 
   var starts = List.filled(code_count + 1, Size(0))
-  for code in codes {
-    invariant starts.size == code_count + 1 and starts[0] == 0
-
-    starts[code + 1] += 1
-  }
+  for code in codes { starts[code + 1] += 1 }
 
   for code in 0..code_count {
+    // The entries so far are starts, and each later one is still the size of the group before it.
     invariant every done in 0..code + 1 { starts[done] == codes.count(other => other < done) }
     invariant every each in code..code_count {
       starts[each + 1] == codes.count(other => other == each)

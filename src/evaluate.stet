@@ -196,8 +196,6 @@ fn kept_rows(db: Database, query: Query, node: Size) -> List<Bool> {
     codes = db.column(query.column_id(db, filter.place)).codes
     spec before = kept
     for row in 0..kept.size {
-      invariant kept.size == before.size
-
       // The rows so far have been put through this filter, and the rest are as they were.
       invariant every other in 0..kept.size {
         kept[other] == (before[other] and (other >= row or lets_through(db, query, filter, other)))

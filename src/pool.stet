@@ -136,15 +136,7 @@ pub fn Pool.admit(edit self, query: Query, rank: Rank, rows: Set<Row>) {
   }
 
   @candidates.insert(at, Candidate { query, rank, rows: positions })
-  prove every index, other in others {
-    identical(@candidates[if index < at { index } else { index + 1 }], other)
-  }
-
   prove every other in others { @covers(other.query) }
-  prove @candidates[at].query == query
-  prove every earlier in old @candidates { @covers(earlier.query) } by {
-    cases any other in others { identical(other, earlier) }
-  }
 }
 
 pub fn Pool.keep_simplest(edit self, count: Size) { @candidates.truncate(count) }
