@@ -138,15 +138,17 @@ fn FilterSearch.bounds(
   wanted: [Set<Code>],
   size_left: Int,
 ) -> List<Filter> {
-  var all = Set<Code>(), needed = List<Int>()
+  var all = Set<Code>(), tightest = Int.min_value()
   for codes in wanted {
     present = codes.filter(code => code != null_code)
-    needed.push(present.map(code => side.setting_for(code)).min() else return [])
+    needed = present.map(code => side.setting_for(code)).min() else return []
+    tightest = max(tightest, needed)
     all.add_all(present)
   }
 
-  tightest = needed.max() else panic("there's a wanted row")
-  codes = side.from_tightest(all.into_list().filter(code => side.setting_for(code) >= tightest))
+  var keeping = all.into_list()
+  keeping.retain(code => side.setting_for(code) >= tightest)
+  codes = side.from_tightest(keeping)
 
   filters = codes.map(code => Filter { place, comparison: side.inclusive, code })
   if @shape.filter_size(@db, filters[0]) < size_left { filters } else { [filters[0]] }
