@@ -209,7 +209,7 @@ apart from the code that runs queries.
 - **Answers (2).** An answer rules out every candidate that disagrees with it. Unless the search is run
   again, all the others stay and none is added. On unchanged tables, an answer doesn't cause a new
   search while the first candidate and another still fit.
-- **Skips (11, 12).** A skip changes no example and no candidate. A skipped row only comes back when
+- **Skips (11).** A skip changes no example and no candidate. A skipped row only comes back when
   you've skipped every row that the candidates disagree on, and then under the number that you skipped
   it by. You can skip just those questions of this session whose rows aren't examples. A row stops being
   skipped when it becomes an example, and not through a search or an example of another row. A new
@@ -221,7 +221,7 @@ apart from the code that runs queries.
   a reference and a rejected row. With `--counts no`, it never looks for them.
 - **Order (4).** No candidate is smaller than one before it, and no two have the same result. That the
   search misses no smaller query is only tested.
-- **Saving (5, 15).** The session is saved, and synced, before the candidates are worked out from it,
+- **Saving (5).** The session is saved, and synced, before the candidates are worked out from it,
   apart from the limits given to `search`. That command saves no session until it has finished searching.
   A change to the tables only removes a file once a catalog that doesn't list it has been saved.
 - **Question numbers (6).** A question is saved before it's shown. It keeps its number, and a new
@@ -232,7 +232,7 @@ apart from the code that runs queries.
 - **Tables (7).** Each table that's saved has an index that finds just what a scan would, so that joins
   and filters compare the stored cells. A table isn't written until the references have been checked.
   If they pass, each cell of a reference is empty or is the key of a row.
-- **Replacing (13).** If another table refers to an undamaged table, `import` only replaces it with one
+- **Replacing (12).** If another table refers to an undamaged table, `import` only replaces it with one
   whose key has the same name. That other replacements are accepted is only tested.
 
 **Where the proofs stop:**
@@ -282,7 +282,7 @@ apart from the code that runs queries.
 - The next command removes the files that a killed one left, and no others.
 - A change is kept when its message can't be printed.
 - No question's number is used again after its session is lost.
-- An empty table that's filled by one `insert` is as if those rows had been imported (14), and a column's
+- An empty table that's filled by one `insert` is as if those rows had been imported (13), and a column's
   kind is kept after that.
 - `insert` and `delete` change just the rows that you name.
 - The catalog lists the tables whose references were checked, keys are unique, and each kind of damage
