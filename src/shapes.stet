@@ -49,6 +49,7 @@ pub fn each_shape(
       left.spend(later.size)
       if not later.all(ids => ids.any(id => uses_table(db, tree, id.table))) { return }
 
+      // The tree already has the first cell's column, so if that's the rarest it needs no opening.
       search = OutputSearch { db, wanted, leads }
       if leads.rarest == 0 { return search.each_output(tree, edit left, visit) }
 
